@@ -1,12 +1,16 @@
 // Who is calling, and which rows they may reach. A statement takes each table from one of these
 // functions, and the library adds the owner's condition, so a handler can't forget it.
 
+import error
 import json { Json }
 import keys
 import sql { Row }
 import server/auth
-import server/http { Staff }
-import server/tables
+import server/db { Tx }
+import server/http { SignedIn, Staff }
+import server/owned
+import server/tables { Admits }
+import server/verbs
 
 // ## Callers
 
@@ -36,15 +40,132 @@ pub fn sign_in(request: http.SignInRequest, admin_token: keys.Key) -> auth.SignI
   })
 }
 
-// ## Tables
+// Anyone who has an account, which leaves out the admin.
+pub check User { account: auth.Owner, role: Role }
+
+fn user_of(by: SignedIn<Text>) -> User {
+  User { account: by.owner(), role: Role.all.get(by.role) else fail error.forbidden() }
+}
+
+pub User is verbs.Caller<Text> {
+  checks = ["account"]
+  fn admit(take by: SignedIn<Text>, _given: (), edit _tx: verbs.NoDatabase) -> User { user_of(by) }
+}
+
+// One of the firm's lawyers, who may open a matter.
+pub check Lawyer { user: User }
+
+pub Lawyer is verbs.Caller<Text> {
+  checks = ["account"]
+  role = Int(Role.lawyer)
+  fn admit(take by: SignedIn<Text>, _given: (), edit _tx: verbs.NoDatabase) -> Lawyer {
+    Lawyer { user: user_of(by) }
+  }
+}
+
+pub type Matter {}
+pub Matter is auth.TenantKind { name = "matter" }
+
+pub data InMatter { matter: Int }
+
+// Anyone who's on the matter in the path, and so may read it. Others get 404.
+pub check Member { matter: owned.TenantOf<Matter>, role: Role }
+
+fn member_of(by: SignedIn<Text>, given: InMatter, edit tx: Tx) -> Member {
+  user = user_of(by)
+
+  // The lock has a matter's writes take turns, so none is saved after its writer's removal.
+  (admitted, _) = Memberships.admit_in(edit tx, user.account, "{given.matter}", lock: true)
+  Member { matter: admitted, role: user.role }
+}
+
+pub Member is verbs.Caller<Text> {
+  checks = ["member"]
+  may_write = false
+  fn admit(take by: SignedIn<Text>, given: InMatter, edit tx: Tx) -> Member {
+    member_of(by, given, edit tx)
+  }
+}
+
+// A paralegal or a lawyer on the matter, who may load its records.
+pub check Preparer { member: Member }
+
+pub Preparer is verbs.Caller<Text> {
+  checks = ["member"]
+  role = Int(Role.paralegal)
+  fn admit(take by: SignedIn<Text>, given: InMatter, edit tx: Tx) -> Preparer {
+    Preparer { member: member_of(by, given, edit tx) }
+  }
+}
+
+// A lawyer on the matter, who decides what's cut and who may see it.
+pub check Supervisor { member: Member, pub account_id: Text }
+
+pub Supervisor is verbs.Caller<Text> {
+  checks = ["member"]
+  role = Int(Role.lawyer)
+  fn admit(take by: SignedIn<Text>, given: InMatter, edit tx: Tx) -> Supervisor {
+    Supervisor { member: member_of(by, given, edit tx), account_id: by.id }
+  }
+}
+
+// ## Accounts and matters
 
 pub type Accounts {}
+pub data Account is Json, Row { id: Int, name: Text, role: Role }
 
 Accounts is tables.OfMember {
   name = "account"
   member_column = "id"
 }
 
-pub fn accounts(admin: Staff<Text>) -> sql.Writable<Accounts, sql.Everyone> {
+pub fn all_accounts(admin: Staff<Text>) -> sql.Writable<Accounts, sql.Everyone> {
   Accounts.whole().for_staff(admin)
+}
+
+data AccountId is Row { id: Int }
+
+// A supervisor may give any account a place on their matter.
+pub fn has_account(edit tx: Tx, _: Supervisor, id: Int) -> Bool {
+  Accounts.whole().any_owner_lookup_in<AccountId>(edit tx, "id", id) is not none
+}
+
+pub type Matters {}
+
+Matters is tables.OfTenant {
+  Tenant = Matter
+  name = "matter"
+  tenant_column = "id"
+}
+
+pub type Memberships {}
+
+Memberships is tables.OfTenant {
+  Tenant = Matter
+  name = "membership"
+  tenant_column = "matter_id"
+}
+
+Memberships is tables.Admits { member_column = "account_id" }
+
+// Adds a matter with this lawyer on it, and returns its id.
+pub fn open_matter(edit tx: Tx, lawyer: Lawyer, name: Str) -> Int {
+  opened = Matters.add_tenant(edit tx, "name = {name}")
+  account_id = lawyer.user.account.id.to_int() else panic("an account's id is a number")
+  tx.execute("insert into {Memberships.writable(opened)} (account_id) values ({account_id})")
+  opened.id.to_int() else panic("a matter's id is a number")
+}
+
+pub fn matters_of(user: User) -> sql.Rows<Matters> {
+  Matters.readable_in(Memberships.tenants_of(user.account))
+}
+
+pub fn matter(member: Member) -> sql.Rows<Matters> { Matters.readable(member.matter) }
+
+pub fn member_accounts(preparer: Preparer) -> sql.Rows<Account> {
+  Accounts.readable_of_members(Memberships.members_of(preparer.member.matter))
+}
+
+pub fn editable_memberships(supervisor: Supervisor) -> sql.Writable<Memberships> {
+  Memberships.writable(supervisor.member.matter)
 }

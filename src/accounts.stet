@@ -7,7 +7,7 @@ import server/http { Created, Staff }
 import server/owned
 import server/row
 import server/verbs { Verbs }
-import ./access { Role }
+import ./access { Account, Role }
 import ./texts { Name }
 
 pub fn add_routes(edit router: http.Router<Text>) {
@@ -19,10 +19,8 @@ pub fn add_routes(edit router: http.Router<Text>) {
   router.change("DELETE /accounts/:id/token", revoke_token)
 }
 
-pub data Account is Json, Row { id: Int, name: Text, role: Role }
-
 fn list_accounts(admin: Staff<Text>, paging: owned.Wanted<100>) -> Page<Account> {
-  db.page<Account>(access.accounts(admin), "id", paging.page())
+  db.page<Account>(access.all_accounts(admin), "id", paging.page())
 }
 
 data NewAccount is Json { name: Name, role: Role }
@@ -32,7 +30,7 @@ fn add_account(admin: Staff<Text>, edit tx: Tx, new: NewAccount) -> Created<Adde
   Created(
     row.required(
       tx.execute_one<Added>(
-        "insert into {access.accounts(admin)} (name, role) values ({new.name}, {new.role}) returning *"
+        "insert into {access.all_accounts(admin)} (name, role) values ({new.name}, {new.role}) returning *"
       )
     )
   )
@@ -41,10 +39,12 @@ fn add_account(admin: Staff<Text>, edit tx: Tx, new: NewAccount) -> Created<Adde
 // The account's last token stops working.
 fn replace_token(admin: Staff<Text>, edit tx: Tx, id: Int) -> http.Response {
   token = auth.new_token()
-  tx.must_change("update {access.accounts(admin)} set token_hash = {token.hash} where id = {id}")
+  tx.must_change(
+    "update {access.all_accounts(admin)} set token_hash = {token.hash} where id = {id}"
+  )
   http.json_with_token(201, "token", token)
 }
 
 fn revoke_token(admin: Staff<Text>, edit tx: Tx, id: Int) {
-  tx.must_change("update {access.accounts(admin)} set token_hash = null where id = {id}")
+  tx.must_change("update {access.all_accounts(admin)} set token_hash = null where id = {id}")
 }

@@ -22,5 +22,16 @@ pub Migrations is db.Schema {
           token_hash bytea unique)
         """,
     ),
+    db.step(
+      "create_matter",
+      """
+        create table matter (id bigserial primary key, name text not null);
+        create table membership (
+          matter_id bigint not null references matter,
+          account_id bigint not null references account,
+          primary key (matter_id, account_id));
+        create index membership_by_account on membership (account_id)
+        """,
+    ),
   ]
 }

@@ -1,6 +1,7 @@
 // These tests run the real server beside an empty database, on a simulated network and clock.
 import json
 import keys { FakeKeys }
+import tasks
 import server/db { Schema }
 import server/scenarios { TestClient, anonymous, as_user }
 import server/test_db
@@ -50,5 +51,71 @@ test "a token stops working once it's replaced or revoked" {
     expect admin().post("/accounts/{ann.id}/token", "").status() == 201
     expect admin().delete("/accounts/{bo.id}/token").status() == 204
     for user in [ann, bo] { expect user.client.get("/accounts").status() == 401 }
+  })
+}
+
+// ## Matters
+
+// A matter, with someone in each role.
+data Team { id: Int, path: Text, lawyer: TestClient, paralegal: TestClient, reviewer: TestClient }
+
+fn open_matter(name: Str = "Doe") -> Team {
+  lawyer = add_user("{name} lawyer", :lawyer).client
+  paralegal = add_user("{name} paralegal", :paralegal)
+  reviewer = add_user("{name} reviewer", :reviewer)
+  id = lawyer.post("/matters", json.object().put("name", "{name} v. City").finish()).int_at("id")
+  path = "/matters/{id}"
+  for user in [paralegal, reviewer] {
+    expect lawyer.put("{path}/members/{user.id}", "").status() == 204
+  }
+
+  Team { id, path, lawyer, paralegal: paralegal.client, reviewer: reviewer.client }
+}
+
+fn Team.add_member(self, name: Str, role: Role) -> User {
+  user = add_user(name, role)
+  expect @lawyer.put("{@path}/members/{user.id}", "").status() == 204
+  user
+}
+
+test "only a lawyer opens a matter, and only its members see it" {
+  with_server(() => {
+    (team, other) = (open_matter(), open_matter("Roe"))
+    for client in [team.paralegal, team.reviewer, admin()] {
+      expect client.post("/matters", `{"name":"Poe v. City"}`).status() == 403
+    }
+
+    expect team.reviewer.get("/matters").json_at("items") == `[{"id":1,"name":"Doe v. City"}]`
+    expect team.reviewer.get(team.path).text_at("name") == "Doe v. City"
+    expect other.lawyer.get(team.path).status() == 404
+    expect admin().get(team.path).status() == 403
+  })
+}
+
+test "a matter's lawyer adds and removes its members" {
+  with_server(() => {
+    team = open_matter()
+    expert = team.add_member("expert", :reviewer)
+    expect team.paralegal.get("{team.path}/members").int_at("items.size") == 4
+    expect team.lawyer.put("{team.path}/members/999", "").status() == 404
+    expect team.paralegal.delete("{team.path}/members/{expert.id}").status() == 403
+    expect team.lawyer.delete("{team.path}/members/{expert.id}").status() == 204
+    expect expert.client.get(team.path).status() == 404
+  })
+}
+
+test "a matter keeps a lawyer, even if two remove each other at once" {
+  with_server(() => {
+    team = open_matter()
+    second = team.add_member("second", :lawyer)
+    expect team.lawyer.delete("{team.path}/members/1").status() == 409
+
+    removals = [(team.lawyer, second.id), (second.client, 1)]
+    statuses = tasks.map_index(2, i => {
+      (client, removed) = removals[i]
+      client.delete("{team.path}/members/{removed}").status()
+    })
+
+    expect statuses.sorted() == [204, 404]
   })
 }
