@@ -1,0 +1,35 @@
+// Work for the tests of the calculation.
+import time { Date }
+import ./amounts { EntryHours }
+import ./seniority { Position, Seniority }
+import ./work { Work }
+
+pub fn date(text: Str) -> Date { Date.read(text) else panic("a test's date is valid") }
+
+// Work that no cut applies to.
+pub fn plain_work(hours: EntryHours = 1) -> Work {
+  Work {
+    reference: "T1",
+    date: date("2025-03-03"),
+    person: "AB",
+    position: Position { seniority: :associate, since: date("2020-01-01") },
+    phase: "L300",
+    legal_claim: "force",
+    hours,
+    rate: 400,
+    meeting_key: none,
+    word_count: 10,
+    is_travel: false,
+    is_marked_vague: false,
+    is_claim_unsuccessful: false,
+  }
+}
+
+pub fn at_meeting(person: Str, seniority: Seniority, since: Str = "2020-01-01") -> Work {
+  Work {
+    ..plain_work(),
+    person,
+    position: Position { seniority, since: date(since) },
+    meeting_key: "strategy",
+  }
+}

@@ -1,0 +1,42 @@
+// How senior someone is, which can change in the years that a case takes.
+import json { Json }
+import sql { Row }
+import time { Date }
+
+// A higher level is more senior.
+pub table Seniority | level: Int {
+  senior_partner    | 8
+  partner           | 7
+  counsel           | 6
+  senior_associate  | 5
+  associate         | 4
+  junior_associate  | 3
+  law_clerk         | 2
+  paralegal         | 1
+}
+
+pub Seniority is Json
+pub Seniority is Row
+
+// A position lasts until the person's next one begins.
+pub data Position is Json { seniority: Seniority, since: Date }
+
+pub fn position_on(positions: [Position], date: Date) -> Position? {
+  claim (result is not none) == positions.any(position => position.since <= date)
+  claim if result is some(held) {
+    positions.has(held)
+      and held.since <= date
+      and every position in positions { position.since <= held.since or position.since > date }
+  }
+
+  positions.filter(position => position.since <= date).max_by(position => position.since)
+}
+
+test "a promotion counts from its first day, in whatever order positions are listed" {
+  hired = Position { seniority: :associate, since: Date.of(2019, 9, 1) else panic("a date") }
+  promoted = Position { seniority: :partner, since: Date.of(2026, 1, 1) else panic("a date") }
+  positions = each([hired, promoted], [promoted, hired])
+  expect position_on(positions, hired.since.plus_days(-1) else panic("a date")) is none
+  expect position_on(positions, promoted.since.plus_days(-1) else panic("a date")) == hired
+  expect position_on(positions, promoted.since) == promoted
+}

@@ -1,0 +1,20 @@
+// What the cuts and the tables know about a time entry. It has no note, so they can't leak one.
+import time { Date }
+import ./amounts { EntryHours, HourlyRate }
+import ./seniority { Position }
+
+pub data Work {
+  reference: Text,
+  date: Date,
+  person: Text,
+  position: Position,  // the person's, on that date
+  phase: Text,
+  legal_claim: Text,
+  hours: EntryHours,
+  rate: HourlyRate,
+  meeting_key: Text?,  // the meeting's name, without its case or the spaces around it
+  word_count: Int,     // of the description
+  is_travel: Bool,
+  is_marked_vague: Bool,
+  is_claim_unsuccessful: Bool,
+}
