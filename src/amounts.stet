@@ -31,6 +31,10 @@ pub fn fee(hours: EntryHours, rate: HourlyRate) -> Usd {
 // Some time, and what it's worth.
 pub data Time is Json { hours: Hours = 0, amount: Usd = 0 }
 
+pub fn Time.minus(self, other: Time) -> Time {
+  Time { hours: @hours - other.hours, amount: @amount - other.amount }
+}
+
 expect share(0.1, 50) == 0.05
 expect share(0.25, 50) == 0.13
 expect share(0.1, 33.33) == 0.03

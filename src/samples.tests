@@ -1,6 +1,7 @@
-// Work for the tests of the calculation.
+// Work and cuts for the tests of the calculation.
 import time { Date }
-import ./amounts { EntryHours }
+import ./amounts { CutPercent, EntryHours }
+import ./cuts { Cut, Percentage, PositiveCount, StaffingLimit, Vagueness }
 import ./seniority { Position, Seniority }
 import ./work { Work }
 
@@ -32,4 +33,12 @@ pub fn at_meeting(person: Str, seniority: Seniority, since: Str = "2020-01-01") 
     position: Position { seniority, since: date(since) },
     meeting_key: "strategy",
   }
+}
+
+pub fn travel(percent: CutPercent) -> Cut { :travel(Percentage { percent }) }
+pub fn overstaffing(limit: PositiveCount) -> Cut { :overstaffing(StaffingLimit { limit }) }
+pub fn unsuccessful(percent: CutPercent) -> Cut { :unsuccessful_claim(Percentage { percent }) }
+
+pub fn vague(percent: CutPercent, min_words: PositiveCount? = none) -> Cut {
+  :vague(Vagueness { percent, min_words })
 }

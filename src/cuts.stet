@@ -1,0 +1,34 @@
+// The cuts that a lawyer can choose, and what each takes from an entry.
+import json { Json }
+import ./amounts { CutPercent }
+import ./meetings { Seat }
+import ./work { Work }
+
+pub type Cut =
+  | travel(Percentage)
+  | overstaffing(StaffingLimit)
+  | vague(Vagueness)
+  | unsuccessful_claim(Percentage)
+
+pub Cut is Json { tag = :member("type") }
+
+pub type PositiveCount = Int where it >= 1
+
+pub data Percentage { percent: CutPercent }
+pub data StaffingLimit { limit: PositiveCount }
+
+// An entry is vague if it's marked so, or if its description has fewer words than `min_words`.
+pub data Vagueness { percent: CutPercent, min_words: PositiveCount? = none }
+
+// Returns how much this cut takes of the time that the entry still has.
+pub fn Cut.percent_of(self, work: Work, seat: Seat?) -> CutPercent {
+  match self {
+    :travel(rule) => if work.is_travel { rule.percent } else { 0 }
+    :overstaffing(rule) => if seat is some(held) and not held.is_kept(rule.limit) { 100 } else { 0 }
+    :vague(rule) => {
+      is_too_short = rule.min_words is some(least) and work.word_count < least
+      if work.is_marked_vague or is_too_short { rule.percent } else { 0 }
+    }
+    :unsuccessful_claim(rule) => if work.is_claim_unsuccessful { rule.percent } else { 0 }
+  }
+}
