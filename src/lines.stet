@@ -40,6 +40,13 @@ fn apply_cuts(take work: Work, seat: Seat?, cuts: [Cut]) -> Line {
     )
   }
 
+  // Nothing is requested for an attendee who is past a staffing limit, whatever the other cuts are.
+  claim every cut in cuts {
+    if cut is :overstaffing(rule) and seat is some(held) and held.outranked_by >= rule.limit {
+      result.requested.hours == 0
+    }
+  }
+
   worked = priced(work.hours, work.rate)
   var left = work.hours, reductions = List<Time>()
   for cut in cuts {
@@ -66,6 +73,29 @@ pub fn lines_for(entries: [Work], cuts: [Cut]) -> List<Line> {
     line.work == entries[at] and line.reductions.size == cuts.size
   }
 
+  // Whoever is more senior than someone who is kept at their meeting is kept too.
+  claim every senior in result {
+    every junior in result {
+      if meetings.is_senior_at_same_meeting(senior.work, junior.work) {
+        senior.seat is some(higher)
+          and junior.seat is some(lower)
+          and higher.outranked_by < lower.outranked_by
+      }
+    }
+  }
+
   attendance = meetings.attendance(entries)
+  prove every senior in entries {
+    every junior in entries {
+      if meetings.is_senior_at_same_meeting(senior, junior) {
+        meetings.seat_of(attendance, senior) is some(higher)
+          and meetings.seat_of(attendance, junior) is some(lower)
+          and higher.outranked_by < lower.outranked_by
+      }
+    }
+  } by {
+    meetings.seniors_sit_higher(attendance, senior, junior)
+  }
+
   entries.map(work => apply_cuts(work, meetings.seat_of(attendance, work), cuts))
 }

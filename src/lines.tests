@@ -1,4 +1,4 @@
-import ./amounts { Hours }
+import ./amounts { CutPercent, Hours }
 import ./samples { at_meeting, overstaffing, plain_work, travel, unsuccessful, vague }
 
 fn hours_cut(work: Work, cuts: [Cut]) -> List<Hours> {
@@ -44,4 +44,97 @@ test "a senior attendee holds a seat even if an earlier cut took all their time"
     at_meeting("C", :counsel),
   ]
   expect hours_requested(entries, [unsuccessful(100), overstaffing(2)]) == [0, 0, 1]
+}
+
+// ## A plain model
+// It's written from README.md, and calls none of the code that it checks. It applies one cut at a
+// time to all the entries, and finds who is kept by sorting.
+
+// There are few people, dates and meetings, so that they often overlap.
+type Pick = Int where 0 <= it <= 5
+type Limit = Int where 1 <= it <= 4
+
+data Drawn {
+  person: Pick,
+  meeting: Pick,
+  words: Pick,
+  hours: EntryHours,
+  rate: HourlyRate,
+  is_travel: Bool,
+  is_vague: Bool,
+  is_lost: Bool,
+}
+
+type DrawnCut = travel(CutPercent) | crowd(Limit) | vague(CutPercent, Limit?) | lost(CutPercent)
+
+fn work_of(drawn: Drawn) -> Work {
+  by_rank = [
+    at_meeting("F", :partner),
+    at_meeting("E", :associate, "2010-01-01"),
+    at_meeting("B", :associate),
+    at_meeting("C", :associate),
+    at_meeting("D", :law_clerk, "2005-01-01"),
+    at_meeting("A", :paralegal, "2000-01-01"),
+  ]
+  Work {
+    ..copy by_rank[drawn.person],
+    date: samples.date(if drawn.meeting == 3 { "2025-03-04" } else { "2025-03-03" }),
+    meeting_key: match drawn.meeting {
+      5 => none
+      4 => "mediation"
+      else => "strategy"
+    },
+    hours: drawn.hours,
+    rate: drawn.rate,
+    word_count: drawn.words,
+    is_travel: drawn.is_travel,
+    is_marked_vague: drawn.is_vague,
+    is_claim_unsuccessful: drawn.is_lost,
+  }
+}
+
+fn is_surplus(entry: Drawn, entries: [Drawn], limit: Limit) -> Bool {
+  if entry.meeting == 5 { return false }
+  var people = entries
+    .filter(other => other.meeting == entry.meeting or max(other.meeting, entry.meeting) < 3)
+    .map(other => other.person)
+    .sorted()
+  people.dedup()
+  not people.first_items(limit).has(entry.person)
+}
+
+fn model_percent(cut: DrawnCut, entry: Drawn, entries: [Drawn]) -> CutPercent {
+  match cut {
+    :travel(percent) if entry.is_travel => percent
+    :crowd(limit) if is_surplus(entry, entries, limit) => 100
+    :vague(percent, least) if entry.is_vague or entry.words < (least else 0) => percent
+    :lost(percent) if entry.is_lost => percent
+    else => 0
+  }
+}
+
+test "the lines match a plain model" (entries: List<Drawn>, drawn_cuts: List<DrawnCut>) {
+  cuts = drawn_cuts.map(cut => match cut {
+    :travel(percent) => travel(percent)
+    :crowd(limit) => overstaffing(limit)
+    :vague(percent, least) => vague(percent, least)
+    :lost(percent) => unsuccessful(percent)
+  })
+
+  lines = lines_for(entries.map(work_of), cuts)
+
+  var left: List<Hours> = entries.map(entry => entry.hours)
+  for step, cut in drawn_cuts {
+    for at, entry in entries {
+      taken = left[at].mul_div(model_percent(cut, entry, entries).units, 10_000, :half_up)
+        else panic("a share of a day fits")
+      expect lines[at].reductions[step].hours == taken
+      left[at] -= taken
+    }
+  }
+
+  for at, entry in entries {
+    expect lines[at].requested.hours == left[at]
+    expect lines[at].requested.amount == entry.rate.mul(left[at], :half_up)
+  }
 }

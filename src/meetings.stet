@@ -32,6 +32,14 @@ pub fn attendance(entries: [Work]) -> Attendance {
     }
   }
 
+  claim every meeting, attendees in result {
+    every attendee in attendees {
+      attendees.count(other => other == attendee) == 1 and any work in entries {
+        meeting_of(work) == meeting and attendee_of(work) == attendee
+      }
+    }
+  }
+
   var meetings = Attendance()
   for work in entries {
     meeting = meeting_of(work) else continue
@@ -57,4 +65,37 @@ fn seat_among(attendees: [Attendee], attendee: Attendee) -> Seat {
 pub fn seat_of(meetings: Attendance, work: Work) -> Seat? {
   attendees = meetings.get(try meeting_of(work)) else panic("attendance covers every entry")
   seat_among(attendees, attendee_of(work))
+}
+
+pub spec fn is_senior_at_same_meeting(senior: Work, junior: Work) -> Bool {
+  senior.meeting_key is not none
+    and senior.meeting_key == junior.meeting_key
+    and senior.date == junior.date
+    and senior.position.seniority.level > junior.position.seniority.level
+}
+
+pub proof fn seniors_sit_higher(meetings: Attendance, senior: Work, junior: Work) {
+  claim if is_senior_at_same_meeting(senior, junior)
+      and meeting_of(senior) is some(meeting)
+      and meetings.get(meeting) is some(attendees)
+      and attendees.has(attendee_of(senior)) {
+    seat_of(meetings, senior) is some(higher)
+      and seat_of(meetings, junior) is some(lower)
+      and higher.outranked_by < lower.outranked_by
+  }
+
+  if meeting_of(senior) is some(meeting) and meetings.get(meeting) is some(attendees) {
+    fewer_outrank(attendees, attendee_of(senior), attendee_of(junior))
+  }
+}
+
+proof fn fewer_outrank(attendees: [Attendee], higher: Attendee, lower: Attendee) {
+  claim if higher.outranks(lower) {
+    attendees.count(other => other.outranks(higher)) + Int(attendees.has(higher))
+      <= attendees.count(other => other.outranks(lower))
+  }
+
+  if attendees.size > 0 {
+    fewer_outrank(attendees[..attendees.size - 1], higher, lower)
+  }
 }
