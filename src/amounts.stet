@@ -31,6 +31,10 @@ pub fn fee(hours: EntryHours, rate: HourlyRate) -> Usd {
 // Some time, and what it's worth.
 pub data Time is Json { hours: Hours = 0, amount: Usd = 0 }
 
+pub fn Time.plus(self, other: Time) -> Time {
+  Time { hours: @hours + other.hours, amount: @amount + other.amount }
+}
+
 pub fn Time.minus(self, other: Time) -> Time {
   Time { hours: @hours - other.hours, amount: @amount - other.amount }
 }
