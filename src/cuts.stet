@@ -2,13 +2,14 @@
 import json { Json }
 import ./amounts { CutPercent }
 import ./meetings { Seat }
+import ./texts { Code }
 import ./work { Work }
 
 pub type Cut =
   | travel(Percentage)
   | overstaffing(StaffingLimit)
   | vague(Vagueness)
-  | unsuccessful_claim(Percentage)
+  | unsuccessful_claims(Unsuccessful)
 
 pub Cut is Json { tag = :member("type") }
 
@@ -20,6 +21,9 @@ pub data StaffingLimit { limit: PositiveCount }
 // An entry is vague if it's marked so, or if its description has fewer words than `min_words`.
 pub data Vagueness { percent: CutPercent, min_words: PositiveCount? = none }
 
+pub data Unsuccessful { claims: ClaimCodes, percent: CutPercent }
+pub type ClaimCodes = List<Code> where 1 <= it.size <= 100
+
 // Returns how much this cut takes of the time that the entry still has.
 pub fn Cut.percent_of(self, work: Work, seat: Seat?) -> CutPercent {
   match self {
@@ -29,6 +33,10 @@ pub fn Cut.percent_of(self, work: Work, seat: Seat?) -> CutPercent {
       is_too_short = rule.min_words is some(least) and work.word_count < least
       if work.is_marked_vague or is_too_short { rule.percent } else { 0 }
     }
-    :unsuccessful_claim(rule) => if work.is_claim_unsuccessful { rule.percent } else { 0 }
+    :unsuccessful_claims(rule) => if rule.claims.any(code => code == work.legal_claim) {
+      rule.percent
+    } else {
+      0
+    }
   }
 }

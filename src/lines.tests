@@ -21,7 +21,7 @@ test "each cut takes its share of what the earlier ones left" {
 }
 
 test "cuts that add up to over 100% stop at zero" {
-  work = Work { ..plain_work(4), is_travel: true, is_claim_unsuccessful: true }
+  work = Work { ..plain_work(4), is_travel: true, legal_claim: "lost" }
   expect hours_cut(work, [travel(75), unsuccessful(100), travel(75)]) == [3, 1, 0]
 }
 
@@ -40,7 +40,7 @@ test "rounding loses no cent" {
 test "a senior attendee holds a seat even if an earlier cut took all their time" {
   entries = [
     at_meeting("A", :associate),
-    Work { ..at_meeting("B", :partner), is_claim_unsuccessful: true },
+    Work { ..at_meeting("B", :partner), legal_claim: "lost" },
     at_meeting("C", :counsel),
   ]
   expect hours_requested(entries, [unsuccessful(100), overstaffing(2)]) == [0, 0, 1]
@@ -89,7 +89,7 @@ fn work_of(drawn: Drawn) -> Work {
     word_count: drawn.words,
     is_travel: drawn.is_travel,
     is_marked_vague: drawn.is_vague,
-    is_claim_unsuccessful: drawn.is_lost,
+    legal_claim: if drawn.is_lost { "lost" } else { "won" },
   }
 }
 

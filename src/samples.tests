@@ -1,7 +1,7 @@
 // Work and cuts for the tests of the calculation.
 import time { Date }
 import ./amounts { CutPercent, EntryHours }
-import ./cuts { Cut, Percentage, PositiveCount, StaffingLimit, Vagueness }
+import ./cuts { Cut, Percentage, PositiveCount, StaffingLimit, Unsuccessful, Vagueness }
 import ./seniority { Position, Seniority }
 import ./work { Work }
 
@@ -22,7 +22,6 @@ pub fn plain_work(hours: EntryHours = 1) -> Work {
     word_count: 10,
     is_travel: false,
     is_marked_vague: false,
-    is_claim_unsuccessful: false,
   }
 }
 
@@ -37,7 +36,10 @@ pub fn at_meeting(person: Str, seniority: Seniority, since: Str = "2020-01-01") 
 
 pub fn travel(percent: CutPercent) -> Cut { :travel(Percentage { percent }) }
 pub fn overstaffing(limit: PositiveCount) -> Cut { :overstaffing(StaffingLimit { limit }) }
-pub fn unsuccessful(percent: CutPercent) -> Cut { :unsuccessful_claim(Percentage { percent }) }
+
+pub fn unsuccessful(percent: CutPercent) -> Cut {
+  :unsuccessful_claims(Unsuccessful { claims: ["lost"], percent })
+}
 
 pub fn vague(percent: CutPercent, min_words: PositiveCount? = none) -> Cut {
   :vague(Vagueness { percent, min_words })

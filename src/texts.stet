@@ -3,3 +3,10 @@ import unicode
 
 pub type Name = Text
   where it.char_count() <= 200 and not unicode.trim(it).is_empty(), "must have 1 to 200 characters"
+
+const code_characters = ascii_set_where(c => c is 'a'..='z' | 'A'..='Z' | '0'..='9' | '-' | '_')
+
+// The firm's own identifier for a person, a phase, a claim or an entry. It's safe in a path.
+pub type Code = Text
+  where 1 <= it.size <= 40 and it.bytes.all(c => code_characters.has(c)),
+    "must be 1 to 40 letters, digits, hyphens or underscores"

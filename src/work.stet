@@ -16,5 +16,4 @@ pub data Work {
   word_count: Int,     // of the description
   is_travel: Bool,
   is_marked_vague: Bool,
-  is_claim_unsuccessful: Bool,
 }
