@@ -169,3 +169,33 @@ pub fn member_accounts(preparer: Preparer) -> sql.Rows<Account> {
 pub fn editable_memberships(supervisor: Supervisor) -> sql.Writable<Memberships> {
   Memberships.writable(supervisor.member.matter)
 }
+
+// ## A matter's records
+
+pub type People {}
+
+People is tables.OfTenant {
+  Tenant = Matter
+  name = "person"
+  tenant_column = "matter_id"
+}
+
+pub fn people(member: Member) -> sql.Rows<People> { People.readable(member.matter) }
+
+pub fn editable_people(preparer: Preparer) -> sql.Writable<People> {
+  People.writable(preparer.member.matter)
+}
+
+pub type Rates {}
+
+Rates is tables.OfTenant {
+  Tenant = Matter
+  name = "rate"
+  tenant_column = "matter_id"
+}
+
+pub fn rates(member: Member) -> sql.Rows<Rates> { Rates.readable(member.matter) }
+
+pub fn editable_rates(preparer: Preparer) -> sql.Writable<Rates> {
+  Rates.writable(preparer.member.matter)
+}

@@ -33,5 +33,22 @@ pub Migrations is db.Schema {
         create index membership_by_account on membership (account_id)
         """,
     ),
+    db.step(
+      "create_person_and_rate",
+      """
+        create table person (
+          matter_id bigint not null references matter,
+          code text not null,
+          name text not null,
+          positions jsonb not null,
+          primary key (matter_id, code));
+        create table rate (
+          matter_id bigint not null references matter,
+          year integer not null,
+          seniority text not null,
+          hourly numeric(8, 2) not null check (hourly between 0 and 100000),
+          primary key (matter_id, year, seniority))
+        """,
+    ),
   ]
 }

@@ -12,11 +12,13 @@ import server/http
 import ./access
 import ./accounts
 import ./database
+import ./people
 import ./matters
 
 fn add_routes(edit router: http.Router<Text>) {
   accounts.add_routes(edit router)
   matters.add_routes(edit router)
+  people.add_routes(edit router)
   router.health("/healthz", () => true)
 }
 

@@ -3,7 +3,7 @@ import json
 import keys { FakeKeys }
 import tasks
 import server/db { Schema }
-import server/scenarios { TestClient, anonymous, as_user }
+import server/scenarios { Reply, TestClient, anonymous, as_user }
 import server/test_db
 import ./access { Role }
 
@@ -117,5 +117,65 @@ test "a matter keeps a lawyer, even if two remove each other at once" {
     })
 
     expect statuses.sorted() == [204, 404]
+  })
+}
+
+// ## People and rates
+
+fn Team.put(self, path: Str, body: Str) -> Reply { @paralegal.put("{@path}/{path}", body) }
+
+// Ben is promoted in 2026.
+fn Team.add_people_and_rates(self) {
+  people = [
+    ("AP", `{"name":"Ana Park","positions":[{"seniority":"partner","since":"2015-01-01"}]}`),
+    (
+      "BA",
+      `{"name":"Ben Adler","positions":[{"seniority":"counsel","since":"2026-01-01"},{"seniority":"associate","since":"2020-09-01"}]}`,
+    ),
+    ("CL", `{"name":"Cy Lund","positions":[{"seniority":"paralegal","since":"2010-01-01"}]}`),
+  ]
+  for (code, details) in people { expect @put("people/{code}", details).status() == 204 }
+
+  rates = [
+    `{"year":2025,"seniority":"paralegal","hourly":150}`,
+    `{"year":2025,"seniority":"partner","hourly":600}`,
+    `{"year":2025,"seniority":"associate","hourly":333.35}`,
+    `{"year":2026,"seniority":"counsel","hourly":500}`,
+  ]
+  expect @put("rates", listed("rates", rates)).status() == 204
+}
+
+// Returns a JSON object with one field, which is a list.
+fn listed(name: Str, items: [Str]) -> Text { "\{\"{name}\":[{items.join(",")}]}" }
+
+test "a paralegal loads people and rates, and any member reads them" {
+  with_server(() => {
+    team = open_matter()
+    team.add_people_and_rates()
+    expect team.reviewer.get("{team.path}/people").json_at("people.1.positions.0")
+      == `{"seniority":"associate","since":"2020-09-01"}`
+    expect team.reviewer.get("{team.path}/rates").json_at("rates.0")
+      == `{"year":2025,"seniority":"partner","hourly":600.00}`
+
+    expect team.paralegal.delete("{team.path}/people/CL").status() == 204
+    expect team.lawyer.get("{team.path}/people").int_at("people.size") == 2
+  })
+}
+
+test "a seniority or a rate that's ambiguous or out of range is refused" {
+  with_server(() => {
+    team = open_matter()
+    team.add_people_and_rates()
+    position = `{"seniority":"partner","since":"2015-01-01"}`
+    for positions in ["", "{position},{position}"] {
+      expect team.put("people/DD", `{"name":"Di","positions":[` + positions + "]}").status() == 400
+    }
+
+    rate = `{"year":2025,"seniority":"partner","hourly":600}`
+    for bad in ["{rate},{rate}", rate.replace("600", "-1"), rate.replace("600", "600.001")] {
+      expect team.put("rates", listed("rates", [bad])).status() == 400
+    }
+
+    expect team.lawyer.get("{team.path}/rates").int_at("rates.size") == 4
   })
 }
