@@ -199,3 +199,31 @@ pub fn rates(member: Member) -> sql.Rows<Rates> { Rates.readable(member.matter) 
 pub fn editable_rates(preparer: Preparer) -> sql.Writable<Rates> {
   Rates.writable(preparer.member.matter)
 }
+
+pub type Phases {}
+
+Phases is tables.OfTenant {
+  Tenant = Matter
+  name = "phase"
+  tenant_column = "matter_id"
+}
+
+pub fn phases(member: Member) -> sql.Rows<Phases> { Phases.readable(member.matter) }
+
+pub fn editable_phases(preparer: Preparer) -> sql.Writable<Phases> {
+  Phases.writable(preparer.member.matter)
+}
+
+pub type Claims {}
+
+Claims is tables.OfTenant {
+  Tenant = Matter
+  name = "legal_claim"
+  tenant_column = "matter_id"
+}
+
+pub fn claims(member: Member) -> sql.Rows<Claims> { Claims.readable(member.matter) }
+
+pub fn editable_claims(preparer: Preparer) -> sql.Writable<Claims> {
+  Claims.writable(preparer.member.matter)
+}

@@ -50,5 +50,20 @@ pub Migrations is db.Schema {
           primary key (matter_id, year, seniority))
         """,
     ),
+    db.step(
+      "create_phase_and_legal_claim",
+      """
+        create table phase (
+          matter_id bigint not null references matter,
+          code text not null,
+          name text not null,
+          primary key (matter_id, code));
+        create table legal_claim (
+          matter_id bigint not null references matter,
+          code text not null,
+          name text not null,
+          primary key (matter_id, code))
+        """,
+    ),
   ]
 }

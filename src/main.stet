@@ -12,6 +12,7 @@ import server/http
 import ./access
 import ./accounts
 import ./database
+import ./tags
 import ./people
 import ./matters
 
@@ -19,6 +20,7 @@ fn add_routes(edit router: http.Router<Text>) {
   accounts.add_routes(edit router)
   matters.add_routes(edit router)
   people.add_routes(edit router)
+  tags.add_routes(edit router)
   router.health("/healthz", () => true)
 }
 

@@ -179,3 +179,36 @@ test "a seniority or a rate that's ambiguous or out of range is refused" {
     expect team.lawyer.get("{team.path}/rates").int_at("rates.size") == 4
   })
 }
+
+// ## Phases and claims
+
+// Returns a matter that's ready for entries.
+fn prepared_matter(name: Str = "Doe") -> Team {
+  team = open_matter(name)
+  team.add_people_and_rates()
+  tags = [
+    ("phases/L300", "Discovery"),
+    ("phases/L400", "Trial"),
+    ("claims/force", "Excessive force"),
+    ("claims/monell", "Municipal liability"),
+  ]
+  for (path, title) in tags {
+    expect team.put(path, json.object().put("name", title).finish()).status() == 204
+  }
+
+  team
+}
+
+test "phases and claims are declared, renamed and deleted by their codes" {
+  with_server(() => {
+    team = prepared_matter()
+    expect team.put("phases/L300", `{"name":"Fact discovery"}`).status() == 204
+    expect team.put("phases/L500", `{"name":" "}`).status() == 400
+    expect team.paralegal.delete("{team.path}/phases/L400").status() == 204
+    expect team.paralegal.delete("{team.path}/claims/monell").status() == 204
+    expect team.reviewer.get("{team.path}/phases").json_at("phases")
+      == `[{"code":"L300","name":"Fact discovery"}]`
+    expect team.reviewer.get("{team.path}/claims").json_at("claims")
+      == `[{"code":"force","name":"Excessive force"}]`
+  })
+}

@@ -4,6 +4,8 @@ import error
 pub table Quota | most: Int {
   people        | 500
   rates         | 800
+  phases        | 100
+  claims        | 100
 }
 
 // `count` is how many the matter would have after the change.
