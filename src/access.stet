@@ -227,3 +227,15 @@ pub fn claims(member: Member) -> sql.Rows<Claims> { Claims.readable(member.matte
 pub fn editable_claims(preparer: Preparer) -> sql.Writable<Claims> {
   Claims.writable(preparer.member.matter)
 }
+
+pub type Entries {}
+
+Entries is tables.OfTenant {
+  Tenant = Matter
+  name = "entry"
+  tenant_column = "matter_id"
+}
+
+pub fn editable_entries(preparer: Preparer) -> sql.Writable<Entries> {
+  Entries.writable(preparer.member.matter)
+}

@@ -65,5 +65,30 @@ pub Migrations is db.Schema {
           primary key (matter_id, code))
         """,
     ),
+    db.step(
+      "create_entry",
+      """
+        create table entry (
+          matter_id bigint not null references matter,
+          reference text not null,
+          date date not null,
+          person text not null,
+          phase text not null,
+          legal_claim text not null,
+          hours numeric(4, 2) not null check (hours between 0.01 and 24),
+          description text not null,
+          word_count integer not null,
+          meeting text,
+          meeting_key text,
+          is_travel boolean not null,
+          is_vague boolean not null,
+          note text,
+          primary key (matter_id, reference),
+          foreign key (matter_id, person) references person,
+          foreign key (matter_id, phase) references phase,
+          foreign key (matter_id, legal_claim) references legal_claim);
+        create unique index entry_by_date on entry (matter_id, date, reference)
+        """,
+    ),
   ]
 }

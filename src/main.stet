@@ -12,6 +12,7 @@ import server/http
 import ./access
 import ./accounts
 import ./database
+import ./entries
 import ./tags
 import ./people
 import ./matters
@@ -21,6 +22,7 @@ fn add_routes(edit router: http.Router<Text>) {
   matters.add_routes(edit router)
   people.add_routes(edit router)
   tags.add_routes(edit router)
+  entries.add_routes(edit router)
   router.health("/healthz", () => true)
 }
 

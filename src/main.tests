@@ -212,3 +212,99 @@ test "phases and claims are declared, renamed and deleted by their codes" {
       == `[{"code":"force","name":"Excessive force"}]`
   })
 }
+
+// ## Entries
+
+const trip: Str = `{"reference":"T1","date":"2025-03-03","person":"AP","phase":"L300","claim":"force","hours":4,"description":"Drive to the county jail","travel":true,"note":"Client may recant"}`
+
+const other_entries: [Str] = [
+  `{"reference":"T2","date":"2025-03-04","person":"CL","phase":"L300","claim":"force","hours":1.5,"description":"Attend deposition strategy meeting","meeting":"depo  strategy "}`,
+  `{"reference":"T3","date":"2025-03-04","person":"BA","phase":"L300","claim":"force","hours":1.5,"description":"Attend deposition strategy meeting","meeting":"Depo strategy"}`,
+  `{"reference":"T4","date":"2025-03-04","person":"AP","phase":"L300","claim":"force","hours":1.5,"description":"Lead deposition strategy meeting","meeting":"Depo Strategy"}`,
+  `{"reference":"T5","date":"2026-02-02","person":"BA","phase":"L400","claim":"monell","hours":10,"description":"Trial prep"}`,
+]
+
+fn Team.load(self, entries: [Str]) -> Reply {
+  @paralegal.post("{@path}/entries", listed("entries", entries))
+}
+
+fn loaded_matter(name: Str = "Doe") -> Team {
+  team = prepared_matter(name)
+  expect team.load([trip]).status() == 201
+  expect team.load(other_entries).int_at("loaded") == 4
+  team
+}
+
+fn saved_entries() -> Int { test_db.rows("select reference from entry").size }
+
+test "one bad entry refuses its whole batch" {
+  with_server(() => {
+    team = prepared_matter()
+    slips = [
+      (`"AP"`, `"ZZ"`),
+      ("L300", "L999"),
+      ("force", "farce"),
+      (":4,", ":0,"),
+      (":4,", ":-4,"),
+      (":4,", ":24.01,"),
+      (":4,", ":0.125,"),
+      ("03-03", "02-30"),
+      ("2025", "0000"),
+      ("Drive to the county jail", " "),
+      ("Drive", `\u0000`),
+      ("travel", "travle"),
+    ]
+    for (good, bad) in slips {
+      expect team.load([other_entries[0], trip.replace(good, bad)]).status() == 400
+    }
+
+    expect team.load([trip.replace("L300", "L999")]).text_at("error")
+      == "T1: names a phase that this matter doesn't have"
+    expect team.load([trip, trip]).text_at("code") == "repeated_entry"
+    expect saved_entries() == 0
+  })
+}
+
+test "when two people load the same entries at once, they're saved once" {
+  with_server(() => {
+    team = prepared_matter()
+    (clients, body) = ([team.paralegal, team.lawyer], listed("entries", other_entries))
+    statuses = tasks.map_index(2, i => clients[i].post("{team.path}/entries", body).status())
+    expect statuses.sorted() == [201, 409]
+    expect saved_entries() == 4
+  })
+}
+
+test "whatever fails, a batch is saved whole or not at all, and its retry succeeds" {
+  set_time_limit(5m)
+  with_server(() => {
+    var team = prepared_matter()
+    team.paralegal = team.paralegal.with_header("idempotency-key", "march")
+    _ = simulate(() => team.load(other_entries))
+    expect saved_entries() is 0 | 4
+    expect team.load(other_entries).status() == 201
+    expect saved_entries() == 4
+  })
+}
+
+test "a correction is checked as a new entry is" {
+  with_server(() => {
+    team = loaded_matter()
+    path = "{team.path}/entries/T1"
+    expect team.paralegal.patch(path, `{"person":"ZZ"}`).status() == 400
+    expect team.paralegal.patch(path, `{"reference":"T2"}`).status() == 409
+    expect team.paralegal.patch(path, `{"hours":3}`).status() == 204
+    expect saved_entries() == 5
+    expect team.paralegal.delete(path).status() == 204
+    expect team.paralegal.patch(path, `{"hours":3}`).status() == 404
+  })
+}
+
+test "a person, a phase or a claim that has entries can't be deleted" {
+  with_server(() => {
+    team = loaded_matter()
+    for path in ["people/AP", "phases/L300", "claims/force"] {
+      expect team.paralegal.delete("{team.path}/{path}").status() == 409
+    }
+  })
+}

@@ -6,6 +6,7 @@ pub table Quota | most: Int {
   rates         | 800
   phases        | 100
   claims        | 100
+  entries       | 100_000
 }
 
 // `count` is how many the matter would have after the change.

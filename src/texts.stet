@@ -10,3 +10,10 @@ const code_characters = ascii_set_where(c => c is 'a'..='z' | 'A'..='Z' | '0'..=
 pub type Code = Text
   where 1 <= it.size <= 40 and it.bytes.all(c => code_characters.has(c)),
     "must be 1 to 40 letters, digits, hyphens or underscores"
+
+pub type Description = Text
+  where it.char_count() <= 4000 and not unicode.trim(it).is_empty(),
+    "must have 1 to 4000 characters"
+
+// A note is confidential to the firm.
+pub type Note = Text where it.char_count() <= 2000, "must have at most 2000 characters"

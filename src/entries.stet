@@ -1,0 +1,124 @@
+// Time entries, as they were recorded. A cut never changes one.
+import error
+import json { Json }
+import sql { Row }
+import time { Date }
+import unicode
+import server/db { Tx }
+import server/http { Created }
+import server/row
+import server/verbs { Verbs }
+import ./access { Preparer }
+import ./amounts { Hours }
+import ./quotas
+import ./texts { Code, Description, Name, Note }
+
+pub fn add_routes(edit router: http.Router<Text>) {
+  router.with(http.Options { max_body: 10 << 20, cpu: 10s }, batches => {
+    batches.change("POST /matters/:matter/entries", load_json)
+  })
+
+  router.change("PATCH /matters/:matter/entries/:reference", correct_entry)
+  router.change("DELETE /matters/:matter/entries/:reference", delete_entry)
+}
+
+pub type RecordedHours = Hours where 0.01 <= it <= 24
+
+pub data Entry {
+  reference: Code,  // the billing system's id, which stops an entry from being loaded twice
+  date: Date,
+  person: Code,
+  phase: Code,
+  legal_claim: Code,
+  hours: RecordedHours,
+  description: Description,
+  meeting: Name? = none,
+  is_travel: Bool = false,
+  is_vague: Bool = false,
+  note: Note? = none,
+}
+
+pub Entry is Json {
+  legal_claim as "claim"
+  is_travel as "travel"
+  is_vague as "vague"
+}
+
+pub Entry is Row
+
+// What the cuts need to know about an entry's text is saved beside it, so that the tables can be
+// made without reading that text.
+data StoredEntry is Row { entry: Entry, meeting_key: Text?, word_count: Int }
+
+fn stored(take entry: Entry) -> StoredEntry {
+  meeting_key = entry.meeting.map(name => unicode.words(unicode.name_key(name)).join(" "))
+  word_count = unicode.words(entry.description).size
+  StoredEntry { entry, meeting_key, word_count }
+}
+
+data Batch is Json { entries: List<Entry> }
+data Loaded is Json { loaded: Int }
+
+fn load_json(preparer: Preparer, edit tx: Tx, batch: Batch) -> Created<Loaded> {
+  Created(load(preparer, edit tx, batch.entries))
+}
+
+// Saves all the entries, or none.
+fn load(preparer: Preparer, edit tx: Tx, entries: [Entry]) -> Loaded {
+  rows = access.editable_entries(preparer)
+  refuse_repeats(preparer, edit tx, entries)
+  refuse_unknown_codes(preparer, edit tx, entries)
+  quotas.enforce(:entries, row.required(tx.one<Int>("select count(*) from {rows}")) + entries.size)
+  Loaded { loaded: tx.insert_all(rows, entries.map(entry => stored(entry))) }
+}
+
+// The table's keys refuse the same things as these two functions, but can't say which entry it was.
+fn refuse_repeats(preparer: Preparer, edit tx: Tx, entries: [Entry]) {
+  references: List<Text> = entries.map(entry => entry.reference)
+  var seen = Set.of(
+    tx.all<Text>(
+      "select reference from {access.editable_entries(preparer)} where reference = any({references})"
+    )
+  )
+  for entry in entries {
+    if not seen.add(entry.reference) {
+      fail about(entry.reference, error.conflict("would be loaded twice", code: "repeated_entry"))
+    }
+  }
+}
+
+fn refuse_unknown_codes(preparer: Preparer, edit tx: Tx, entries: [Entry]) {
+  people = Set.of(tx.all<Text>("select code from {access.editable_people(preparer)}"))
+  phases = Set.of(tx.all<Text>("select code from {access.editable_phases(preparer)}"))
+  claims = Set.of(tx.all<Text>("select code from {access.editable_claims(preparer)}"))
+  for entry in entries {
+    if not people.has(entry.person) { fail unknown(entry, "person") }
+    if not phases.has(entry.phase) { fail unknown(entry, "phase") }
+    if not claims.has(entry.legal_claim) { fail unknown(entry, "claim") }
+  }
+}
+
+fn unknown(entry: Entry, kind: Literal) -> error.Error {
+  about(
+    entry.reference,
+    error.bad_request("names a {kind} that this matter doesn't have", code: "unknown_code"),
+  )
+}
+
+// Adds the entry's reference to the message that the caller gets.
+pub fn about(reference: Str, take failure: error.Error) -> error.Error {
+  error.with_field(failure, reference)
+}
+
+fn correct_entry(preparer: Preparer, edit tx: Tx, reference: Code, patch: http.Patch<Entry>) {
+  rows = access.editable_entries(preparer)
+  before = error.found(tx.one<Entry>("select * from {rows} where reference = {reference}"))
+
+  // Loading it afresh gives a correction the same checks as a new entry.
+  delete_entry(preparer, edit tx, reference)
+  _ = load(preparer, edit tx, [patch.applied_to(before)])
+}
+
+fn delete_entry(preparer: Preparer, edit tx: Tx, reference: Code) {
+  tx.must_change("delete from {access.editable_entries(preparer)} where reference = {reference}")
+}
