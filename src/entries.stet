@@ -1,4 +1,5 @@
 // Time entries, as they were recorded. A cut never changes one.
+import csv
 import error
 import json { Json }
 import sql { Row }
@@ -16,6 +17,7 @@ import ./texts { Code, Description, Name, Note }
 pub fn add_routes(edit router: http.Router<Text>) {
   router.with(http.Options { max_body: 10 << 20, cpu: 10s }, batches => {
     batches.change("POST /matters/:matter/entries", load_json)
+    batches.change("POST /matters/:matter/entries.csv", load_csv)
   })
 
   router.change("PATCH /matters/:matter/entries/:reference", correct_entry)
@@ -61,6 +63,52 @@ data Loaded is Json { loaded: Int }
 
 fn load_json(preparer: Preparer, edit tx: Tx, batch: Batch) -> Created<Loaded> {
   Created(load(preparer, edit tx, batch.entries))
+}
+
+// An Entry as a spreadsheet has it, where a blank flag means no.
+data CsvEntry {
+  reference: Code,
+  date: Date,
+  person: Code,
+  phase: Code,
+  legal_claim: Code,
+  hours: RecordedHours,
+  description: Description,
+  meeting: Name?,
+  travel: Bool?,
+  vague: Bool?,
+  note: Note?,
+}
+
+CsvEntry is csv.Csv { legal_claim as "claim" }
+
+fn CsvEntry.entry(self) -> Entry {
+  Entry {
+    reference: @reference,
+    date: @date,
+    person: @person,
+    phase: @phase,
+    legal_claim: @legal_claim,
+    hours: @hours,
+    description: @description,
+    meeting: @meeting,
+    is_travel: @travel else false,
+    is_vague: @vague else false,
+    note: @note,
+  }
+}
+
+// Every column has to be there, or a misspelled heading would let all the travel escape its cut.
+fn load_csv(preparer: Preparer, edit tx: Tx, body: http.Body) -> Created<Loaded> {
+  text = body.bytes.utf8() else fail error.bad_request("the file has to be in UTF-8")
+  rows = csv.decode<CsvEntry>(text, ',', csv.RecordOptions { trim_cells: true }) catch failure {
+    match failure {
+      csv.ParseError(malformed) => fail malformed.error()
+      csv.RecordError(unfit) => fail unfit.error()
+    }
+  }
+
+  Created(load(preparer, edit tx, rows.map(cells => cells.entry())))
 }
 
 // Saves all the entries, or none.

@@ -265,6 +265,23 @@ test "one bad entry refuses its whole batch" {
   })
 }
 
+test "entries load from CSV, and a bad cell or a missing column refuses the file" {
+  with_server(() => {
+    team = prepared_matter()
+    path = "{team.path}/entries.csv"
+    file = """
+      reference,date,person,phase,claim,hours,description,meeting,travel,vague,note
+      T1,2025-03-03,AP,L300,force,4,"Drive to the jail, and back",,yes,,Client may recant
+      T2,2025-03-04,BA,L300,force,1.5,Attend meeting,Strategy,,no,
+      """
+    expect team.paralegal.post(path, file.replace("1.5", "25"), :text).text_at("error")
+      == "hours: must be 0.01 to 24, on line 3"
+    expect team.paralegal.post(path, file.replace("travel", "trip"), :text).status() == 400
+    expect team.paralegal.post(path, file, :text).int_at("loaded") == 2
+    expect test_db.rows("select reference from entry where is_travel and not is_vague").size == 1
+  })
+}
+
 test "when two people load the same entries at once, they're saved once" {
   with_server(() => {
     team = prepared_matter()
