@@ -11,6 +11,7 @@ import server/http { SignedIn, Staff }
 import server/owned
 import server/tables { Admits }
 import server/verbs
+import ./chosen_cuts { StoredCut }
 
 // ## Callers
 
@@ -99,7 +100,7 @@ pub Preparer is verbs.Caller<Text> {
 }
 
 // A lawyer on the matter, who decides what's cut and who may see it.
-pub check Supervisor { member: Member, pub account_id: Text }
+pub check Supervisor { pub member: Member, pub account_id: Text }
 
 pub Supervisor is verbs.Caller<Text> {
   checks = ["member"]
@@ -238,4 +239,31 @@ Entries is tables.OfTenant {
 
 pub fn editable_entries(preparer: Preparer) -> sql.Writable<Entries> {
   Entries.writable(preparer.member.matter)
+}
+
+// Notes are left out here, as they're read, so a reviewer's request never has one to leak.
+fn Member.sees_notes(self) -> Bool {
+  match @role {
+    :reviewer => false
+    :paralegal | :lawyer => true
+  }
+}
+
+pub type Cuts {}
+
+Cuts is tables.OfTenant {
+  Tenant = Matter
+  name = "cut"
+  tenant_column = "matter_id"
+}
+
+pub fn editable_cuts(supervisor: Supervisor) -> sql.Writable<Cuts> {
+  Cuts.writable(supervisor.member.matter)
+}
+
+pub fn cuts(member: Member) -> sql.Rows<StoredCut> {
+  """
+    select step, rule, case when {member.sees_notes()} then note end as note
+    from {Cuts.readable(member.matter)}
+    """
 }

@@ -11,7 +11,10 @@ pub type Cut =
   | vague(Vagueness)
   | unsuccessful_claims(Unsuccessful)
 
-pub Cut is Json { tag = :member("type") }
+pub Cut is Json {
+  tag = :member("type")
+  is_saved = true
+}
 
 pub type PositiveCount = Int where it >= 1
 

@@ -90,5 +90,16 @@ pub Migrations is db.Schema {
         create unique index entry_by_date on entry (matter_id, date, reference)
         """,
     ),
+    db.step(
+      "create_cut",
+      """
+        create table cut (
+          matter_id bigint not null references matter,
+          step integer not null,
+          rule jsonb not null,
+          note text,
+          primary key (matter_id, step))
+        """,
+    ),
   ]
 }

@@ -325,3 +325,62 @@ test "a person, a phase or a claim that has entries can't be deleted" {
     }
   })
 }
+
+// ## Cuts
+
+const usual_cuts: [Str] = [
+  `{"type":"travel","percent":50}`,
+  `{"type":"overstaffing","limit":2}`,
+  `{"type":"vague","percent":20,"min_words":3,"note":"The judge cut us for this before"}`,
+  `{"type":"unsuccessful_claims","claims":["monell"],"percent":75}`,
+]
+
+fn Team.choose_cuts(self, chosen: [Str]) -> Reply {
+  @lawyer.put("{@path}/cuts", listed("cuts", chosen))
+}
+
+fn finished_matter(name: Str = "Doe") -> Team {
+  team = loaded_matter(name)
+  expect team.choose_cuts(usual_cuts).status() == 204
+  team
+}
+
+test "only a lawyer chooses the cuts, and only the firm sees their notes" {
+  with_server(() => {
+    team = finished_matter()
+    expect team.put("cuts", `{"cuts":[]}`).status() == 403
+    expect team.paralegal.get("{team.path}/cuts").text_at("cuts.2.note")
+      == "The judge cut us for this before"
+    expect team.reviewer.get("{team.path}/cuts").json_at("cuts.2")
+      == `{"type":"vague","percent":20.00,"min_words":3}`
+  })
+}
+
+test "a bad cut leaves the chosen ones as they were" {
+  with_server(() => {
+    team = finished_matter()
+    bad_cuts = [
+      `{"type":"travel","percent":100.01}`,
+      `{"type":"travel","percent":-1}`,
+      `{"type":"overstaffing","limit":0}`,
+      `{"type":"vague","percent":20,"min_word":3}`,
+      `{"type":"unsuccessful_claims","claims":["monel"],"percent":100}`,
+    ]
+    for bad in bad_cuts {
+      expect team.choose_cuts([usual_cuts[0], bad]).status() == 400
+    }
+
+    expect team.choose_cuts(List.filled(21, usual_cuts[0])).text_at("code") == "over_quota"
+    expect team.lawyer.get("{team.path}/cuts").int_at("cuts.size") == 4
+  })
+}
+
+test "when two lists of cuts are saved at once, one of them is kept whole" {
+  with_server(() => {
+    team = prepared_matter()
+    statuses = tasks.map_index(2, i => team.choose_cuts(usual_cuts[i * 2..]).status())
+    expect statuses == [204, 204]
+    saved = team.lawyer.get("{team.path}/cuts")
+    expect (saved.int_at("cuts.size"), saved.text_at("cuts.0.type")) is (4, "travel") | (2, "vague")
+  })
+}

@@ -7,6 +7,7 @@ pub table Quota | most: Int {
   phases        | 100
   claims        | 100
   entries       | 100_000
+  cuts          | 20
 }
 
 // `count` is how many the matter would have after the change.

@@ -1,0 +1,53 @@
+// The cuts that a matter's lawyers have chosen, in the order that they apply.
+import error
+import format
+import json { Json }
+import sql { Row }
+import server/db { Tx }
+import server/http
+import server/verbs { Verbs }
+import ./access { Member, Supervisor }
+import ./cuts { Cut }
+import ./quotas
+import ./tags
+import ./texts { Note }
+
+pub fn add_routes(edit router: http.Router<Text>) {
+  router.query("GET /matters/:matter/cuts", list_cuts)
+  router.change("PUT /matters/:matter/cuts", replace_cuts)
+}
+
+pub data ChosenCut is Json { cut: format.Flat<Cut>, note: Note? = none }
+pub data ChosenCuts is Json { cuts: List<ChosenCut> }
+pub data StoredCut is Row { step: Int, rule: json.AsText<Cut>, note: Note? }
+
+pub fn list_cuts(member: Member, edit tx: Tx) -> ChosenCuts {
+  stored = tx.all<StoredCut>("select * from {access.cuts(member)} order by step")
+  ChosenCuts {
+    cuts: stored.map(row => ChosenCut { cut: format.Flat(row.rule.value), note: row.note }),
+  }
+}
+
+fn replace_cuts(supervisor: Supervisor, edit tx: Tx, new: ChosenCuts) {
+  quotas.enforce(:cuts, new.cuts.size)
+  declared = Set.of(tags.list_claims(supervisor.member, edit tx).claims.map(tag => tag.code))
+  for at, chosen in new.cuts {
+    if chosen.cut.value is :unsuccessful_claims(rule)
+        and not rule.claims.all(code => declared.has(code)) {
+      fail error.bad_request(
+        "cut {at + 1} names a claim that this matter doesn't have",
+        code: "unknown_code",
+      )
+    }
+  }
+
+  rows = access.editable_cuts(supervisor)
+  tx.execute("delete from {rows}")
+  for at, chosen in new.cuts {
+    tx.insert(rows, StoredCut {
+      step: at + 1,
+      rule: json.AsText(chosen.cut.value),
+      note: chosen.note,
+    })
+  }
+}
