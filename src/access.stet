@@ -12,6 +12,7 @@ import server/owned
 import server/tables { Admits }
 import server/verbs
 import ./chosen_cuts { StoredCut }
+import ./pricing { EntryFacts }
 
 // ## Callers
 
@@ -239,6 +240,14 @@ Entries is tables.OfTenant {
 
 pub fn editable_entries(preparer: Preparer) -> sql.Writable<Entries> {
   Entries.writable(preparer.member.matter)
+}
+
+pub fn entry_facts(member: Member) -> sql.Rows<EntryFacts> {
+  """
+    select reference, date, person, phase, legal_claim, hours, meeting_key, word_count, is_travel,
+      is_vague
+    from {Entries.readable(member.matter)}
+    """
 }
 
 // Notes are left out here, as they're read, so a reviewer's request never has one to leak.

@@ -12,6 +12,7 @@ import server/http
 import ./access
 import ./accounts
 import ./database
+import ./report
 import ./chosen_cuts
 import ./entries
 import ./tags
@@ -25,6 +26,7 @@ fn add_routes(edit router: http.Router<Text>) {
   tags.add_routes(edit router)
   entries.add_routes(edit router)
   chosen_cuts.add_routes(edit router)
+  report.add_routes(edit router)
   router.health("/healthz", () => true)
 }
 

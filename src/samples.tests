@@ -10,7 +10,6 @@ pub fn date(text: Str) -> Date { Date.read(text) else panic("a test's date is va
 // Work that no cut applies to.
 pub fn plain_work(hours: EntryHours = 1) -> Work {
   Work {
-    reference: "T1",
     date: date("2025-03-03"),
     person: "AB",
     position: Position { seniority: :associate, since: date("2020-01-01") },

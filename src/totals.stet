@@ -21,7 +21,7 @@ spec fn Totals.is_balanced(self) -> Bool {
 }
 
 // The six numbers in a Totals, so that one claim can speak of them all.
-type Figure =
+pub type Figure =
   | hours_worked
   | amount_worked
   | hours_cut
@@ -40,9 +40,9 @@ spec fn Figure.of(self, worked: Time, cut: Time, requested: Time) -> Int {
   }
 }
 
-spec fn Figure.of_line(self, line: Line) -> Int { @of(line.worked, line.cut, line.requested) }
+pub spec fn Figure.of_line(self, line: Line) -> Int { @of(line.worked, line.cut, line.requested) }
 
-spec fn Figure.of_totals(self, totals: Totals) -> Int {
+pub spec fn Figure.of_totals(self, totals: Totals) -> Int {
   @of(totals.worked, totals.cut, totals.requested)
 }
 

@@ -4,7 +4,6 @@ import ./amounts { EntryHours, HourlyRate }
 import ./seniority { Position }
 
 pub data Work {
-  reference: Text,
   date: Date,
   person: Text,
   position: Position,  // the person's, on that date
