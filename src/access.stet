@@ -12,6 +12,7 @@ import server/owned
 import server/tables { Admits }
 import server/verbs
 import ./chosen_cuts { StoredCut }
+import ./entries { Entry }
 import ./pricing { EntryFacts }
 
 // ## Callers
@@ -258,6 +259,14 @@ fn Member.sees_notes(self) -> Bool {
   }
 }
 
+pub fn visible_entries(member: Member) -> sql.Rows<Entry> {
+  """
+    select reference, date, person, phase, legal_claim, hours, description, meeting, is_travel,
+      is_vague, case when {member.sees_notes()} then note end as note
+    from {Entries.readable(member.matter)}
+    """
+}
+
 pub type Cuts {}
 
 Cuts is tables.OfTenant {
@@ -270,7 +279,7 @@ pub fn editable_cuts(supervisor: Supervisor) -> sql.Writable<Cuts> {
   Cuts.writable(supervisor.member.matter)
 }
 
-pub fn cuts(member: Member) -> sql.Rows<StoredCut> {
+pub fn visible_cuts(member: Member) -> sql.Rows<StoredCut> {
   """
     select step, rule, case when {member.sees_notes()} then note end as note
     from {Cuts.readable(member.matter)}

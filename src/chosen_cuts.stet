@@ -22,7 +22,7 @@ pub data ChosenCuts is Json { cuts: List<ChosenCut> }
 pub data StoredCut is Row { step: Int, rule: json.AsText<Cut>, note: Note? }
 
 pub fn list_cuts(member: Member, edit tx: Tx) -> ChosenCuts {
-  stored = tx.all<StoredCut>("select * from {access.cuts(member)} order by step")
+  stored = tx.all<StoredCut>("select * from {access.visible_cuts(member)} order by step")
   ChosenCuts {
     cuts: stored.map(row => ChosenCut { cut: format.Flat(row.rule.value), note: row.note }),
   }

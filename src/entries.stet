@@ -5,11 +5,12 @@ import json { Json }
 import sql { Row }
 import time { Date }
 import unicode
-import server/db { Tx }
+import server/db { Page, Tx }
 import server/http { Created }
+import server/owned
 import server/row
 import server/verbs { Verbs }
-import ./access { Preparer }
+import ./access { Member, Preparer }
 import ./amounts { Hours }
 import ./quotas
 import ./texts { Code, Description, Name, Note }
@@ -20,6 +21,8 @@ pub fn add_routes(edit router: http.Router<Text>) {
     batches.change("POST /matters/:matter/entries.csv", load_csv)
   })
 
+  router.query("GET /matters/:matter/entries", list_entries)
+  router.query("GET /matters/:matter/entries/:reference", show_entry)
   router.change("PATCH /matters/:matter/entries/:reference", correct_entry)
   router.change("DELETE /matters/:matter/entries/:reference", delete_entry)
 }
@@ -47,6 +50,15 @@ pub Entry is Json {
 }
 
 pub Entry is Row
+
+pub fn list_entries(member: Member, edit tx: Tx, paging: owned.Wanted<500>) -> Page<Entry> {
+  tx.page<Entry>(access.visible_entries(member), "date, reference", paging.page())
+}
+
+fn show_entry(member: Member, edit tx: Tx, reference: Code) -> Entry {
+  rows = access.visible_entries(member)
+  error.found(tx.one<Entry>("select * from {rows} where reference = {reference}"))
+}
 
 // What the cuts need to know about an entry's text is saved beside it, so that the tables can be
 // made without reading that text.

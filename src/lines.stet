@@ -65,7 +65,7 @@ spec fn is_share(taken: Int, left: Int, percent: Int) -> Bool {
   -5000 < taken * 10_000 - left * percent <= 5000
 }
 
-// If any entry is for a meeting, pass all the entries of its date, since they decide who is kept.
+// Pass all of a meeting's entries or none of them, since together they decide who is kept.
 pub fn lines_for(entries: [Work], cuts: [Cut]) -> List<Line> {
   // Each entry is billed once.
   claim result.size == entries.size

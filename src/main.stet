@@ -12,6 +12,7 @@ import server/http
 import ./access
 import ./accounts
 import ./database
+import ./itemized
 import ./report
 import ./chosen_cuts
 import ./entries
@@ -27,6 +28,7 @@ fn add_routes(edit router: http.Router<Text>) {
   entries.add_routes(edit router)
   chosen_cuts.add_routes(edit router)
   report.add_routes(edit router)
+  itemized.add_routes(edit router)
   router.health("/healthz", () => true)
 }
 

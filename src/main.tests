@@ -452,3 +452,56 @@ test "a matter with no entries has empty tables" {
     expect tables.int_at("by_person.size") == 0 and tables.text_at("total.worked.amount") == "0.00"
   })
 }
+
+// ## Lines
+
+test "every reduction is explained" {
+  with_server(() => {
+    team = finished_matter()
+    expect team.lawyer.patch("{team.path}/entries/T1", `{"vague":true}`).status() == 204
+    page = team.reviewer.get("{team.path}/lines")
+    expect List.filled_by(5, at => column(page, "items.{at}.reductions", "explanation")) == [
+      ["Travel: 50% of 4.00 hours is cut.", "Marked as vague: 20% of 2.00 hours is cut."],
+      [
+        "Overstaffed meeting (number 3 in seniority of 3 attendees, with a limit of 2): 100% of 1.50 hours is cut.",
+      ],
+      [],
+      [],
+      [
+        "Vague (described in only 2 words): 20% of 10.00 hours is cut.",
+        "Work on an unsuccessful claim (monell): 75% of 8.00 hours is cut.",
+      ],
+    ]
+    expect column(page, "items.4.reductions", "step") == ["3", "4"]
+    expect column(page, "items", "requested.amount")
+      == ["960.00", "0.00", "500.03", "900.00", "1000.00"]
+  })
+}
+
+test "an entry's line is the same when a page splits its meeting" {
+  with_server(() => {
+    team = finished_matter()
+    whole = team.reviewer.get("{team.path}/lines")
+    var after = ""
+    for at in 0..5 {
+      page = team.reviewer.get("{team.path}/lines?limit=1&after={after}")
+      expect page.json_at("items.0") == whole.json_at("items.{at}")
+      if at < 4 { after = page.text_at("next") }
+    }
+  })
+}
+
+test "the firm sees its notes wherever a reviewer doesn't" {
+  with_server(() => {
+    team = finished_matter()
+    for path in ["entries", "entries/T1", "lines", "cuts", "tables"] {
+      for insider in [team.lawyer, team.paralegal] {
+        expect insider.get("{team.path}/{path}").body.contains(`"note"`)
+      }
+
+      reply = team.reviewer.get("{team.path}/{path}")
+      expect reply.status() == 200
+      expect not ["note", "recant", "judge"].any(word => reply.contains(word))
+    }
+  })
+}

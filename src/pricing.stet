@@ -3,6 +3,7 @@ import error
 import sql { Row }
 import time { Date }
 import server/db { Tx }
+import server/http
 import ./access { Member }
 import ./amounts { HourlyRate }
 import ./chosen_cuts { ChosenCut }
@@ -11,6 +12,9 @@ import ./lines { Line }
 import ./people { Person }
 import ./seniority { Seniority }
 import ./work { Work }
+
+// Enough for a request to price the largest matter that the quotas allow.
+pub const request_limits = http.Options { cpu: 10s, memory: 1 << 30 }
 
 // An entry without its description or its note.
 pub data EntryFacts is Row {

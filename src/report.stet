@@ -14,7 +14,7 @@ import ./totals { Figure, Grouping, Totals }
 import ./wording
 
 pub fn add_routes(edit router: http.Router<Text>) {
-  router.with(http.Options { cpu: 10s, memory: 1 << 30 }, large => {
+  router.with(pricing.request_limits, large => {
     large.read("GET /matters/:matter/tables", report_for)
   })
 }

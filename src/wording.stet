@@ -1,6 +1,7 @@
 // The sentences that explain the cuts to a court or a reviewer.
-import ./amounts { Percent }
+import ./amounts { Hours, Percent }
 import ./cuts { Cut }
+import ./lines { Line }
 
 fn percentage(percent: Percent) -> Text { "{percent.text().without_trailing_zeros()}%" }
 fn word_count(count: Int) -> Text { count.with_noun("word", "words") }
@@ -22,5 +23,24 @@ pub fn rule(cut: Cut) -> Text {
       codes = lost.claims.join(", ")
       "Work on unsuccessful claims ({codes}) is cut by {percentage(lost.percent)}."
     }
+  }
+}
+
+// Says why a cut reduced this line, which had `left` hours after the earlier cuts.
+pub fn reduction(cut: Cut, line: Line, left: Hours) -> Text {
+  "{reason(cut, line)}: {percentage(cut.percent_of(line.work, line.seat))} of {left} hours is cut."
+}
+
+fn reason(cut: Cut, line: Line) -> Text {
+  match cut {
+    :travel(_) => "Travel"
+    :overstaffing(staffing) => {
+      seat = line.seat else panic("only a meeting is cut for overstaffing")
+      rank = "number {seat.outranked_by + 1} in seniority of {seat.attendees} attendees"
+      "Overstaffed meeting ({rank}, with a limit of {staffing.limit})"
+    }
+    :vague(_) if line.work.is_marked_vague => "Marked as vague"
+    :vague(_) => "Vague (described in only {word_count(line.work.word_count)})"
+    :unsuccessful_claims(_) => "Work on an unsuccessful claim ({line.work.legal_claim})"
   }
 }
