@@ -12,6 +12,7 @@ import server/http
 import ./access
 import ./accounts
 import ./database
+import ./exhibits
 import ./itemized
 import ./report
 import ./chosen_cuts
@@ -29,6 +30,7 @@ fn add_routes(edit router: http.Router<Text>) {
   chosen_cuts.add_routes(edit router)
   report.add_routes(edit router)
   itemized.add_routes(edit router)
+  exhibits.add_routes(edit router)
   router.health("/healthz", () => true)
 }
 

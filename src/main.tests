@@ -453,6 +453,42 @@ test "a matter with no entries has empty tables" {
   })
 }
 
+fn Team.exhibit(self, name: Str) -> List<Text> {
+  reply = @lawyer.get("{@path}/tables/{name}/csv")
+  reply.body.trim_prefix("\u{feff}").lines().map(line => copy line)
+}
+
+test "each table downloads as CSV, with the same total and without notes" {
+  with_server(() => {
+    team = finished_matter()
+    expect team.exhibit("by_rate") == [
+      "Person,Year,Seniority,Rate,Hours worked,Hours cut,Hours requested,Amount worked,Amount cut,Amount requested",
+      "Ana Park,2025,partner,600.00,5.50,2.00,3.50,3300.00,1200.00,2100.00",
+      "Ben Adler,2025,associate,333.35,1.50,0.00,1.50,500.03,0.00,500.03",
+      "Ben Adler,2026,counsel,500.00,10.00,8.00,2.00,5000.00,4000.00,1000.00",
+      "Cy Lund,2025,paralegal,150.00,1.50,1.50,0.00,225.00,225.00,0.00",
+      "Total,,,,18.50,11.50,7.00,9025.03,5425.00,3600.03",
+    ]
+
+    first_rows = [
+      ("by_person", "Ana Park,5.50"),
+      ("by_phase", "Discovery,8.50"),
+      ("by_person_and_phase", "Ana Park,Discovery,5.50"),
+      ("by_claim", "Excessive force,8.50"),
+    ]
+    for (name, first_row) in first_rows {
+      rows = team.exhibit(name)
+      expect rows[1].starts_with(first_row)
+        and rows.all(row => row.count(",") == rows[0].count(","))
+      expect rows[rows.size - 1].ends_with(",18.50,11.50,7.00,9025.03,5425.00,3600.03")
+    }
+
+    by_cut = team.exhibit("by_cut")
+    expect by_cut[1] == "1,Travel time is cut by 50%.,2.00,1200.00"
+    expect by_cut[5] == "Total,,11.50,5425.00" and not by_cut.any(row => row.contains("judge"))
+  })
+}
+
 // ## Lines
 
 test "every reduction is explained" {

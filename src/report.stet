@@ -45,7 +45,7 @@ pub data CutRow is Json { step: Int, rule: Text, cut: Time, note: Text? }
 
 data Records { terms: Terms, phases: List<Tag>, claims: List<Tag>, entries: List<EntryFacts> }
 
-fn report_for(member: Member, request: http.Request) -> Report {
+pub fn report_for(member: Member, request: http.Request) -> Report {
   records = db.snapshot(tx => Records {
     terms: pricing.read_terms(member, edit tx),
     phases: tags.list_phases(member, edit tx).phases,
