@@ -2,9 +2,12 @@
 import json
 import keys { FakeKeys }
 import tasks
+import server/access_test { Customer }
 import server/db { Schema }
+import server/request_search
 import server/scenarios { Reply, TestClient, anonymous, as_user }
 import server/test_db
+import server/two_worlds
 import ./access { Role }
 
 with scenarios
@@ -540,4 +543,88 @@ test "the firm sees its notes wherever a reviewer doesn't" {
       expect not ["note", "recant", "judge"].any(word => reply.contains(word))
     }
   })
+}
+
+// ## Every route
+// These tests find the routes by themselves, so they cover any that are added later.
+
+fn set_up_team(name: Str) -> Customer {
+  team = finished_matter(name)
+  (spare, expert) =
+    (team.add_member("{name} spare", :lawyer), team.add_member("{name} expert", :reviewer))
+  _ = team.lawyer.delete("{team.path}/members/{expert.id}")
+  _ = team.lawyer.patch(
+    "{team.path}/entries/T1",
+    json.object().put("description", "Visit {name}").put("hours", 3).finish(),
+  )
+  _ = team.lawyer.post(
+    "{team.path}/entries.csv",
+    """
+      reference,date,person,phase,claim,hours,description,meeting,travel,vague,note
+      T6,2025-03-05,AP,L300,force,1,Call {name},,,,
+      """,
+    :text,
+  )
+
+  // These have no entries, so they can be deleted.
+  named = json.object().put("name", "{name} unused").finish()
+  person = `{"name":"Di","positions":[{"seniority":"partner","since":"2015-01-01"}]}`
+  for (path, body) in [
+    ("phases/unused", named[..]),
+    ("claims/unused", named[..]),
+    ("people/unused", person[..]),
+  ] {
+    _ = team.put(path, body)
+    _ = team.lawyer.delete("{team.path}/{path}")
+    _ = team.put(path, body)
+  }
+
+  Customer {
+    people: [team.lawyer, team.paralegal, team.reviewer],
+    refused: [(team.reviewer, "POST PUT PATCH DELETE /matters/*")],
+    never_changes: [
+      ([team.paralegal], "select * from cut where matter_id = {team.id}"),
+      ([team.paralegal], "select * from membership where matter_id = {team.id}"),
+    ],
+    never_sees: [([team.reviewer], "select note from entry union select note from cut")],
+    leavers: [
+      (spare.client, team.lawyer.new_request("DELETE", "{team.path}/members/{spare.id}", "")),
+    ],
+  }
+}
+
+test "each route keeps matters apart, and keeps each role to its part" {
+  set_time_limit(15m)
+  access_test.run(
+    with_server,
+    set_up_team,
+    [
+      :shared_input("PUT /matters/:matter/members/:account", "account"),
+      :untested("/accounts/*"),  // Only the admin can call these, which the first test checks.
+    ],
+    read_rows: test_db.rows,
+  )
+}
+
+test "a reviewer can't tell that there are notes" {
+  set_time_limit(5m)
+  two_worlds.run(with_server, worlds => {
+    team = finished_matter()
+    _ = worlds.secretly(owner: team.lawyer, outsiders: [team.reviewer], () => {
+      team.lawyer.patch("{team.path}/entries/T3", `{"note":"Ben came late"}`)
+    })
+
+    _ = worlds.secretly(owner: team.lawyer, outsiders: [team.reviewer], () => {
+      noted = listed("cuts", usual_cuts).replace(`:50`, `:50,"note":"We could go to 75"`)
+      team.lawyer.put("{team.path}/cuts", noted)
+    })
+  })
+}
+
+test "no request panics or gets a 500" (seed: request_search.Seed) {
+  set_time_limit(10m)
+
+  // A team can't make these save anything, and the search would keep trying.
+  admin_only = ["POST /accounts", "POST /accounts/:id/token", "DELETE /accounts/:id/token"]
+  request_search.run(with_server, seed, set_up_team, except: admin_only, requests: 100)
 }
