@@ -4,7 +4,8 @@
 - **Does a senior attendee hold a seat at a meeting if an earlier cut took all of their time?** Today they do. Attendance is counted as it was recorded, so the order of the cuts never changes who is kept.
 - **Who is kept when attendees are equally senior?** Today it's whoever reached that seniority first, and then whoever's code sorts first.
 - **May reviewers read an entry's description?** Today they may, since they can't judge a cut for vagueness without it. Only a `note` is confidential, so privileged detail belongs there.
-- **What about work that served a successful and an unsuccessful claim?** Today an entry has one claim. Split the entry, or tag it with a claim that stands for the case as a whole.
+- **What about work that served a successful and an unsuccessful claim?** Today an entry has one claim. Split the entry, or tag it with a claim that stands for the shared work, which a cut can reduce by its own percentage.
+- **Should a filed request be frozen?** Today the tables always follow the current entries, rates and cuts, and no earlier version is kept.
 
 ## Rules that must always hold
 1. The hours that we request and the hours that we cut add up exactly to the hours that we recorded.
@@ -14,3 +15,17 @@
 5. Every table reaches the same total, to the cent.
 6. An outside reviewer never sees a confidential note and changes nothing, and nobody sees a matter that they aren't on.
 7. No entry is billed twice, and none is left out or priced by a guess.
+
+## Other rules
+- One server serves one firm. Every lawyer on a matter counts as its supervising lawyer.
+- A lawyer can't remove themselves from a matter, so it always has one.
+- An account's role never changes. The admin can't read a matter, but can issue a token for any account.
+- While an entry has no rate, or is dated before its person's first position, the tables answer 409 and name it. So does a page of lines that has it, or that has a meeting on its date if it's for one too.
+- An entry has 0.01 to 24 hours, and a rate is $0 to $100,000. Hours, rates and percentages with more than two decimal places are refused.
+- A batch is refused if it repeats a reference, or names a person, a phase or a claim that isn't declared. Entries with different references are never taken for duplicates.
+- A code or a reference has 1 to 40 letters, digits, hyphens or underscores, and its case matters. A table's rows are in the order of their codes.
+- A meeting's name is compared without its case or extra spaces. Someone with several entries for a meeting takes one seat, and all those entries are kept or cut together.
+- A person, a phase or a claim can't be deleted while an entry names it.
+- A kind of cut may be listed more than once. A reduction that rounds to nothing isn't shown in an entry's line.
+- CSV downloads have no notes, whoever asks for them.
+- A matter holds at most 100,000 entries, 500 people, 100 phases, 100 claims, 800 rates and 20 cuts. A batch of entries is at most 10 MiB, a name 200 characters, a description 4,000 and a note 2,000.
