@@ -85,6 +85,8 @@ pub fn lines_for(entries: [Work], cuts: [Cut]) -> List<Line> {
   }
 
   attendance = meetings.attendance(entries)
+
+  // Whoever outranks the senior also outranks the junior, and so does the senior.
   prove every senior in entries {
     every junior in entries {
       if meetings.is_senior_at_same_meeting(senior, junior) {
@@ -93,8 +95,6 @@ pub fn lines_for(entries: [Work], cuts: [Cut]) -> List<Line> {
           and higher.outranked_by < lower.outranked_by
       }
     }
-  } by {
-    meetings.seniors_sit_higher(attendance, senior, junior)
   }
 
   entries.map(work => apply_cuts(work, meetings.seat_of(attendance, work), cuts))

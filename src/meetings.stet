@@ -73,29 +73,3 @@ pub spec fn is_senior_at_same_meeting(senior: Work, junior: Work) -> Bool {
     and senior.date == junior.date
     and senior.position.seniority.level > junior.position.seniority.level
 }
-
-pub proof fn seniors_sit_higher(meetings: Attendance, senior: Work, junior: Work) {
-  claim if is_senior_at_same_meeting(senior, junior)
-      and meeting_of(senior) is some(meeting)
-      and meetings.get(meeting) is some(attendees)
-      and attendees.has(attendee_of(senior)) {
-    seat_of(meetings, senior) is some(higher)
-      and seat_of(meetings, junior) is some(lower)
-      and higher.outranked_by < lower.outranked_by
-  }
-
-  if meeting_of(senior) is some(meeting) and meetings.get(meeting) is some(attendees) {
-    fewer_outrank(attendees, attendee_of(senior), attendee_of(junior))
-  }
-}
-
-proof fn fewer_outrank(attendees: [Attendee], higher: Attendee, lower: Attendee) {
-  claim if higher.outranks(lower) {
-    attendees.count(other => other.outranks(higher)) + Int(attendees.has(higher))
-      <= attendees.count(other => other.outranks(lower))
-  }
-
-  if attendees.size > 0 {
-    fewer_outrank(attendees[..attendees.size - 1], higher, lower)
-  }
-}

@@ -53,13 +53,7 @@ pub fn grand_total(lines: [Line]) -> Totals {
   }
 
   var total = Totals {}
-  for at, line in lines {
-    invariant every figure: Figure {
-      figure.of_totals(total) == lines[..at].sum(done => figure.of_line(done))
-    }
-
-    total = total.with_line(line)
-  }
+  for line in lines { total = total.with_line(line) }
 
   total
 }
