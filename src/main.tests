@@ -240,6 +240,14 @@ fn loaded_matter(name: Str = "Doe") -> Team {
 
 fn saved_entries() -> Int { test_db.rows("select reference from entry").size }
 
+test "a reviewer can't load entries" {
+  with_server(() => {
+    team = prepared_matter()
+    expect team.reviewer.post("{team.path}/entries", listed("entries", [trip])).status() == 403
+    expect saved_entries() == 0
+  })
+}
+
 test "one bad entry refuses its whole batch" {
   with_server(() => {
     team = prepared_matter()
@@ -280,6 +288,7 @@ test "entries load from CSV, and a bad cell or a missing column refuses the file
     expect team.paralegal.post(path, file.replace("1.5", "25"), :text).text_at("error")
       == "hours: must be 0.01 to 24, on line 3"
     expect team.paralegal.post(path, file.replace("travel", "trip"), :text).status() == 400
+    expect team.reviewer.post(path, file, :text).status() == 403
     expect team.paralegal.post(path, file, :text).int_at("loaded") == 2
     expect test_db.rows("select reference from entry where is_travel and not is_vague").size == 1
   })
