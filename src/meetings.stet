@@ -10,7 +10,16 @@ pub fn attendee_of(work: Work) -> Attendee {
 }
 
 // Ties go to whoever has been that senior for longer, and then to the earlier code.
+pub spec fn Attendee.is_ahead_of(self, other: Attendee) -> Bool {
+  (own, theirs) = (@position, other.position)
+  own.seniority.is_above(theirs.seniority)
+    or (own.seniority == theirs.seniority and own.since < theirs.since)
+    or (own == theirs and @person < other.person)
+}
+
 pub fn Attendee.outranks(self, other: Attendee) -> Bool {
+  claim result == @is_ahead_of(other)
+
   (own, theirs) = (@position, other.position)
   if own.seniority != theirs.seniority { return own.seniority.level > theirs.seniority.level }
   if own.since != theirs.since { return own.since < theirs.since }
@@ -71,5 +80,5 @@ pub spec fn is_senior_at_same_meeting(senior: Work, junior: Work) -> Bool {
   senior.meeting_key is not none
     and senior.meeting_key == junior.meeting_key
     and senior.date == junior.date
-    and senior.position.seniority.level > junior.position.seniority.level
+    and senior.position.seniority.is_above(junior.position.seniority)
 }

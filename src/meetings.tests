@@ -14,6 +14,22 @@ test "the most senior attendees are kept" {
   expect kept(entries, 3) == ["A", "B", "C"]
 }
 
+test "each of the eight seniorities is kept ahead of those below it" {
+  // Both ways of breaking a tie favor the junior, so two equal levels would show too.
+  from_the_top = [
+    at_meeting("H", :senior_partner, "2020-01-08"),
+    at_meeting("G", :partner, "2020-01-07"),
+    at_meeting("F", :counsel, "2020-01-06"),
+    at_meeting("E", :senior_associate, "2020-01-05"),
+    at_meeting("D", :associate, "2020-01-04"),
+    at_meeting("C", :junior_associate, "2020-01-03"),
+    at_meeting("B", :law_clerk, "2020-01-02"),
+    at_meeting("A", :paralegal, "2020-01-01"),
+  ]
+  limit = each(1..=9)
+  expect kept(from_the_top, limit) == from_the_top.first_items(limit).map(work => work.person)
+}
+
 test "a tie goes to the longer serving, and then to the earlier code" {
   entries = [
     at_meeting("B", :partner),

@@ -18,6 +18,24 @@ pub table Seniority | level: Int {
 pub Seniority is Json
 pub Seniority is Row
 
+// The order that README.md gives. Claims use this and not `level`, so a wrong level breaks them.
+spec fn Seniority.place_from_top(self) -> Int {
+  match self {
+    :senior_partner => 1
+    :partner => 2
+    :counsel => 3
+    :senior_associate => 4
+    :associate => 5
+    :junior_associate => 6
+    :law_clerk => 7
+    :paralegal => 8
+  }
+}
+
+pub spec fn Seniority.is_above(self, other: Seniority) -> Bool {
+  @place_from_top() < other.place_from_top()
+}
+
 // A position lasts until the person's next one begins.
 pub data Position is Json { seniority: Seniority, since: Date }
 
