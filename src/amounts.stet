@@ -20,9 +20,14 @@ pub fn share(hours: EntryHours, percent: CutPercent) -> EntryHours {
   Hours.units((hours.units * percent.units + 5000) / 10_000)
 }
 
+// The hours are in hundredths, and the rate is in cents.
+pub spec fn is_fee(cents: Int, hours: Int, rate: Int) -> Bool {
+  -50 < cents * 100 - hours * rate <= 50
+}
+
 // Returns the fee for the hours, to the nearest cent. A half rounds up.
 pub fn fee(hours: EntryHours, rate: HourlyRate) -> Usd {
-  claim -50 < result.units * 100 - hours.units * rate.units <= 50
+  claim is_fee(result.units, hours.units, rate.units)
   claim result >= 0
 
   Usd.units((hours.units * rate.units + 50) / 100)

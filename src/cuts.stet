@@ -27,8 +27,30 @@ pub data Vagueness { percent: CutPercent, min_words: PositiveCount? = none }
 pub data Unsuccessful { claims: ClaimCodes, percent: CutPercent }
 pub type ClaimCodes = List<Code> where 1 <= it.size <= 100
 
+// This and `chosen_percent` state README.md's table of cuts, without calling the code.
+pub spec fn Cut.applies_to(self, work: Work, seat: Seat?) -> Bool {
+  match self {
+    :travel(_) => work.is_travel
+    :overstaffing(rule) => seat is some(held) and held.outranked_by >= rule.limit
+    :vague(rule) =>
+      work.is_marked_vague or (rule.min_words is some(least) and work.word_count < least)
+    :unsuccessful_claims(rule) => any code in rule.claims { code == work.legal_claim }
+  }
+}
+
+pub spec fn Cut.chosen_percent(self) -> CutPercent {
+  match self {
+    :travel(rule) => rule.percent
+    :overstaffing(_) => 100
+    :vague(rule) => rule.percent
+    :unsuccessful_claims(rule) => rule.percent
+  }
+}
+
 // Returns how much this cut takes of the time that the entry still has.
 pub fn Cut.percent_of(self, work: Work, seat: Seat?) -> CutPercent {
+  claim result == if @applies_to(work, seat) { @chosen_percent() } else { 0 }
+
   match self {
     :travel(rule) => if work.is_travel { rule.percent } else { 0 }
     :overstaffing(rule) => if seat is some(held) and not held.is_kept(rule.limit) { 100 } else { 0 }

@@ -1,5 +1,5 @@
 // Applies the cuts to the entries. Every figure in every table is a sum of these lines' figures.
-import ./amounts { EntryHours, HourlyRate, Time, fee, share }
+import ./amounts { EntryHours, HourlyRate, Time, fee, is_fee, share }
 import ./cuts { Cut }
 import ./meetings { Seat }
 import ./work { Work }
@@ -24,28 +24,58 @@ pub type Line {
   claim @requested.hours >= 0 and @requested.amount >= 0
   claim every reduction in @reductions { reduction.hours >= 0 and reduction.amount >= 0 }
 
-fn priced(hours: EntryHours, rate: HourlyRate) -> Time { Time { hours, amount: fee(hours, rate) } }
-
-fn apply_cuts(take work: Work, seat: Seat?, cuts: [Cut]) -> Line {
-  claim result.work == old work and result.seat == seat and result.reductions.size == cuts.size
-  claim result.worked.amount == fee(result.work.hours, result.work.rate)
-  claim result.requested.amount == fee(result.requested.hours, result.work.rate)
-
-  // Each cut takes its share of what the earlier ones left.
-  claim every at, cut in cuts {
-    is_share(
-      result.reductions[at].hours.units,
-      result.work.hours.units - result.reductions[..at].sum(earlier => earlier.hours.units),
-      cut.percent_of(result.work, seat).units,
+  // Before and after each cut, what's left is priced at the entry's rate.
+  claim is_fee(@worked.amount.units, @worked.hours.units, @work.rate.units)
+  claim is_fee(@requested.amount.units, @requested.hours.units, @work.rate.units)
+  claim every at in 0..@reductions.size {
+    is_fee(
+      @worked.amount.units - @reductions[..at].sum(earlier => earlier.amount.units),
+      @work.hours.units - @reductions[..at].sum(earlier => earlier.hours.units),
+      @work.rate.units,
     )
   }
 
-  // Nothing is requested for an attendee who is past a staffing limit, whatever the other cuts are.
-  claim every cut in cuts {
-    if cut is :overstaffing(rule) and seat is some(held) and held.outranked_by >= rule.limit {
-      result.requested.hours == 0
+pub spec fn Line.follows(self, cuts: [Cut]) -> Bool {
+  @gives_each_its_share(cuts) and @is_whole_unless_cut(cuts) and @is_nothing_past_a_limit(cuts)
+}
+
+// A cut that applies takes its share of what the earlier ones left, and any other takes nothing.
+spec fn Line.gives_each_its_share(self, cuts: [Cut]) -> Bool {
+  @reductions.size == cuts.size and every at, cut in cuts {
+    if cut.applies_to(@work, @seat) {
+      is_share(
+        @reductions[at].hours.units,
+        @work.hours.units - @reductions[..at].sum(earlier => earlier.hours.units),
+        cut.chosen_percent().units,
+      )
+    } else {
+      @reductions[at] == Time {}
     }
   }
+}
+
+spec fn is_share(taken: Int, left: Int, percent: Int) -> Bool {
+  -5000 < taken * 10_000 - left * percent <= 5000
+}
+
+// An entry to which no cut applies is requested in full.
+spec fn Line.is_whole_unless_cut(self, cuts: [Cut]) -> Bool {
+  @requested == @worked or any cut in cuts { cut.applies_to(@work, @seat) }
+}
+
+// Nothing is requested for an attendee who is past a staffing limit, whatever the other cuts are.
+spec fn Line.is_nothing_past_a_limit(self, cuts: [Cut]) -> Bool {
+  every cut in cuts {
+    if cut is :overstaffing(rule) and @seat is some(held) and held.outranked_by >= rule.limit {
+      @requested == Time {}
+    }
+  }
+}
+
+fn priced(hours: EntryHours, rate: HourlyRate) -> Time { Time { hours, amount: fee(hours, rate) } }
+
+fn apply_cuts(take work: Work, seat: Seat?, cuts: [Cut]) -> Line {
+  claim result.work == old work and result.seat == seat and result.follows(cuts)
 
   worked = priced(work.hours, work.rate)
   var left = work.hours, reductions = List<Time>()
@@ -61,17 +91,11 @@ fn apply_cuts(take work: Work, seat: Seat?, cuts: [Cut]) -> Line {
   Line { work, seat, worked, reductions, cut: worked.minus(requested), requested }
 }
 
-spec fn is_share(taken: Int, left: Int, percent: Int) -> Bool {
-  -5000 < taken * 10_000 - left * percent <= 5000
-}
-
 // Pass all of a meeting's entries or none of them, since together they decide who is kept.
 pub fn lines_for(entries: [Work], cuts: [Cut]) -> List<Line> {
-  // Each entry is billed once.
+  // Each entry is billed once, with the cuts applied in order.
   claim result.size == entries.size
-  claim every at, line in result {
-    line.work == entries[at] and line.reductions.size == cuts.size
-  }
+  claim every at, line in result { line.work == entries[at] and line.follows(cuts) }
 
   // Whoever is more senior than someone who is kept at their meeting is kept too.
   claim every senior in result {
