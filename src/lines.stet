@@ -1,7 +1,7 @@
 // Applies the cuts to the entries. Every figure in every table is a sum of these lines' figures.
 import ./amounts { EntryHours, HourlyRate, Time, fee, is_fee, share }
 import ./cuts { Cut }
-import ./meetings { Seat }
+import ./meetings { Meeting, Seat }
 import ./work { Work }
 
 // One entry, with what became of its time.
@@ -95,11 +95,34 @@ fn apply_cuts(take work: Work, seat: Seat?, cuts: [Cut]) -> Line {
 pub fn lines_for(entries: [Work], cuts: [Cut]) -> List<Line> {
   // Each entry is billed once, with the cuts applied in order.
   claim result.size == entries.size
-  claim every at, line in result { line.work == entries[at] and line.follows(cuts) }
+  claim every at, line in result { line.work == entries[at] }
+  claim are_cut_by(result, cuts)
+  claim has_seniors_ahead(result)
 
-  // Whoever is more senior than someone who is kept at their meeting is kept too.
-  claim every senior in result {
-    every junior in result {
+  attendance = meetings.attendance(entries)
+  lines = entries.map(work => apply_cuts(work, meetings.seat_of(attendance, work), cuts))
+  prove entries_of(lines) == entries
+  prove every line in lines {
+    line.follows(cuts) and meetings.is_seat_for(line.seat, line.work, entries)
+  }
+
+  proof seniors_sit_ahead(lines, cuts)
+  lines
+}
+
+// Each line follows the cuts, and its seat is its person's place among these lines' attendees.
+pub spec fn are_cut_by(lines: [Line], cuts: [Cut]) -> Bool {
+  every line in lines {
+    line.follows(cuts) and meetings.is_seat_for(line.seat, line.work, entries_of(lines))
+  }
+}
+
+spec fn entries_of(lines: [Line]) -> [Work] { lines.map(line => line.work) }
+
+// Whoever is more senior than someone who is kept at their meeting is kept too.
+spec fn has_seniors_ahead(lines: [Line]) -> Bool {
+  every senior in lines {
+    every junior in lines {
       if meetings.is_senior_at_same_meeting(senior.work, junior.work) {
         senior.seat is some(higher)
           and junior.seat is some(lower)
@@ -107,19 +130,56 @@ pub fn lines_for(entries: [Work], cuts: [Cut]) -> List<Line> {
       }
     }
   }
+}
 
-  attendance = meetings.attendance(entries)
+// What a staffing limit does at each meeting, wherever it stands among the cuts.
+pub proof fn limit_keeps_the_most_senior(
+  lines: [Line],
+  cuts: [Cut],
+  at: Size,
+  limit: Int,
+  meeting: Meeting,
+) {
+  require are_cut_by(lines, cuts)
+  require cuts.get(at) is some(:overstaffing(rule)) and rule.limit == limit
 
-  // Whoever outranks the senior also outranks the junior, and so does the senior.
-  prove every senior in entries {
-    every junior in entries {
-      if meetings.is_senior_at_same_meeting(senior, junior) {
-        meetings.seat_of(attendance, senior) is some(higher)
-          and meetings.seat_of(attendance, junior) is some(lower)
-          and higher.outranked_by < lower.outranked_by
+  spec attendees = meeting.attendees(entries_of(lines))
+  spec kept = meetings.most_senior(attendees, limit)
+
+  // As many are kept as the limit allows, and each of them is ahead of everyone who isn't.
+  claim kept.size == min(limit, attendees.size)
+  claim every senior in kept {
+    every other in attendees { kept.has(other) or senior.is_ahead_of(other) }
+  }
+
+  // The cut takes nothing from those who are kept, and nothing is requested for the others.
+  claim every line in lines {
+    if meeting.has(line.work) {
+      if kept.has(meetings.attendee_of(line.work)) {
+        line.reductions[at] == Time {}
+      } else {
+        line.requested == Time {}
       }
     }
   }
 
-  entries.map(work => apply_cuts(work, meetings.seat_of(attendance, work), cuts))
+  // A meeting within its limit loses nothing to it, and nor does work that isn't a meeting.
+  claim every line in lines {
+    if line.work.meeting_key is none or (meeting.has(line.work) and attendees.size <= limit) {
+      line.reductions[at] == Time {}
+    }
+  }
+
+  meetings.ranks_fill_the_limit(attendees, limit)
+  meetings.ranks_follow_seniority(attendees)
+}
+
+proof fn seniors_sit_ahead(lines: [Line], cuts: [Cut]) {
+  require are_cut_by(lines, cuts)
+  claim has_seniors_ahead(lines)
+
+  entries = entries_of(lines)
+  prove every meeting: Meeting { meetings.are_ranked_in_order(meeting.attendees(entries)) } by {
+    meetings.ranks_follow_seniority(meeting.attendees(entries))
+  }
 }

@@ -6,6 +6,8 @@ import ./work { Work }
 pub data Attendee { person: Text, position: Position }
 
 pub fn attendee_of(work: Work) -> Attendee {
+  claim result.person == work.person and result.position == work.position
+
   Attendee { person: work.person, position: work.position }
 }
 
@@ -31,6 +33,30 @@ pub data Meeting { date: Date, key: Text }
 
 pub fn meeting_of(work: Work) -> Meeting? { Meeting { date: work.date, key: try work.meeting_key } }
 
+pub spec fn Meeting.has(self, work: Work) -> Bool {
+  work.date == @date and work.meeting_key == @key
+}
+
+// Everyone who has an entry for this meeting, once each.
+pub spec fn Meeting.attendees(self, entries: [Work]) -> [Attendee] {
+  claim result.all_distinct(attendee => attendee)
+  claim every work in entries {
+    if @has(work) { result.has(attendee_of(work)) }
+  }
+
+  claim every attendee in result {
+    any work in entries { @has(work) and attendee_of(work) == attendee }
+  }
+
+  last = entries.last() else return []
+  earlier = @attendees(entries[..entries.size - 1])
+  if @has(last) and not earlier.has(attendee_of(last)) {
+    earlier + [attendee_of(last)]
+  } else {
+    earlier
+  }
+}
+
 pub type Attendance = Map<Meeting, List<Attendee>>
 
 // Someone who has several entries for a meeting attends it once.
@@ -49,8 +75,14 @@ pub fn attendance(entries: [Work]) -> Attendance {
     }
   }
 
+  claim every meeting: Meeting { (result.get(meeting) else []) == meeting.attendees(entries) }
+
   var meetings = Attendance()
-  for work in entries {
+  for at, work in entries {
+    invariant every meeting: Meeting {
+      (meetings.get(meeting) else []) == meeting.attendees(entries[..at])
+    }
+
     meeting = meeting_of(work) else continue
     meetings.get_or_insert(meeting, []).push_unique(attendee_of(work))
   }
@@ -82,3 +114,56 @@ pub spec fn is_senior_at_same_meeting(senior: Work, junior: Work) -> Bool {
     and senior.date == junior.date
     and senior.position.seniority.is_above(junior.position.seniority)
 }
+
+spec fn ahead_of(attendees: [Attendee], attendee: Attendee) -> Int {
+  attendees.count(other => other.is_ahead_of(attendee))
+}
+
+// Only work at a meeting has a seat, which counts that meeting's attendees and nobody else.
+pub spec fn is_seat_for(seat: Seat?, work: Work, entries: [Work]) -> Bool {
+  key = work.meeting_key else return seat is none
+  attendees = Meeting { date: work.date, key }.attendees(entries)
+  seat is some(held)
+    and held.attendees == attendees.size
+    and held.outranked_by == ahead_of(attendees, attendee_of(work))
+}
+
+// The attendees who are kept under a staffing limit.
+pub spec fn most_senior(attendees: [Attendee], limit: Int) -> [Attendee] {
+  attendees.filter(attendee => ahead_of(attendees, attendee) < limit)
+}
+
+// No two attendees share a rank, so exactly `limit` of them rank within it.
+pub proof fn ranks_fill_the_limit(attendees: [Attendee], limit: Int) {
+  require attendees.all_distinct(attendee => attendee), limit >= 0
+  claim most_senior(attendees, limit).size == min(limit, attendees.size)
+
+  ranks_follow_seniority(attendees)
+  prove every attendee in attendees { 0 <= ahead_of(attendees, attendee) < attendees.size }
+  prove attendees.all_distinct(attendee => ahead_of(attendees, attendee))
+  pigeonhole_in_range(
+    most_senior(attendees, limit),
+    attendee => ahead_of(attendees, attendee),
+    0,
+    limit,
+  )
+  others = attendees.filter(attendee => ahead_of(attendees, attendee) >= limit)
+  pigeonhole_in_range(
+    others,
+    attendee => ahead_of(attendees, attendee),
+    min(limit, attendees.size),
+    attendees.size,
+  )
+  prove most_senior(attendees, limit).size + others.size == attendees.size
+}
+
+pub spec fn are_ranked_in_order(attendees: [Attendee]) -> Bool {
+  every senior in attendees {
+    every junior in attendees {
+      if senior.is_ahead_of(junior) { ahead_of(attendees, senior) < ahead_of(attendees, junior) }
+    }
+  }
+}
+
+// Whoever outranks the senior also outranks the junior, and so does the senior.
+pub proof fn ranks_follow_seniority(attendees: [Attendee]) { claim are_ranked_in_order(attendees) }
