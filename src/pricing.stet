@@ -10,7 +10,7 @@ import ./chosen_cuts { ChosenCut }
 import ./entries { RecordedHours }
 import ./lines { Line }
 import ./people { Person }
-import ./seniority { Seniority }
+import ./seniority { Position, Seniority }
 import ./work { Work }
 
 // Enough for a request to price the largest matter that the quotas allow.
@@ -46,13 +46,42 @@ pub fn read_terms(member: Member, edit tx: Tx) -> Terms {
   }
 }
 
+// An entry can be priced if its person had a position on its date, with a rate for that year.
+pub spec fn Terms.can_price(self, entry: EntryFacts) -> Bool {
+  @position_for(entry) is some(position) and @rates.has((entry.date.year, position.seniority))
+}
+
+spec fn Terms.position_for(self, entry: EntryFacts) -> Position? {
+  person = try @people.get(entry.person)
+  seniority.position_on(person.positions.value.value, entry.date)
+}
+
+// The work has all of the entry's facts, and the rate for its year and its person's seniority.
+spec fn Terms.is_work_of(self, work: Work, entry: EntryFacts) -> Bool {
+  work.date == entry.date
+    and work.person == entry.person
+    and work.phase == entry.phase
+    and work.legal_claim == entry.legal_claim
+    and work.hours == entry.hours
+    and work.meeting_key == entry.meeting_key
+    and work.word_count == entry.word_count
+    and work.is_travel == entry.is_travel
+    and work.is_marked_vague == entry.is_vague
+    and @position_for(entry) == work.position
+    and @rates.get((entry.date.year, work.position.seniority)) == work.rate
+}
+
+// There's one line for each entry, and the lines follow the cuts in the lawyer's order.
+pub spec fn Terms.are_lines_of(self, all_lines: [Line], facts: [EntryFacts]) -> Bool {
+  all_lines.size == facts.size
+    and lines.are_cut_by(all_lines, @cuts.map(chosen => chosen.cut.value))
+    and every at, line in all_lines { @is_work_of(line.work, facts[at]) }
+}
+
 // Fails with 409 if the entry can't be priced, since a guess or a gap would mislead the court.
 fn Terms.work_of(self, entry: EntryFacts) -> Work {
-  claim if succeeds {
-    result.hours == entry.hours
-      and result.date == entry.date
-      and @rates.get((entry.date.year, result.position.seniority)) == result.rate
-  }
+  claim succeeds == @can_price(entry)
+  claim if succeeds { @is_work_of(result, entry) }
 
   person = @people.get(entry.person) else panic("a foreign key ties each entry to its person")
   position = seniority.position_on(person.positions.value.value, entry.date) else {
@@ -82,9 +111,22 @@ fn Terms.work_of(self, entry: EntryFacts) -> Work {
 }
 
 pub fn Terms.lines_for(self, facts: [EntryFacts]) -> List<Line> {
+  claim succeeds == every entry in facts { @can_price(entry) }
+  claim if succeeds { @are_lines_of(result, facts) }
   claim if succeeds {
     result.size == facts.size and every at, line in result {
       line.worked.hours == facts[at].hours and line.reductions.size == @cuts.size
+    }
+  }
+
+  // A person has one position on a date, so they take one seat at a meeting.
+  claim if succeeds {
+    every one in result {
+      every other in result {
+        if one.work.person == other.work.person and one.work.date == other.work.date {
+          one.work.position == other.work.position
+        }
+      }
     }
   }
 
