@@ -10,7 +10,7 @@ import ./lines { Line }
 import ./pricing { EntryFacts, Terms }
 import ./seniority { Seniority }
 import ./tags { Tag }
-import ./totals { Figure, Grouping, Totals }
+import ./totals { Figure, Grouping, Heading, Totals }
 import ./wording
 
 pub fn add_routes(edit router: http.Router<Text>) {
@@ -76,6 +76,14 @@ fn Records.report(self) -> Report {
     result.total.requested.hours + result.total.cut.hours == @entries.sum(entry => entry.hours)
   }
 
+  // The tables are those of the matter's lines, and only an entry with no price stops them.
+  claim succeeds == every entry in @entries { @terms.can_price(entry) }
+  claim if succeeds {
+    any priced: List<Line> {
+      @terms.are_lines_of(priced, @entries) and @is_report_of(result, priced)
+    }
+  }
+
   all_lines = @terms.lines_for(@entries)
   Report {
     by_person: @rows(all_lines, :by_person),
@@ -94,7 +102,54 @@ spec fn adds_up_to(rows: [ReportRow], total: Totals) -> Bool {
   }
 }
 
+spec fn Records.is_report_of(self, report: Report, all_lines: [Line]) -> Bool {
+  @is_table(report.by_person, :by_person, all_lines)
+    and @is_table(report.by_phase, :by_phase, all_lines)
+    and @is_table(report.by_person_and_phase, :by_person_and_phase, all_lines)
+    and @is_table(report.by_claim, :by_claim, all_lines)
+    and @is_table(report.by_rate, :by_rate, all_lines)
+    and @is_table_of_cuts(report.by_cut, all_lines)
+}
+
+// Each line is counted in the one row where it belongs, under the names that its codes have.
+spec fn Records.is_table(self, rows: [ReportRow], grouping: Grouping, all_lines: [Line]) -> Bool {
+  rows.all_distinct(row => row.heading())
+    and (every row in rows {
+      grouping.is_row(row.heading(), row.totals.value, all_lines) and @has_names_of(row)
+    })
+    and every line in all_lines {
+      any row in rows { grouping.puts_under(row.heading(), line.work) }
+    }
+}
+
+spec fn ReportRow.heading(self) -> Heading {
+  Heading {
+    person: @person?.code,
+    phase: @phase?.code,
+    legal_claim: @legal_claim?.code,
+    year: @year,
+    seniority: @seniority,
+    rate: @rate,
+  }
+}
+
+spec fn Records.has_names_of(self, row: ReportRow) -> Bool {
+  (if row.person is some(person) { @terms.people.get(person.code)?.name == person.name })
+    and (if row.phase is some(phase) { @phases.has(phase) })
+    and if row.legal_claim is some(legal_claim) { @claims.has(legal_claim) }
+}
+
+// Each cut has a row, in the lawyer's order, with its own rule and what it took.
+spec fn Records.is_table_of_cuts(self, rows: [CutRow], all_lines: [Line]) -> Bool {
+  rows.size == @terms.cuts.size and every at, row in rows {
+    row.step == at + 1
+      and row.rule == wording.rule(@terms.cuts[at].cut.value)
+      and totals.is_taken_by(row.cut, at, all_lines)
+  }
+}
+
 fn Records.rows(self, all_lines: [Line], grouping: Grouping) -> List<ReportRow> {
+  claim @is_table(result, grouping, all_lines)
   claim every figure: Figure {
     result.sum(row => figure.of_totals(row.totals.value))
       == all_lines.sum(line => figure.of_line(line))

@@ -70,7 +70,37 @@ pub data Heading {
   rate: Usd? = none,
 }
 
+// Whether the work belongs in the row that has this heading.
+pub spec fn Grouping.puts_under(self, heading: Heading, work: Work) -> Bool {
+  has_person = self is :by_person | :by_person_and_phase | :by_rate
+  has_phase = self is :by_phase | :by_person_and_phase
+  (if has_person { heading.person == work.person } else { heading.person is none })
+    and (if has_phase { heading.phase == work.phase } else { heading.phase is none })
+    and (if self is :by_claim {
+      heading.legal_claim == work.legal_claim
+    } else {
+      heading.legal_claim is none
+    })
+    and if self is :by_rate {
+      heading.year == work.date.year
+        and heading.seniority == work.position.seniority
+        and heading.rate == work.rate
+    } else {
+      heading.year is none and heading.seniority is none and heading.rate is none
+    }
+}
+
+// A row has the figures of the lines that belong in it, and of no others.
+pub spec fn Grouping.is_row(self, heading: Heading, totals: Totals, lines: [Line]) -> Bool {
+  every figure: Figure {
+    figure.of_totals(totals)
+      == lines.sum(line => if @puts_under(heading, line.work) { figure.of_line(line) } else { 0 })
+  }
+}
+
 fn Grouping.heading_of(self, work: Work) -> Heading {
+  claim every heading: Heading { @puts_under(heading, work) == (heading == result) }
+
   match self {
     :by_person => Heading { person: work.person }
     :by_phase => Heading { phase: work.phase }
@@ -97,6 +127,12 @@ fn group(lines: [Line], grouping: Grouping) -> Map<Heading, Totals> {
       == lines.sum(line => figure.of_line(line))
   }
 
+  claim every heading: Heading {
+    grouping.is_row(heading, result.get(heading) else Totals {}, lines)
+  }
+
+  claim every line in lines { result.has(grouping.heading_of(line.work)) }
+
   var groups = Map<Heading, Totals>()
   for at, line in lines {
     invariant every _, totals in groups { totals.is_balanced() }
@@ -104,6 +140,12 @@ fn group(lines: [Line], grouping: Grouping) -> Map<Heading, Totals> {
       groups.entry_list().sum(row => figure.of_totals(row.value))
         == lines[..at].sum(done => figure.of_line(done))
     }
+
+    invariant every heading: Heading {
+      grouping.is_row(heading, groups.get(heading) else Totals {}, lines[..at])
+    }
+
+    invariant every done in lines[..at] { groups.has(grouping.heading_of(done.work)) }
 
     edit totals = groups.get_or_insert(grouping.heading_of(line.work), Totals {})
     totals = totals.with_line(line)
@@ -122,15 +164,29 @@ pub fn tabulate(lines: [Line], grouping: Grouping) -> List<TableRow> {
     result.sum(row => figure.of_totals(row.value)) == lines.sum(line => figure.of_line(line))
   }
 
+  // Each line is counted in the one row where it belongs.
+  claim every row in result { grouping.is_row(row.key, row.value, lines) }
+  claim every line in lines {
+    any row in result { grouping.puts_under(row.key, line.work) }
+  }
+
+  claim result.all_distinct(row => row.key)
+
   var rows = group(lines, grouping).entry_list()
   rows.sort_by(row => row.key.sort_key())
   rows
+}
+
+pub spec fn is_taken_by(taken: Time, cut_index: Int, lines: [Line]) -> Bool {
+  taken.hours == lines.sum(line => line.reductions.get(cut_index)?.hours else 0)
+    and taken.amount == lines.sum(line => line.reductions.get(cut_index)?.amount else 0)
 }
 
 // Returns what each cut took from all the lines together.
 pub fn by_cut(lines: [Line], cut_count: Size) -> List<Time> {
   proved require every line in lines { line.reductions.size == cut_count }
   claim result.size == cut_count
+  claim every at, taken in result { is_taken_by(taken, at, lines) }
   claim result.sum(taken => taken.hours) == lines.sum(line => line.cut.hours)
   claim result.sum(taken => taken.amount) == lines.sum(line => line.cut.amount)
 
