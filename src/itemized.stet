@@ -51,26 +51,84 @@ fn facts_around(member: Member, edit tx: Tx, listed: [Entry]) -> List<EntryFacts
     """)
 }
 
+spec fn Item.shows(self, line: Line, cuts: [ChosenCut]) -> Bool {
+  @seniority == line.work.position.seniority
+    and @rate == line.work.rate
+    and @worked == line.worked
+    and @cut == line.cut
+    and @requested == line.requested
+    and explains(@reductions, line, cuts)
+}
+
 fn itemize(listed: [Entry], facts: [EntryFacts], terms: Terms) -> List<Item> {
+  claim succeeds == every entry in facts { terms.can_price(entry) }
+  claim if succeeds {
+    result.size == listed.size and every at, item in result { item.entry == listed[at] }
+  }
+
+  // Each entry is shown with its own line.
+  claim if succeeds {
+    any priced: List<Line> {
+      terms.are_lines_of(priced, facts) and every item in result {
+        any at, line in priced {
+          facts[at].reference == item.entry.reference and item.shows(line, terms.cuts)
+        }
+      }
+    }
+  }
+
   all_lines = terms.lines_for(facts)
   var positions = Map<Text, Int>()
-  for at, entry in facts { positions[entry.reference] = at }
+  for at, entry in facts {
+    invariant every reference, found in positions { facts.get(found)?.reference == reference }
 
-  listed.map(entry => {
-    line = all_lines[positions[entry.reference]]
-    Item {
-      entry,
-      seniority: line.work.position.seniority,
-      rate: line.work.rate,
-      worked: line.worked,
-      reductions: explain(line, terms.cuts),
-      cut: line.cut,
-      requested: line.requested,
-    }
-  })
+    positions[entry.reference] = at
+  }
+
+  items = listed.map(entry => item_for(entry, all_lines[positions[entry.reference]], terms.cuts))
+  prove every item in items {
+    positions.get(item.entry.reference) is some(at)
+      and all_lines.get(at) is some(line)
+      and facts[at].reference == item.entry.reference
+      and item.shows(line, terms.cuts)
+  }
+
+  items
+}
+
+fn item_for(entry: Entry, line: Line, cuts: [ChosenCut]) -> Item {
+  claim result.entry == entry and result.shows(line, cuts)
+
+  Item {
+    entry,
+    seniority: line.work.position.seniority,
+    rate: line.work.rate,
+    worked: line.worked,
+    reductions: explain(line, cuts),
+    cut: line.cut,
+    requested: line.requested,
+  }
+}
+
+// The reductions are in the cuts' order. Each has what its own cut took, and is worded for that cut
+// and for the hours that the earlier ones left.
+spec fn explains(shown: [Reduction], line: Line, cuts: [ChosenCut]) -> Bool {
+  (every at in 1..shown.size { shown[at - 1].step < shown[at].step })
+    and every reduction in shown { reduction.is_of(line, cuts) }
+}
+
+spec fn Reduction.is_of(self, line: Line, cuts: [ChosenCut]) -> Bool {
+  taken = line.reductions.get(@step - 1) else return false
+  chosen = cuts.get(@step - 1) else return false
+  @hours == taken.hours and @amount == taken.amount and any left: Hours {
+    left == line.worked.hours - line.reductions[..@step - 1].sum(earlier => earlier.hours)
+      and @explanation == wording.reduction(chosen.cut.value, line, left)
+  }
 }
 
 fn explain(line: Line, cuts: [ChosenCut]) -> List<Reduction> {
+  claim explains(result, line, cuts)
+
   // Every hour and every cent that's cut is in a reduction that's shown.
   claim result.sum(reduction => reduction.hours) == line.cut.hours
   claim result.sum(reduction => reduction.amount) == line.cut.amount
@@ -79,6 +137,8 @@ fn explain(line: Line, cuts: [ChosenCut]) -> List<Reduction> {
   for at, taken in line.reductions {
     invariant shown.sum(done => done.hours) == line.reductions[..at].sum(done => done.hours)
     invariant shown.sum(done => done.amount) == line.reductions[..at].sum(done => done.amount)
+    invariant left == line.worked.hours - line.reductions[..at].sum(done => done.hours)
+    invariant explains(shown, line, cuts) and every done in shown { done.step <= at }
 
     if taken == Time {} { continue }
     shown.push(Reduction {
