@@ -8,3 +8,6 @@ limits src/main.stet
   // One file says which rows a statement can reach. Plain SQL can reach any.
   only src/access may use server/tables
   nobody may use db.unchecked
+
+  // These are the only rows with notes that a reviewer's request can reach.
+  only src/notes may use src/access.visible_entries, src/access.visible_cuts

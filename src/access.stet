@@ -72,7 +72,7 @@ pub Matter is auth.TenantKind { name = "matter" }
 pub data InMatter { matter: Int }
 
 // Anyone who's on the matter in the path, and so may read it. Others get 404.
-pub check Member { matter: owned.TenantOf<Matter>, role: Role }
+pub check Member { matter: owned.TenantOf<Matter>, pub readonly role: Role }
 
 fn member_of(by: SignedIn<Text>, given: InMatter, edit tx: Tx) -> Member {
   user = user_of(by)
@@ -252,7 +252,7 @@ pub fn entry_facts(member: Member) -> sql.Rows<EntryFacts> {
 }
 
 // Notes are left out here, as they're read, so a reviewer's request never has one to leak.
-fn Member.sees_notes(self) -> Bool {
+pub fn Member.sees_notes(self) -> Bool {
   match @role {
     :reviewer => false
     :paralegal | :lawyer => true

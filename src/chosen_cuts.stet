@@ -8,6 +8,7 @@ import server/http
 import server/verbs { Verbs }
 import ./access { Member, Supervisor }
 import ./cuts { Cut }
+import ./notes
 import ./quotas
 import ./tags
 import ./texts { Note }
@@ -22,7 +23,11 @@ pub data ChosenCuts is Json { cuts: List<ChosenCut> }
 pub data StoredCut is Row { step: Int, rule: json.AsText<Cut>, note: Note? }
 
 pub fn list_cuts(member: Member, edit tx: Tx) -> ChosenCuts {
-  stored = tx.all<StoredCut>("select * from {access.visible_cuts(member)} order by step")
+  claim if succeeds and member.role is :reviewer {
+    every chosen in result.cuts { chosen.note is none }
+  }
+
+  stored = notes.read_cuts(member, edit tx)
   ChosenCuts {
     cuts: stored.map(row => ChosenCut { cut: format.Flat(row.rule.value), note: row.note }),
   }

@@ -12,6 +12,7 @@ import server/row
 import server/verbs { Verbs }
 import ./access { Member, Preparer }
 import ./amounts { Hours }
+import ./notes
 import ./quotas
 import ./texts { Code, Description, Name, Note }
 
@@ -52,12 +53,17 @@ pub Entry is Json {
 pub Entry is Row
 
 pub fn list_entries(member: Member, edit tx: Tx, paging: owned.Wanted<500>) -> Page<Entry> {
-  tx.page<Entry>(access.visible_entries(member), "date, reference", paging.page())
+  claim if succeeds and member.role is :reviewer {
+    every entry in result.items { entry.note is none }
+  }
+
+  notes.read_entries(member, edit tx, paging.page())
 }
 
 fn show_entry(member: Member, edit tx: Tx, reference: Code) -> Entry {
-  rows = access.visible_entries(member)
-  error.found(tx.one<Entry>("select * from {rows} where reference = {reference}"))
+  claim if succeeds and member.role is :reviewer { result.note is none }
+
+  error.found(notes.read_entry(member, edit tx, reference))
 }
 
 // What the cuts need to know about an entry's text is saved beside it, so that the tables can be
@@ -68,6 +74,12 @@ fn stored(take entry: Entry) -> StoredEntry {
   meeting_key = entry.meeting.map(name => unicode.words(unicode.name_key(name)).join(" "))
   word_count = unicode.words(entry.description).size
   StoredEntry { entry, meeting_key, word_count }
+}
+
+// A note gets into no other column, where a reviewer could read it or see its effect on a cut.
+pub proof fn note_is_stored_apart(entry: Entry, note: Note?) {
+  claim stored(Entry { ..entry, note })
+    == StoredEntry { ..stored(entry), entry: Entry { ..entry, note } }
 }
 
 data Batch is Json { entries: List<Entry> }

@@ -31,6 +31,10 @@ data Reduction is Json { step: Int, hours: Hours, amount: Usd, explanation: Text
 data Items is Json { items: List<Item>, next: Text? }
 
 fn list_items(member: Member, request: http.Request, paging: owned.Wanted<500>) -> Items {
+  claim if succeeds and member.role is :reviewer {
+    every item in result.items { item.entry.note is none }
+  }
+
   (page, facts, terms) = db.snapshot(tx => {
     listed = entries.list_entries(member, edit tx, paging)
     (listed, facts_around(member, edit tx, listed.items), pricing.read_terms(member, edit tx))

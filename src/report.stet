@@ -46,6 +46,10 @@ pub data CutRow is Json { step: Int, rule: Text, cut: Time, note: Text? }
 data Records { terms: Terms, phases: List<Tag>, claims: List<Tag>, entries: List<EntryFacts> }
 
 pub fn report_for(member: Member, request: http.Request) -> Report {
+  claim if succeeds and member.role is :reviewer {
+    every row in result.by_cut { row.note is none }
+  }
+
   records = db.snapshot(tx => Records {
     terms: pricing.read_terms(member, edit tx),
     phases: tags.list_phases(member, edit tx).phases,
@@ -139,11 +143,12 @@ spec fn Records.has_names_of(self, row: ReportRow) -> Bool {
     and if row.legal_claim is some(legal_claim) { @claims.has(legal_claim) }
 }
 
-// Each cut has a row, in the lawyer's order, with its own rule and what it took.
+// Each cut has a row, in the lawyer's order, with its own rule and note, and what it took.
 spec fn Records.is_table_of_cuts(self, rows: [CutRow], all_lines: [Line]) -> Bool {
   rows.size == @terms.cuts.size and every at, row in rows {
     row.step == at + 1
       and row.rule == wording.rule(@terms.cuts[at].cut.value)
+      and row.note == @terms.cuts[at].note
       and totals.is_taken_by(row.cut, at, all_lines)
   }
 }
