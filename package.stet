@@ -11,3 +11,8 @@ limits src/main.stet
 
   // These are the only rows with notes that a reviewer's request can reach.
   only src/notes may use src/access.visible_entries, src/access.visible_cuts
+
+  // A route takes the admin or one of src/access's callers, and no caller that lets in a reviewer
+  // may write.
+  nobody may use http.SignedIn.admit, http.MaybeStaff.admit, verbs.HasRole.admit
+  nobody may use http.Anyone.admit, http.IfSignedIn.admit, http.Visitor.admit

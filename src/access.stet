@@ -52,11 +52,12 @@ fn user_of(by: SignedIn<Text>) -> User {
 
 pub User is verbs.Caller<Text> {
   checks = ["account"]
+  may_write = false
   fn admit(take by: SignedIn<Text>, _given: (), edit _tx: verbs.NoDatabase) -> User { user_of(by) }
 }
 
 // One of the firm's lawyers, who may open a matter.
-pub check Lawyer { user: User }
+pub check Lawyer { user: User } where user.role is :lawyer
 
 pub Lawyer is verbs.Caller<Text> {
   checks = ["account"]
@@ -91,7 +92,7 @@ pub Member is verbs.Caller<Text> {
 }
 
 // A paralegal or a lawyer on the matter, who may load its records.
-pub check Preparer { member: Member }
+pub check Preparer { member: Member } where member.role is not :reviewer
 
 pub Preparer is verbs.Caller<Text> {
   checks = ["member"]
@@ -102,7 +103,7 @@ pub Preparer is verbs.Caller<Text> {
 }
 
 // A lawyer on the matter, who decides what's cut and who may see it.
-pub check Supervisor { pub member: Member, pub account_id: Text }
+pub check Supervisor { pub member: Member, pub account_id: Text } where member.role is :lawyer
 
 pub Supervisor is verbs.Caller<Text> {
   checks = ["member"]

@@ -36,6 +36,14 @@ fn add_user(name: Str, role: Role) -> User {
 
 // ## Accounts
 
+test "the server doesn't start with an admin token that could be guessed" {
+  Keys.put("ADMIN_TOKEN", "fifteen letters")
+  test_db.run(main, database.Migrations.steps, autostart: false, () => {
+    stopped = scenarios.run_command("")
+    expect stopped.exit_code == 2 and stopped.stderr.contains("it's under 16 bytes")
+  })
+}
+
 test "only the admin manages accounts" {
   with_server(() => {
     ann = add_user("ann", :lawyer)
