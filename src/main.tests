@@ -1,4 +1,5 @@
 // These tests run the real server beside an empty database, on a simulated network and clock.
+import arrays
 import json
 import keys { FakeKeys }
 import tasks
@@ -9,6 +10,14 @@ import server/scenarios { Reply, TestClient, anonymous, as_user }
 import server/test_db
 import server/two_worlds
 import ./access { Role }
+import ./amounts { CutPercent, HourlyRate }
+import ./cuts { Cut }
+import ./entries { Entry, RecordedHours }
+import ./lines
+import ./samples
+import ./seniority { Position, Seniority }
+import ./totals { Grouping }
+import ./work { Work }
 
 with scenarios
 
@@ -575,6 +584,262 @@ test "a reviewer's request doesn't even read a note" {
     for path in ["entries", "entries/T1", "lines", "cuts", "tables", "tables/by_cut/csv"] {
       expect team.reviewer.get("{team.path}/{path}").status() == 200
       expect team.lawyer.get("{team.path}/{path}").status() == 500
+    }
+  })
+}
+
+// ## A matter in plain lists
+// The calculation is proved, so this model calls it. What it checks is all that lies between that
+// and the caller: reading JSON and CSV, saving, choosing the rows for a page, and writing replies.
+
+type Pick = Int where 0 <= it <= 2
+type Words = Int where 1 <= it <= 4
+type Spelling = Int where 0 <= it <= 4
+
+data DrawnEntry {
+  person: Pick,
+  is_next_year: Bool,
+  is_trial: Bool,
+  is_lost: Bool,
+  hours: RecordedHours,
+  words: Words,
+  meeting: Spelling,
+  is_travel: Bool,
+  is_vague: Bool,
+}
+
+type DrawnCut = travel(CutPercent) | crowd(Pick) | vague(CutPercent, Words?) | lost(CutPercent)
+type DrawnCuts = List<DrawnCut> where it.size <= 20
+type DrawnBatch = [DrawnEntry; 3]
+
+type Action =
+  | load_json(DrawnBatch)
+  | load_csv(DrawnBatch)
+  | correct_oldest(DrawnEntry)
+  | delete_oldest
+  | promote(Pick, Seniority)
+  | choose(DrawnCuts)
+
+type Actions = List<Action> where it.size <= 8
+
+const person_codes: [Str] = ["B", "C", "a"]
+
+// Each meeting's name, with the key that it should be known by.
+const meeting_names: [(Str, Str)] = [
+  ("Café talk", "café talk"),
+  ("CAFÉ  Talk", "café talk"),
+  ("cafe\u{301}\u{a0}talk", "café talk"),
+  ("Mediation", "mediation"),
+]
+
+fn DrawnEntry.entry(self, reference: Str) -> Entry {
+  Entry {
+    reference,
+    date: samples.date(if @is_next_year { "2026-01-01" } else { "2025-12-31" }),
+    person: person_codes[@person],
+    phase: if @is_trial { "L400" } else { "L300" },
+    legal_claim: if @is_lost { "lost" } else { "force" },
+    hours: @hours,
+    description: List.filled(@words, "work").join("  "),
+    meeting: meeting_names.get(@meeting).map(((name, _)) => copy name),
+    is_travel: @is_travel,
+    is_vague: @is_vague,
+    note: "Note on {reference}",
+  }
+}
+
+fn csv_row(entry: Entry) -> Text {
+  what = "{entry.reference},{entry.date},{entry.person},{entry.phase},{entry.legal_claim}"
+  flags = "{entry.meeting else ""},{entry.is_travel},{entry.is_vague}"
+  "{what},{entry.hours},{entry.description},{flags},{entry.note else ""}"
+}
+
+// No two of these are the same.
+fn model_rate(year: Int, seniority: Seniority) -> HourlyRate {
+  amounts.Usd.units(year * 10 + Int(seniority) * 3333)
+}
+
+data Model {
+  team: Team,
+  entries: List<(Text, DrawnEntry)> = [],
+  loaded_count: Int = 0,
+  promotions: Map<Pick, Seniority> = Map(),
+  cuts: List<Cut> = [],
+}
+
+fn hired() -> Position {
+  Position { seniority: :associate, since: samples.date("2020-01-01") }
+}
+
+fn promoted(seniority: Seniority) -> Position {
+  Position { seniority, since: samples.date("2026-01-01") }
+}
+
+fn Team.put_positions(self, code: Str, positions: List<Position>) {
+  details = json.object().put("name", code).put("positions", positions).finish()
+  expect @put("people/{code}", details).status() == 204
+}
+
+fn Model.new() -> Model {
+  team = prepared_matter()
+  expect team.put("claims/lost", `{"name":"Lost"}`).status() == 204
+  for code in person_codes { team.put_positions(code, [hired()]) }
+
+  rates = [2025, 2026].flat_map(year => Seniority.all.map(seniority => people.Rate {
+    year,
+    seniority,
+    hourly: model_rate(year, seniority),
+  }))
+
+  expect team.put("rates", json.encode(people.Rates { rates })).status() == 204
+  Model { team }
+}
+
+fn Model.add(edit self, batch: DrawnBatch) -> List<Entry> {
+  var added = List<Entry>()
+  for drawn in batch {
+    @loaded_count += 1
+    reference = "E{@loaded_count}"
+    @entries.push((reference, drawn))
+    added.push(drawn.entry(reference))
+  }
+
+  added
+}
+
+fn Model.perform(edit self, action: Action) {
+  (client, path) = (@team.paralegal, "{@team.path}/entries")
+  match action {
+    :load_json(batch) => {
+      body = json.object().put("entries", @add(batch)).finish()
+      expect client.post(path, body).int_at("loaded") == batch.size
+    }
+    :load_csv(batch) => {
+      headings = "reference,date,person,phase,claim,hours,description,meeting,travel,vague,note"
+      file = "{headings}\n{@add(batch).map(csv_row).join("\n")}"
+      expect client.post("{path}.csv", file, :text).int_at("loaded") == batch.size
+    }
+    :correct_oldest(drawn) => {
+      (reference, _) = @entries.first() else return
+      entry = drawn.entry(reference)
+      no_meeting = if entry.meeting is none { `"meeting":null,` } else { "" }
+      patch = "\{{no_meeting}{json.encode(entry).trim_prefix("\{")}"
+      expect client.patch("{path}/{reference}", patch).status() == 204
+      @entries[0].1 = drawn
+    }
+    :delete_oldest => if not @entries.is_empty() {
+      expect client.delete("{path}/{@entries.remove(0).0}").status() == 204
+    }
+    :promote(person, seniority) => {
+      @promotions[person] = seniority
+      @team.put_positions(person_codes[person], [promoted(seniority), hired()])
+    }
+    :choose(drawn) => {
+      @cuts = drawn.map(cut => match cut {
+        :travel(percent) => samples.travel(percent)
+        :crowd(extra) => samples.overstaffing(1 + extra)
+        :vague(percent, least) => samples.vague(percent, least)
+        :lost(percent) => samples.unsuccessful(percent)
+      })
+
+      body = json.object().put("cuts", @cuts).finish()
+      expect @team.lawyer.put("{@team.path}/cuts", body).status() == 204
+    }
+  }
+}
+
+fn Model.work(self, reference: Str, drawn: DrawnEntry) -> Work {
+  entry = drawn.entry(reference)
+  position = if drawn.is_next_year and @promotions.get(drawn.person) is some(seniority) {
+    promoted(seniority)
+  } else {
+    hired()
+  }
+
+  Work {
+    date: entry.date,
+    person: entry.person,
+    position,
+    phase: entry.phase,
+    legal_claim: entry.legal_claim,
+    hours: drawn.hours,
+    rate: model_rate(entry.date.year, position.seniority),
+    meeting_key: meeting_names.get(drawn.meeting).map(((_, key)) => copy key),
+    word_count: drawn.words,
+    is_travel: drawn.is_travel,
+    is_marked_vague: drawn.is_vague,
+  }
+}
+
+// Each page has one line, so that every meeting is split between pages.
+fn Model.compare_lines(self, expected: [lines.Line]) {
+  var after = "", seen = Set<Int>()
+  while seen.size < expected.size {
+    page = @team.lawyer.get("{@team.path}/lines?limit=1&after={after}")
+    reference = page.text_at("items.0.entry.reference")
+    at = @entries.find_where(((known, _)) => known == reference)
+      else panic("a listed entry was loaded")
+    expect seen.add(at)
+
+    line = expected[at]
+    expect page.json_at("items.0.entry") == json.encode(@entries[at].1.entry(reference))
+    expect page.json_at("items.0.worked") == json.encode(line.worked)
+    expect page.json_at("items.0.requested") == json.encode(line.requested)
+    expect column(page, "items.0.reductions", "hours")
+      == line.reductions.filter(taken => taken.hours > 0).map(taken => taken.hours.text())
+    if seen.size < expected.size { after = page.text_at("next") }
+  }
+}
+
+fn Model.compare_tables(self, expected: [lines.Line]) {
+  tables = @team.tables()
+  expect tables.json_at("total") == json.encode(totals.grand_total(expected))
+  for at, taken in totals.by_cut(expected, @cuts.size) {
+    expect tables.json_at("by_cut.{at}.cut") == json.encode(taken)
+  }
+
+  for grouping in Grouping.all {
+    (rows, exhibit) = (totals.tabulate(expected, grouping), @team.exhibit(grouping.name))
+    expect column(tables, grouping.name, "requested.amount")
+      == rows.map(row => row.value.requested.amount.text())
+    expect exhibit.size == rows.size + 2
+    for at, row in rows {
+      totals.Totals { worked, cut, requested } = row.value
+      hours = "{worked.hours},{cut.hours},{requested.hours}"
+      expect exhibit[at + 1].ends_with(",{hours},{worked.amount},{cut.amount},{requested.amount}")
+    }
+  }
+}
+
+fn Model.compare(self) {
+  expected = lines.lines_for(@entries.map(((reference, drawn)) => @work(reference, drawn)), @cuts)
+  @compare_lines(expected)
+  @compare_tables(expected)
+}
+
+test "the lines and tables are those of what was loaded" (actions: Actions) {
+  set_time_limit(5m)
+  with_server(() => {
+    // Few inputs are tried, so each starts from a meeting that's over its limit, and from every
+    // cut.
+    var model = Model.new()
+    model.perform(:choose([:vague(20, 2), :crowd(1), :travel(50), :lost(75)]))
+    model.perform(:load_csv(arrays.filled_by(at => DrawnEntry {
+      person: at,
+      is_next_year: true,
+      is_trial: at == 0,
+      is_lost: at == 1,
+      hours: 1.5,
+      words: at + 1,
+      meeting: at,
+      is_travel: at == 0,
+      is_vague: at == 1,
+    })))
+
+    model.compare()
+    for action in actions {
+      model.perform(action)
+      model.compare()
     }
   })
 }
