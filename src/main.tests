@@ -311,6 +311,70 @@ test "entries load from CSV, and a bad cell or a missing column refuses the file
   })
 }
 
+test "a CSV file that could be read in two ways is refused" {
+  with_server(() => {
+    team = prepared_matter()
+    path = "{team.path}/entries.csv"
+    headings = "reference,date,person,phase,claim,hours,description,meeting,travel,vague,note"
+    start = "T1,2025-03-03,AP,L300,force,4,Drive"
+    files = [
+      "{headings},hours\n{start},,,,,5",
+      "{headings}\n{start},Client may recant",  // This note would be taken for a meeting's name.
+      "{headings}\n{start}, and back,,,,",
+      "{headings}\n{start},,maybe,,",
+      "{headings}\n{start},,,,\"Unclosed\nT2,2025-03-03,AP,L300,force,1,Call,,,,",
+    ]
+    for file in files {
+      expect team.paralegal.post(path, file, :text).status() == 400
+    }
+
+    latin1 = concat(["{headings}\n{start},,,,", [0xe9]])
+    expect team.paralegal.call_with_bytes("POST", path, latin1).text_at("error")
+      == "the file has to be in UTF-8"
+    expect saved_entries() == 0
+  })
+}
+
+test "each of an entry's texts can reach its limit but not pass it" {
+  with_server(() => {
+    team = prepared_matter()
+    limits = [
+      ("T1", "T", 40),
+      ("Drive to the county jail", "é", 4000),
+      ("Client may recant", "é", 2000),
+    ]
+    for at, (text, letter, most) in limits {
+      for (size, status) in [(most + 1, 400), (most, 201)] {
+        expect team.load([trip.replace(text, letter.repeat(size)).replace("T1", "L{at}")]).status()
+          == status
+      }
+    }
+  })
+}
+
+test "entries that differ only in the case of their references are both billed" {
+  with_server(() => {
+    team = prepared_matter()
+    expect team.load([trip, trip.replace("T1", "t1")]).status() == 201
+    expect team.tables().text_at("total.requested.hours") == "8.00"
+  })
+}
+
+test "the database itself refuses a repeated, impossible or untagged entry" {
+  with_server(() => {
+    _ = loaded_matter()
+    with Db = test_db.of_scene() {
+      expect db.execute("update entry set reference = 'T1' where reference = 'T2'") fails
+      expect db.execute("update entry set hours = 0") fails
+      expect db.execute("update entry set hours = 24.01") fails
+      expect db.execute("update entry set person = 'ZZ'") fails
+      expect db.execute("update entry set phase = 'ZZ'") fails
+      expect db.execute("update entry set legal_claim = 'ZZ'") fails
+      expect db.execute("update entry set hours = 24") == 5
+    }
+  })
+}
+
 test "when two people load the same entries at once, they're saved once" {
   with_server(() => {
     team = prepared_matter()
@@ -401,6 +465,24 @@ test "a bad cut leaves the chosen ones as they were" {
 
     expect team.choose_cuts(List.filled(21, usual_cuts[0])).text_at("code") == "over_quota"
     expect team.lawyer.get("{team.path}/cuts").int_at("cuts.size") == 4
+  })
+}
+
+test "twenty cuts keep their order" {
+  with_server(() => {
+    team = loaded_matter()
+    chosen = List.filled_by(20, at => samples.vague(amounts.Percent.units((20 - at) * 100)))
+    body = json.object().put("cuts", chosen).finish()
+    expect team.lawyer.put("{team.path}/cuts", body).status() == 204
+
+    // An update moves a row to the end of Postgres's table.
+    with Db = test_db.of_scene() {
+      expect db.execute("update cut set step = -step where step < 5") == 4
+      expect db.execute("update cut set step = -step where step < 0") == 4
+    }
+
+    expect column(team.tables(), "by_cut", "rule")
+      == List.filled_by(20, at => "Entries marked as vague are cut by {20 - at}%.")
   })
 }
 
@@ -553,6 +635,20 @@ test "an entry's line is the same when a page splits its meeting" {
       expect page.json_at("items.0") == whole.json_at("items.{at}")
       if at < 4 { after = page.text_at("next") }
     }
+  })
+}
+
+test "a page of lines is refused only if it depends on an entry that has no rate" {
+  with_server(() => {
+    team = finished_matter()
+    team.put_positions("BA", [Position { ..hired(), seniority: :law_clerk }])
+    first = team.reviewer.get("{team.path}/lines?limit=1")
+    expect first.text_at("items.0.entry.reference") == "T1"
+
+    // This page has only T2, which is for T3's meeting.
+    second = team.reviewer.get("{team.path}/lines?limit=1&after={first.text_at("next")}")
+    expect (second.status(), second.text_at("error"))
+      == (409, "T3: there's no 2025 rate for law_clerk")
   })
 }
 
