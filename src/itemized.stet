@@ -31,6 +31,12 @@ data Reduction is Json { step: Int, hours: Hours, amount: Usd, explanation: Text
 data Items is Json { items: List<Item>, next: Text? }
 
 fn list_items(member: Member, request: http.Request, paging: owned.Wanted<500>) -> Items {
+  // The reply itemizes what was read in one snapshot.
+  claim db.snapshot.calls.size <= 1
+  claim if succeeds {
+    any itemize(_, _, _) returned items { result.items == items }
+  }
+
   claim if succeeds and member.role is :reviewer {
     every item in result.items { item.entry.note is none }
   }

@@ -46,6 +46,12 @@ pub data CutRow is Json { step: Int, rule: Text, cut: Time, note: Text? }
 data Records { terms: Terms, phases: List<Tag>, claims: List<Tag>, entries: List<EntryFacts> }
 
 pub fn report_for(member: Member, request: http.Request) -> Report {
+  // The reply is the report on what was read in one snapshot.
+  claim db.snapshot.calls.size <= 1
+  claim if succeeds {
+    any db.snapshot<Records>(_, _) returned read { result == read.report() }
+  }
+
   claim if succeeds and member.role is :reviewer {
     every row in result.by_cut { row.note is none }
   }
