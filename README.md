@@ -82,11 +82,26 @@ Each cut takes its share of the hours that the earlier ones left. Any of them ma
 A reduction is rounded to the nearest hundredth of an hour, and an entry's fee to the nearest cent, with halves going up. Tables only add those figures. So if a rate has cents, a row's amount can differ from its hours times the rate by up to half a cent for each entry.
 
 ## What's proved, and what's tested
-These are proved of the calculation, for any entries and cuts:
+**The calculation.** These are proved of the lines and tables that a route returns, for any entries, people, rates and cuts that it has read:
 - Requested and cut time add up exactly to recorded time, in hours and in dollars, for each entry and in total.
 - No entry falls below zero, and no cut adds to one.
-- Each cut takes its share of what the earlier ones left, and the reductions that are listed for an entry add up to all that was cut from it. What share a cut for travel, vagueness or a claim takes of which entries is only tested, as is the wording of the explanations.
-- At a meeting, a more senior attendee always ranks ahead of a less senior one, and nothing is requested for anyone who ranks past the limit. That as many are kept as the limit allows is only tested, as are the order of the seniorities and how ties are broken.
-- The rows of every table add up to the same total, to the cent, and those of `by_cut` to the total that was cut. Which row an entry goes in is only tested.
+- Each entry is billed once, at the rate for its year and for its person's seniority on its date. The calculation refuses exactly when an entry has no such rate.
+- The cuts apply in the order of their list. Each takes its share of what the earlier ones left, from the entries that the table above gives it and from no others. An entry to which no cut applies is requested in full.
+- An entry is listed with its own figures, and its reductions are in order and add up to all that was cut from it. Each explanation is made from its own cut and the hours that were left, but its wording is only tested.
+- A staffing limit keeps as many of a meeting's attendees as it allows, and they are the most senior, in the order given above. Ties go to the longer serving, and then to the earlier code. That cut takes nothing from those who are kept, so nothing from a meeting within the limit, and nothing is requested for the others.
+- In each table, an entry is counted in the one row for its person, phase, claim or rate, under the right name. The rows of every table add up to the same total, to the cent. Each row of `by_cut` has what its own cut took, and they add up to the total that was cut.
 
-The rest is only tested: saving and reading the data, giving the calculation the right entries and the cuts in the lawyer's order, the JSON and CSV, who may do what, and that reviewers never see a note. Those tests include simultaneous writers, crashes during a load, and a matter of 100,000 entries on the built server. The database itself refuses a second entry with the same reference.
+Those proofs start at the rows that were read, and end before the reply is written as JSON or CSV. So these are only tested: loading and saving, counting a description's words, matching meetings' names, reading the cuts in the lawyer's order, reading every entry that a table or a page needs, the order of a table's rows, and the JSON and CSV.
+
+**Confidential notes.** It's proved that:
+- Adding, changing or removing a note makes no difference to the entry or the cut that a reviewer's request gets from src/notes.stet, and can't make that module refuse.
+- A reviewer's entries, cuts, lines and tables have no `note`.
+- Of the columns that are worked out for an entry, only `note` depends on its note.
+
+A proof can't see what SQL does, so these trust that sign-in finds the caller's real role, and that no statement sorts or filters by a note or copies it to another column. That's tested, by comparing a reviewer's replies and refusals on every route with the notes and without them. So is the second defense, which is that a reviewer's statements don't return notes at all. Nothing checks how long a reply takes.
+
+**Who may do what** isn't proved. The compiler refuses a route that writes if its caller's type is one that's meant for reviewers, and a statement that doesn't take its table from src/access.stet. The caller's role and their place on the matter are checked on every request. Tests try each of a matter's routes in each role, and from another matter.
+
+**The database** itself refuses a second entry with the same reference, and one with impossible hours or an unknown person, phase or claim.
+
+The tests also include generated changes that are compared with a model, simultaneous writers, crashes during a load, and a matter of 100,000 entries on the built server.
