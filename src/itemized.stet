@@ -145,6 +145,7 @@ fn explain(line: Line, cuts: [ChosenCut]) -> List<Reduction> {
 
   var shown = List<Reduction>(), left = line.worked.hours
   for at, taken in line.reductions {
+    // What's shown so far adds up to what the cuts so far took.
     invariant shown.sum(done => done.hours) == line.reductions[..at].sum(done => done.hours)
     invariant shown.sum(done => done.amount) == line.reductions[..at].sum(done => done.amount)
     invariant left == line.worked.hours - line.reductions[..at].sum(done => done.hours)

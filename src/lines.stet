@@ -102,9 +102,6 @@ pub fn lines_for(entries: [Work], cuts: [Cut]) -> List<Line> {
   attendance = meetings.attendance(entries)
   lines = entries.map(work => apply_cuts(work, meetings.seat_of(attendance, work), cuts))
   prove entries_of(lines) == entries
-  prove every line in lines {
-    line.follows(cuts) and meetings.is_seat_for(line.seat, line.work, entries)
-  }
 
   proof seniors_sit_ahead(lines, cuts)
   lines

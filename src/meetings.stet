@@ -138,9 +138,9 @@ pub proof fn ranks_fill_the_limit(attendees: [Attendee], limit: Int) {
   require attendees.all_distinct(attendee => attendee), limit >= 0
   claim most_senior(attendees, limit).size == min(limit, attendees.size)
 
-  ranks_follow_seniority(attendees)
   prove every attendee in attendees { 0 <= ahead_of(attendees, attendee) < attendees.size }
   prove attendees.all_distinct(attendee => ahead_of(attendees, attendee))
+
   pigeonhole_in_range(
     most_senior(attendees, limit),
     attendee => ahead_of(attendees, attendee),
@@ -154,6 +154,8 @@ pub proof fn ranks_fill_the_limit(attendees: [Attendee], limit: Int) {
     min(limit, attendees.size),
     attendees.size,
   )
+
+  // Neither group has more people than ranks, and together they're everyone, so both are full.
   prove most_senior(attendees, limit).size + others.size == attendees.size
 }
 
