@@ -91,7 +91,7 @@ A reduction is rounded to the nearest hundredth of an hour, and an entry's fee t
 - A staffing limit keeps as many of a meeting's attendees as it allows, and they are the most senior, in the order given above. Ties go to the longer serving, and then to the earlier code. That cut takes nothing from those who are kept, so nothing from a meeting within the limit, and nothing is requested for the others.
 - In each table, an entry is counted in the one row for its person, phase, claim or rate, under the right name. The rows of every table add up to the same total, to the cent. Each row of `by_cut` has what its own cut took, and they add up to the total that was cut.
 
-Those proofs start at the rows that were read, and end before the reply is written as JSON or CSV. So these are only tested: loading and saving, counting a description's words, matching meetings' names, reading the cuts in the lawyer's order, reading every entry that a table or a page needs, the order of a table's rows, and the JSON and CSV.
+Those proofs start once the rows have been read and the people and rates indexed, and end before the reply is written as JSON or CSV. So these are only tested: loading and saving, counting a description's words, matching meetings' names, reading the people and rates, reading the cuts in the lawyer's order, reading every entry that a table or a page needs, the order of a table's rows, and the JSON and CSV.
 
 **Confidential notes.** It's proved that:
 - Adding, changing or removing a note makes no difference to the entry or the cut that a reviewer's request gets from src/notes.stet, and can't make that module refuse.
@@ -100,7 +100,7 @@ Those proofs start at the rows that were read, and end before the reply is writt
 
 A proof can't see what SQL does, so these trust that sign-in finds the caller's real role, and that no statement sorts or filters by a note or copies it to another column. That's tested, by comparing a reviewer's replies and refusals on every route with the notes and without them. So is the second defense, which is that a reviewer's statements don't return notes at all. Nothing checks how long a reply takes.
 
-**Who may do what** isn't proved. The compiler refuses a route that writes if its caller's type is one that's meant for reviewers, and a statement that doesn't take its table from src/access.stet. The caller's role and their place on the matter are checked on every request. Tests try each of a matter's routes in each role, and from another matter.
+**Who may do what** isn't proved. `stet test` refuses a route that writes if its caller's type is one that's meant for reviewers, and a statement that doesn't take its table from src/access.stet. The caller's role and their place on the matter are checked on every request. Tests try each of a matter's routes in each role, and from another matter.
 
 **The database** itself refuses a second entry with the same reference, and one with impossible hours or an unknown person, phase or claim.
 

@@ -34,7 +34,9 @@ fn list_items(member: Member, request: http.Request, paging: owned.Wanted<500>) 
   // The reply itemizes what was read in one snapshot.
   claim db.snapshot.calls.size <= 1
   claim if succeeds {
-    any itemize(_, _, _) returned items { result.items == items }
+    any db.snapshot<(db.Page<Entry>, List<EntryFacts>, Terms)>(_, _) returned read {
+      result.items == itemize(read.0.items, read.1, read.2)
+    }
   }
 
   claim if succeeds and member.role is :reviewer {
