@@ -1,5 +1,4 @@
 // These tests run the real server beside an empty database, on a simulated network and clock.
-import arrays
 import json
 import keys { FakeKeys }
 import tasks
@@ -913,6 +912,21 @@ fn Model.compare(self) {
   @compare_tables(expected)
 }
 
+// These three spell one meeting's name in three ways.
+fn first_entry(person: Pick) -> DrawnEntry {
+  DrawnEntry {
+    person,
+    is_next_year: true,
+    is_trial: person == 0,
+    is_lost: person == 1,
+    hours: 1.5,
+    words: person + 1,
+    meeting: person,
+    is_travel: person == 0,
+    is_vague: person == 1,
+  }
+}
+
 test "the lines and tables are those of what was loaded" (actions: Actions) {
   set_time_limit(5m)
   with_server(() => {
@@ -920,18 +934,7 @@ test "the lines and tables are those of what was loaded" (actions: Actions) {
     // cut.
     var model = Model.new()
     model.perform(:choose([:vague(20, 2), :crowd(1), :travel(50), :lost(75)]))
-    model.perform(:load_csv(arrays.filled_by(at => DrawnEntry {
-      person: at,
-      is_next_year: true,
-      is_trial: at == 0,
-      is_lost: at == 1,
-      hours: 1.5,
-      words: at + 1,
-      meeting: at,
-      is_travel: at == 0,
-      is_vague: at == 1,
-    })))
-
+    model.perform(:load_csv([first_entry(0), first_entry(1), first_entry(2)]))
     model.compare()
     for action in actions {
       model.perform(action)
