@@ -556,6 +556,25 @@ test "there are no tables while an entry has no rate or no seniority" {
   })
 }
 
+test "a tie at a meeting goes to whoever reached that seniority first, however it's listed" {
+  with_server(() => {
+    team = loaded_matter()
+    expect team.choose_cuts([`{"type":"overstaffing","limit":1}`]).status() == 204
+
+    // Ana has been a partner since 2015, and Ben first became one in 2005.
+    first = Position { seniority: :partner, since: samples.date("2005-01-01") }
+    between = Position { seniority: :counsel, since: samples.date("2020-01-01") }
+    again = Position { seniority: :partner, since: samples.date("2024-01-01") }
+    careers: [[Position]] = [[first], [first, again], [first, between, again]]
+    for positions in careers {
+      team.put_positions("BA", positions)
+      page = team.reviewer.get("{team.path}/lines?limit=4")
+      expect column(page, "items", "entry.person") == ["AP", "CL", "BA", "AP"]
+      expect column(page, "items", "requested.hours") == ["4.00", "0.00", "1.50", "0.00"]
+    }
+  })
+}
+
 test "a matter with no entries has empty tables" {
   with_server(() => {
     tables = open_matter().tables()
