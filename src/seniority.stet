@@ -41,10 +41,21 @@ pub data Position is Json { seniority: Seniority, since: Date }
 
 pub fn position_on(positions: [Position], date: Date) -> Position? {
   claim (result is not none) == positions.any(position => position.since <= date)
+
+  // The seniority is that of the latest position to have begun.
   claim if result is some(held) {
-    positions.has(held)
-      and held.since <= date
-      and every position in positions { position.since <= held.since or position.since > date }
+    any latest in positions {
+      latest.seniority == held.seniority
+        and latest.since <= date
+        and every position in positions { position.since <= latest.since or position.since > date }
+    }
+  }
+
+  // It dates from the day that they first reached it, which is what decides a tie at a meeting.
+  claim if result is some(held) {
+    positions.has(held) and every position in positions {
+      position.seniority != held.seniority or held.since <= position.since
+    }
   }
 
   positions.filter(position => position.since <= date).max_by(position => position.since)
