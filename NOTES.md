@@ -2,7 +2,7 @@
 
 ## Open questions
 - **Does a senior attendee hold a seat at a meeting if an earlier cut took all of their time?** Today they do. Attendance is counted as it was recorded, so the order of the cuts never changes who is kept.
-- **Who is kept when attendees are equally senior?** Today it's whoever reached that seniority first, and then whoever's code sorts first.
+- **Who is kept when attendees are equally senior?** Today it's whoever reached that seniority first, even if they've held another since, and then whoever's code sorts first.
 - **May reviewers read an entry's description?** Today they may, since they can't judge a cut for vagueness without it. Only a `note` is confidential, so privileged detail belongs there.
 - **What about work that served a successful and an unsuccessful claim?** Today an entry has one claim. Split the entry, or tag it with a claim that stands for the shared work, which a cut can reduce by its own percentage.
 - **Should a filed request be frozen?** Today the tables always follow the current entries, rates and cuts, and no earlier version is kept.

@@ -88,7 +88,7 @@ A reduction is rounded to the nearest hundredth of an hour, and an entry's fee t
 - Each entry is billed once, at the rate for its year and for its person's seniority on its date. The calculation refuses exactly when an entry has no such rate.
 - The cuts apply in the order of their list. Each takes its share of what the earlier ones left, from the entries that the table above gives it and from no others. An entry to which no cut applies is requested in full.
 - An entry is listed with its own figures, and its reductions are in order and add up to all that was cut from it. Each explanation is made from its own cut and the hours that were left, but its wording is only tested.
-- A staffing limit keeps as many of a meeting's attendees as it allows, and they are the most senior, in the order given above. Ties go to the longer serving, and then to the earlier code. That cut takes nothing from those who are kept, so nothing from a meeting within the limit, and nothing is requested for the others.
+- A staffing limit keeps as many of a meeting's attendees as it allows, and they are the most senior, in the order given above. Ties go to whoever reached that seniority first, and then to the earlier code. That cut takes nothing from those who are kept, so nothing from a meeting within the limit, and nothing is requested for the others.
 - In each table, an entry is counted in the one row for its person, phase, claim or rate, under the right name. The rows of every table add up to the same total, to the cent. Each row of `by_cut` has what its own cut took, and they add up to the total that was cut.
 
 Those proofs start once the rows have been read and the people and rates indexed, and end before the reply is written as JSON or CSV. So these are only tested: loading and saving, counting a description's words, matching meetings' names, reading the people and rates, reading the cuts in the lawyer's order, reading every entry that a table or a page needs, the order of a table's rows, and the JSON and CSV.

@@ -864,7 +864,9 @@ fn Model.perform(edit self, action: Action) {
 
 fn Model.work(self, reference: Str, drawn: DrawnEntry) -> Work {
   entry = drawn.entry(reference)
-  position = if drawn.is_next_year and @promotions.get(drawn.person) is some(seniority) {
+  position = if drawn.is_next_year
+      and @promotions.get(drawn.person) is some(seniority)
+      and seniority != hired().seniority {
     promoted(seniority)
   } else {
     hired()

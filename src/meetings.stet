@@ -11,7 +11,7 @@ pub fn attendee_of(work: Work) -> Attendee {
   Attendee { person: work.person, position: work.position }
 }
 
-// Ties go to whoever has been that senior for longer, and then to the earlier code.
+// Ties go to whoever reached that seniority first, and then to the earlier code.
 pub spec fn Attendee.is_ahead_of(self, other: Attendee) -> Bool {
   (own, theirs) = (@position, other.position)
   own.seniority.is_above(theirs.seniority)

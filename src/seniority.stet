@@ -39,6 +39,7 @@ pub spec fn Seniority.is_above(self, other: Seniority) -> Bool {
 // A position lasts until the person's next one begins.
 pub data Position is Json { seniority: Seniority, since: Date }
 
+// Returns the position in which the person first reached the seniority that they have on this date.
 pub fn position_on(positions: [Position], date: Date) -> Position? {
   claim (result is not none) == positions.any(position => position.since <= date)
 
@@ -58,7 +59,11 @@ pub fn position_on(positions: [Position], date: Date) -> Position? {
     }
   }
 
-  positions.filter(position => position.since <= date).max_by(position => position.since)
+  latest =
+    try positions.filter(position => position.since <= date).max_by(position => position.since)
+  positions
+    .filter(position => position.seniority == latest.seniority)
+    .min_by(position => position.since)
 }
 
 test "a promotion counts from its first day, in whatever order positions are listed" {

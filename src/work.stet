@@ -6,7 +6,7 @@ import ./seniority { Position }
 pub data Work {
   date: Date,
   person: Text,
-  position: Position,  // the person's, on that date
+  position: Position,  // the person's seniority on that date, and when they first reached it
   phase: Text,
   legal_claim: Text,
   hours: EntryHours,
