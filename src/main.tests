@@ -467,6 +467,18 @@ test "a bad cut leaves the chosen ones as they were" {
   })
 }
 
+test "a claim can't be deleted while a cut names it, even if no entry does" {
+  with_server(() => {
+    team = finished_matter()
+    expect team.put("claims/Monell", `{"name":"Municipal liability"}`).status() == 204
+    expect team.paralegal.patch("{team.path}/entries/T5", `{"claim":"Monell"}`).status() == 204
+    expect team.paralegal.delete("{team.path}/claims/monell").status() == 409
+
+    expect team.choose_cuts([usual_cuts[3].replace("monell", "Monell")]).status() == 204
+    expect team.paralegal.delete("{team.path}/claims/monell").status() == 204
+  })
+}
+
 test "twenty cuts keep their order" {
   with_server(() => {
     team = loaded_matter()
