@@ -976,6 +976,28 @@ test "the lines and tables are those of what was loaded" (actions: Actions) {
   })
 }
 
+test "a code can be deleted exactly when nothing in its matter names it" (
+  batch: DrawnBatch?,
+  chosen: DrawnCuts,
+) {
+  set_time_limit(5m)
+  with_server(() => {
+    _ = finished_matter("Roe")  // This matter uses some of the same codes.
+    var model = Model.new()
+    model.perform(:choose(chosen))
+    if batch is some(drawn) { model.perform(:load_json(drawn)) }
+
+    (client, path) = (model.team.paralegal, model.team.path)
+    saved = client.get("{path}/entries").body + client.get("{path}/cuts").body
+    for kind in ["people", "phases", "claims"] {
+      for code in column(client.get("{path}/{kind}"), kind, "code") {
+        status = if saved.contains(json.quote(code)) { 409 } else { 204 }
+        expect (code, client.delete("{path}/{kind}/{code}").status()) == (code, status)
+      }
+    }
+  })
+}
+
 // ## Every route
 // These tests find the routes by themselves, so they cover any that are added later.
 
