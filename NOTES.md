@@ -25,7 +25,7 @@
 - A batch is refused if it repeats a reference, or names a person, a phase or a claim that isn't declared. Entries with different references are never taken for duplicates.
 - A code or a reference has 1 to 40 letters, digits, hyphens or underscores, and its case matters. A table's rows are in the order of their codes.
 - A meeting's name is compared without its case or extra spaces. Someone with several entries for a meeting takes one seat, and all those entries are kept or cut together.
-- A person, a phase or a claim can't be deleted while an entry names it.
+- A person, a phase or a claim can't be deleted while an entry or a cut names it.
 - A kind of cut may be listed more than once. A reduction that rounds to nothing isn't shown in an entry's line.
 - CSV downloads have no notes, whoever asks for them.
 - A matter holds at most 100,000 entries, 500 people, 100 phases, 100 claims, 800 rates and 20 cuts. A batch of entries is at most 10 MiB, a name 200 characters, a description 4,000 and a note 2,000.

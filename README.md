@@ -102,6 +102,6 @@ A proof can't see what SQL does, so these trust that sign-in finds the caller's 
 
 **Who may do what** isn't proved. `stet test` refuses a route that writes if its caller's type is one that's meant for reviewers, and a statement that doesn't take its table from src/access.stet. The caller's role and their place on the matter are checked on every request. Tests try each of a matter's routes in each role, and from another matter.
 
-**The database** itself refuses a second entry with the same reference, and one with impossible hours or an unknown person, phase or claim.
+**The database** itself refuses a second entry with the same reference, and one with impossible hours or an unknown person, phase or claim. It also refuses to delete a claim that a cut names.
 
 The tests also include generated changes that are compared with a model, simultaneous writers, crashes during a load, and a matter of 100,000 entries on the built server.

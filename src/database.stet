@@ -1,5 +1,6 @@
 // The tables.
 import server/db
+import server/db_rules
 import server/idempotency_sql
 
 pub type Migrations {}
@@ -100,6 +101,17 @@ pub Migrations is db.Schema {
           note text,
           primary key (matter_id, step))
         """,
+    ),
+    // A cut keeps its claims in JSON, where a foreign key can't reach.
+    db_rules.on_delete(
+      "cut_keeps_its_claims",
+      "legal_claim",
+      """
+        not exists (
+          select 1 from cut
+          where cut.matter_id = old.matter_id and cut.rule -> 'claims' @> to_jsonb(old.code))
+        """,
+      message: "a cut names this claim",
     ),
   ]
 }

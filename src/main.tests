@@ -472,10 +472,25 @@ test "a claim can't be deleted while a cut names it, even if no entry does" {
     team = finished_matter()
     expect team.put("claims/Monell", `{"name":"Municipal liability"}`).status() == 204
     expect team.paralegal.patch("{team.path}/entries/T5", `{"claim":"Monell"}`).status() == 204
-    expect team.paralegal.delete("{team.path}/claims/monell").status() == 409
+    refusal = team.paralegal.delete("{team.path}/claims/monell")
+    expect (refusal.status(), refusal.text_at("error")) == (409, "a cut names this claim")
 
     expect team.choose_cuts([usual_cuts[3].replace("monell", "Monell")]).status() == 204
     expect team.paralegal.delete("{team.path}/claims/monell").status() == 204
+  })
+}
+
+test "if a claim is deleted while a cut for it is chosen, just one of those succeeds" {
+  with_server(() => {
+    team = prepared_matter()
+    deleter = each(0, 1)
+    statuses = tasks.map_index(2, i => if i == deleter {
+      team.paralegal.delete("{team.path}/claims/monell").status()
+    } else {
+      team.choose_cuts(usual_cuts).status()
+    })
+
+    expect (statuses[deleter], statuses[1 - deleter]) is (204, 400) | (409, 204)
   })
 }
 
