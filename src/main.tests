@@ -384,6 +384,21 @@ test "when two people load the same entries at once, they're saved once" {
   })
 }
 
+test "loads into different matters at once don't undo each other" {
+  with_server(() => {
+    teams = ["Doe", "Roe", "Poe"].map(name => prepared_matter(name))
+
+    // A rollback doesn't take back a sequence's numbers, so these count every row that's written.
+    with Db = test_db.of_scene() {
+      _ = db.execute("alter table entry add column written serial")
+    }
+
+    statuses = tasks.map_index(teams.size, i => teams[i].load(other_entries).status())
+    expect statuses == [201, 201, 201] and saved_entries() == 12
+    expect test_db.rows("select written from entry where written > 12") == []
+  })
+}
+
 test "whatever fails, a batch is saved whole or not at all, and its retry succeeds" {
   set_time_limit(5m)
   with_server(() => {
