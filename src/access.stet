@@ -78,7 +78,8 @@ pub check Member { matter: owned.TenantOf<Matter>, pub readonly role: Role }
 fn member_of(by: SignedIn<Text>, given: InMatter, edit tx: Tx) -> Member {
   user = user_of(by)
 
-  // The lock has a matter's writes take turns, so none is saved after its writer's removal.
+  // The lock has a matter's writes take turns, across all copies of the server. So none acts on a
+  // stale check, or is saved after its writer's removal.
   (admitted, _) = Memberships.admit_in(edit tx, user.account, "{given.matter}", lock: true)
   Member { matter: admitted, role: user.role }
 }

@@ -232,6 +232,24 @@ test "phases and claims are declared, renamed and deleted by their codes" {
   })
 }
 
+test "when two people add a matter's last phase at once, one of them does" {
+  with_server(() => {
+    team = prepared_matter()
+    for at in 2..99 {
+      expect team.put("phases/P{at}", `{"name":"Phase"}`).status() == 204
+    }
+
+    (clients, named) = ([team.paralegal, team.lawyer], `{"name":"Last"}`)
+
+    // The requests only overlap once the server has a connection open for each.
+    for _ in 0..3 {
+      statuses = tasks.map_index(2, i => clients[i].put("{team.path}/phases/Z{i}", named).status())
+      expect statuses.sorted() == [204, 409]
+      for i in 0..2 { _ = team.lawyer.delete("{team.path}/phases/Z{i}") }
+    }
+  })
+}
+
 // ## Entries
 
 const trip: Str = `{"reference":"T1","date":"2025-03-03","person":"AP","phase":"L300","claim":"force","hours":4,"description":"Drive to the county jail","travel":true,"note":"Client may recant"}`
