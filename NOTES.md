@@ -6,6 +6,14 @@
 - **May reviewers read an entry's description?** Today they may, since they can't judge a cut for vagueness without it. Only a `note` is confidential, so privileged detail belongs there.
 - **What about work that served a successful and an unsuccessful claim?** Today an entry has one claim. Split the entry, or tag it with a claim that stands for the shared work, which a cut can reduce by its own percentage.
 - **Should a filed request be frozen?** Today the tables always follow the current entries, rates and cuts, and no earlier version is kept.
+- **Should a brief visit hold a seat at a meeting?** Today it does. With a limit of one, a partner's 0.1 hours are billed and a junior's 6 hours are all cut. The alternative needs each entry's start and end.
+- **Should punctuation tell two meetings apart?** Today it does, so "Client's call" and "Client’s call" are two meetings, and both may escape the limit. Ignoring it could merge meetings that are different.
+- **What is a word, for `min_words`?** Today it's whatever lies between spaces, so "Trial - prep" has three and "Draft/revise/file motion" has two. The alternative is to count runs of letters and digits.
+- **Should time that looks billed twice be refused?** Today only a repeated reference is. The same work loads as both T1 and t1, and one person can have over 24 hours on a date.
+- **Should a CSV file's extra columns be refused?** Today they're ignored, even one such as `rate` or `no_charge`, though JSON's unknown fields are refused. Refusing them would mean trimming each export first.
+- **Should the CSV tables show codes?** Today their rows have only names, so two people with the same name look alike.
+- **May the admin get into a matter?** Today they can issue themselves any account's token, and so read its notes. That ends the account's old token. Preventing it needs a sign-in that the admin doesn't control.
+- **Does it matter if a reviewer can guess that a matter has many notes?** Today long notes make the tables slightly slower, by about half a millisecond for 3,000 of them. Keeping notes in a table of their own would hide that.
 
 ## Rules that must always hold
 1. The hours that we request and the hours that we cut add up exactly to the hours that we recorded.
@@ -19,7 +27,7 @@
 ## Other rules
 - One server serves one firm. Every lawyer on a matter counts as its supervising lawyer.
 - A lawyer can't remove themselves from a matter, so it always has one.
-- An account's role never changes. The admin can't read a matter, but can issue a token for any account.
+- An account's role never changes. The admin's own token can't read a matter.
 - While an entry has no rate, or is dated before its person's first position, the tables answer 409 and name it. So does a page of lines that has it, or that has a meeting on its date if it's for one too.
 - An entry has 0.01 to 24 hours, and a rate is $0 to $100,000. Hours, rates and percentages with more than two decimal places are refused.
 - A batch is refused if it repeats a reference, or names a person, a phase or a claim that isn't declared. Entries with different references are never taken for duplicates.
