@@ -762,6 +762,99 @@ test "a reviewer's request doesn't even read a note" {
   })
 }
 
+// ## Meetings' names
+
+// Ana is a partner at $600, and Bo is an associate at $300.
+fn matter_for_two(name: Str = "Doe") -> Team {
+  team = prepared_matter(name)
+  team.put_positions("BK", [hired()])
+  rates = [
+    `{"year":2025,"seniority":"partner","hourly":600}`,
+    `{"year":2025,"seniority":"associate","hourly":300}`,
+  ]
+  expect team.put("rates", listed("rates", rates)).status() == 204
+  team
+}
+
+fn plain_entry(
+  reference: Str,
+  person: Str,
+  hours: RecordedHours,
+  date: Str = "2025-03-03",
+) -> Entry {
+  Entry {
+    reference,
+    date: samples.date(date),
+    person,
+    phase: "L300",
+    legal_claim: "force",
+    hours,
+    description: "Prepare for the deposition",
+  }
+}
+
+fn hour_at(reference: Str, person: Str, meeting: Str) -> Entry {
+  Entry { ..plain_entry(reference, person, 1), meeting }
+}
+
+fn Team.load_json(self, batch: [Entry]) -> Reply {
+  @paralegal.post("{@path}/entries", json.object().put("entries", batch).finish())
+}
+
+// Adds a row as an earlier release did, without going through today's server.
+fn Team.store_old(self, entry: Entry, meeting_key: Str? = none) {
+  with Db = test_db.of_scene() {
+    _ = db.execute("""
+      insert into entry (matter_id, reference, date, person, phase, legal_claim, hours, description,
+        word_count, meeting, meeting_key, is_travel, is_vague, note)
+      values ({@id}, {entry.reference}, {entry.date}, {entry.person}, {entry.phase},
+        {entry.legal_claim}, {entry.hours}, {entry.description},
+        {entry.description.words().count()}, {entry.meeting}, {meeting_key}, {entry.is_travel},
+        {entry.is_vague}, {entry.note})
+      """)
+  }
+}
+
+const one_attendee: Str = `{"type":"overstaffing","limit":1}`
+
+test "the style of a quote or a dash doesn't let a meeting escape its limit" {
+  with_server(() => {
+    (plain, styled) = each(
+      ("Client's call", "client’s  call"),
+      (`"Smith" prep - day 1`, "“Smith” prep – day 1"),
+      (`"Smith" prep - day 1`, "“Smith” prep — day 1"),
+    )
+    team = matter_for_two()
+    expect team.choose_cuts([one_attendee]).status() == 204
+    expect team.load_json([hour_at("T1", "AP", plain), hour_at("T2", "BK", styled)]).status() == 201
+    expect team.tables().json_at("total")
+      == `{"worked":{"hours":2.00,"amount":900.00},"cut":{"hours":1.00,"amount":300.00},"requested":{"hours":1.00,"amount":600.00}}`
+    expect team.reviewer.get("{team.path}/entries/T2").text_at("meeting") == styled
+  })
+}
+
+test "any other difference in punctuation makes two meetings" {
+  with_server(() => {
+    team = matter_for_two()
+    expect team.choose_cuts([one_attendee]).status() == 204
+    batch = [hour_at("T1", "AP", "Prep 1.2"), hour_at("T2", "BK", "Prep 12")]
+    expect team.load_json(batch).status() == 201
+    expect team.tables().json_at("total.cut") == `{"hours":0.00,"amount":0.00}`
+    expect team.tables().text_at("total.requested.amount") == "900.00"
+  })
+}
+
+test "an entry that an earlier release stored shares its meeting with a new one" {
+  with_server(() => {
+    team = matter_for_two()
+    expect team.choose_cuts([one_attendee]).status() == 204
+    team.store_old(hour_at("T2", "BK", "client’s  call"), "client’s call")
+    expect team.load_json([hour_at("T1", "AP", "Client's call")]).status() == 201
+    expect column(team.tables(), "by_person", "cut.hours") == ["0.00", "1.00"]
+    expect team.tables().text_at("total.requested.amount") == "600.00"
+  })
+}
+
 // ## A matter in plain lists
 // The calculation is proved, so this model calls it. What it checks is all that lies between that
 // and the caller: reading JSON and CSV, saving, choosing the rows for a page, and writing replies.
