@@ -2,6 +2,7 @@
 import json
 import keys { FakeKeys }
 import tasks
+import unicode
 import server/access_test { Customer }
 import server/db { Schema }
 import server/request_search
@@ -852,6 +853,69 @@ test "an entry that an earlier release stored shares its meeting with a new one"
     expect team.load_json([hour_at("T1", "AP", "Client's call")]).status() == 201
     expect column(team.tables(), "by_person", "cut.hours") == ["0.00", "1.00"]
     expect team.tables().text_at("total.requested.amount") == "600.00"
+  })
+}
+
+// The marks in a row count as the same, and no others do.
+const alike_marks: [[Str]] = [
+  ["'", "‘", "’"],
+  ["\"", "“", "”"],
+  ["-", "–", "—"],
+  ["é", "É", "e\u{301}"],
+  [" ", "  ", "\u{a0}"],
+  [""],
+  ["."],
+  ["--"],
+  ["''"],
+  ["`"],
+  ["\u{2032}"],  // a prime
+  ["\u{201e}"],  // a low double quote
+  ["\u{2212}"],  // a minus sign
+]
+
+type MarkRow = Int where 0 <= it < alike_marks.size
+
+// One mark of a name, and how each of two people types it.
+data DrawnMark { row: MarkRow, senior_style: Pick, junior_style: Pick }
+type DrawnName = List<DrawnMark> where it.size <= 20
+
+fn DrawnMark.typed(self, style: Pick) -> Text {
+  marks = alike_marks[@row]
+  marks[style % marks.size]
+}
+
+test "two names are one meeting exactly when their marks are alike" (ending: DrawnName) {
+  set_time_limit(5m)
+  with_server(() => {
+    team = matter_for_two()
+    expect team.choose_cuts([one_attendee]).status() == 204
+    senior_ending = ending.map(mark => mark.typed(mark.senior_style)).join("")
+    junior_ending = ending.map(mark => mark.typed(mark.junior_style)).join("")
+
+    // Bo has two entries for each mark, one of them from an earlier release.
+    marks = alike_marks.flat_map(row => row.map(mark => copy mark))
+    var batch: List<Entry> = [plain_entry("A", "AP", 1)]
+    for at, mark in marks {
+      (reference, name) = ("B{at.zero_pad(2)}", "a{mark}b{junior_ending}")
+      old_key = unicode.words(unicode.name_key(name)).join(" ")
+      team.store_old(hour_at("{reference}-old", "BK", name), old_key)
+      batch.push(hour_at("{reference}-new", "BK", name))
+    }
+
+    expect team.load_json(batch).status() == 201
+    for row in alike_marks {
+      expected = [0] + marks.flat_map(mark => List.filled(2, if row.has(mark) { 1 } else { 0 }))
+      for mark in row {
+        correction = json.object().put("meeting", "a{mark}b{senior_ending}").finish()
+        expect team.paralegal.patch("{team.path}/entries/A", correction).status() == 204
+        page = team.reviewer.get("{team.path}/lines")
+        reductions = json.parse(page.body)
+          .at("items")
+          .items()
+          .map(item => item.at("reductions").items().count())
+        expect (mark, reductions) == (mark, expected)
+      }
+    }
   })
 }
 
