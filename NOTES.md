@@ -7,7 +7,6 @@
 - **What about work that served a successful and an unsuccessful claim?** Today an entry has one claim. Split the entry, or tag it with a claim that stands for the shared work, which a cut can reduce by its own percentage.
 - **Should a filed request be frozen?** Today the tables always follow the current entries, rates and cuts, and no earlier version is kept.
 - **Should a brief visit hold a seat at a meeting?** Today it does. With a limit of one, a partner's 0.1 hours are billed and a junior's 6 hours are all cut. The alternative needs each entry's start and end.
-- **Should punctuation tell two meetings apart?** Today it does, so "Client's call" and "Client’s call" are two meetings, and both may escape the limit. Ignoring it could merge meetings that are different.
 - **What is a word, for `min_words`?** Today it's whatever lies between spaces, so "Trial - prep" has three and "Draft/revise/file motion" has two. The alternative is to count runs of letters and digits.
 - **Should time that looks billed twice be refused?** Today only a repeated reference is. The same work loads as both T1 and t1, and one person can have over 24 hours on a date.
 - **Should a CSV file's extra columns be refused?** Today they're ignored, even one such as `rate` or `no_charge`, though JSON's unknown fields are refused. Refusing them would mean trimming each export first.
@@ -23,6 +22,7 @@
 5. Every table reaches the same total, to the cent.
 6. An outside reviewer never sees a confidential note and changes nothing, and nobody sees a matter that they aren't on.
 7. No entry is billed twice, and none is left out or priced by a guess.
+8. Meetings on one date whose names differ only in case, extra spaces or the style of their quotes and dashes share one staffing limit, whenever they were loaded. README.md lists those marks.
 
 ## Other rules
 - One server serves one firm. Every lawyer on a matter counts as its supervising lawyer.
@@ -32,7 +32,7 @@
 - An entry has 0.01 to 24 hours, and a rate is $0 to $100,000. Hours, rates and percentages with more than two decimal places are refused.
 - A batch is refused if it repeats a reference, or names a person, a phase or a claim that isn't declared. Entries with different references are never taken for duplicates.
 - A code or a reference has 1 to 40 letters, digits, hyphens or underscores, and its case matters. A table's rows are in the order of their codes.
-- A meeting's name is compared without its case or extra spaces. Someone with several entries for a meeting takes one seat, and all those entries are kept or cut together.
+- Someone with several entries for a meeting takes one seat, and all those entries are kept or cut together.
 - A person, a phase or a claim can't be deleted while an entry or a cut names it.
 - A kind of cut may be listed more than once. A reduction that rounds to nothing isn't shown in an entry's line.
 - CSV downloads have no notes, whoever asks for them.

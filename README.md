@@ -79,6 +79,8 @@ Each cut takes its share of the hours that the earlier ones left. Any of them ma
 | `{"type":"vague","percent":20,"min_words":3}` | That share of entries that are marked `vague`, or that are described in fewer than `min_words`, which is optional |
 | `{"type":"unsuccessful_claims","claims":["monell"],"percent":100}` | That share of the work on those claims |
 
+Meetings' names are compared without their case or extra spaces. ‘ and ’ count as ', “ and ” count as ", and an en dash or an em dash counts as a hyphen. Any other difference in punctuation makes two meetings, each with its own limit, as "Prep 1.2" and "Prep 12" are. Names are shown as they were typed.
+
 A reduction is rounded to the nearest hundredth of an hour, and an entry's fee to the nearest cent, with halves going up. Tables only add those figures. So if a rate has cents, a row's amount can differ from its hours times the rate by up to half a cent for each entry.
 
 ## What's proved, and what's tested

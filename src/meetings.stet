@@ -28,6 +28,22 @@ pub fn Attendee.outranks(self, other: Attendee) -> Bool {
   @person < other.person
 }
 
+// Word processors restyle quotes and dashes as they're typed, so their style doesn't tell two
+// meetings apart.
+pub fn with_plain_marks(name: Str) -> Text {
+  var plain = ""
+  for character in name.chars {
+    plain.push_char(match character {
+      '‘' | '’' => '\''
+      '“' | '”' => '"'
+      '–' | '—' => '-'
+      else => character
+    })
+  }
+
+  plain
+}
+
 // Entries are for the same meeting if they name it on the same date.
 pub data Meeting { date: Date, key: Text }
 

@@ -9,6 +9,7 @@ import ./amounts { HourlyRate }
 import ./chosen_cuts { ChosenCut }
 import ./entries { RecordedHours }
 import ./lines { Line }
+import ./meetings
 import ./people { Person }
 import ./seniority { Position, Seniority }
 import ./work { Work }
@@ -24,7 +25,7 @@ pub data EntryFacts is Row {
   phase: Text,
   legal_claim: Text,
   hours: RecordedHours,
-  meeting_key: Text?,
+  meeting_key: Text?,  // without its case or extra spaces, but with its quotes and dashes as typed
   word_count: Int,
   is_travel: Bool,
   is_vague: Bool,
@@ -63,7 +64,7 @@ spec fn Terms.is_work_of(self, work: Work, entry: EntryFacts) -> Bool {
     and work.phase == entry.phase
     and work.legal_claim == entry.legal_claim
     and work.hours == entry.hours
-    and work.meeting_key == entry.meeting_key
+    and work.meeting_key == entry.meeting_key.map(key => meetings.with_plain_marks(key))
     and work.word_count == entry.word_count
     and work.is_travel == entry.is_travel
     and work.is_marked_vague == entry.is_vague
@@ -103,7 +104,8 @@ fn Terms.work_of(self, entry: EntryFacts) -> Work {
     legal_claim: entry.legal_claim,
     hours: entry.hours,
     rate,
-    meeting_key: entry.meeting_key,
+    // Doing this here, and not as an entry is saved, covers the keys that any release has stored.
+    meeting_key: entry.meeting_key.map(key => meetings.with_plain_marks(key)),
     word_count: entry.word_count,
     is_travel: entry.is_travel,
     is_marked_vague: entry.is_vague,

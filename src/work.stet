@@ -11,7 +11,7 @@ pub data Work {
   legal_claim: Text,
   hours: EntryHours,
   rate: HourlyRate,
-  meeting_key: Text?,  // the meeting's name, without its case or extra spaces
+  meeting_key: Text?,  // the meeting's name, without its case, extra spaces or styled marks
   word_count: Int,     // of the description
   is_travel: Bool,
   is_marked_vague: Bool,
