@@ -10,7 +10,7 @@ import server/scenarios { Reply, TestClient, anonymous, as_user }
 import server/test_db
 import server/two_worlds
 import ./access { Role }
-import ./amounts { CutPercent, HourlyRate }
+import ./amounts { CutPercent, HourlyRate, Hours }
 import ./cuts { Cut }
 import ./entries { Entry, RecordedHours }
 import ./lines
@@ -1137,37 +1137,62 @@ fn Model.new() -> Model {
   Model { team }
 }
 
-fn Model.add(edit self, batch: DrawnBatch) -> List<Entry> {
-  var added = List<Entry>()
-  for drawn in batch {
-    @loaded_count += 1
-    reference = "E{@loaded_count}"
-    @entries.push((reference, drawn))
-    added.push(drawn.entry(reference))
+fn Model.saved(self) -> List<Entry> { @entries.map(((reference, drawn)) => drawn.entry(reference)) }
+
+fn hours_that_day(all: [Entry], entry: Entry) -> Hours {
+  all
+    .filter(other => other.date == entry.date and other.person == entry.person)
+    .sum(other => other.hours)
+}
+
+// Checks the reply to a request to change the entries to `wanted`, and returns true if it was
+// saved.
+fn Model.is_accepted(self, wanted: [Entry], reply: Reply, status: Int) -> Bool {
+  raised = wanted.filter(entry => {
+    hours = hours_that_day(wanted, entry)
+    hours > 24 and hours > hours_that_day(@saved(), entry)
+  })
+
+  first = raised.min_by(entry => (entry.date, entry.person[..])) else {
+    expect reply.status() == status
+    return true
   }
 
-  added
+  expect_day_refused(reply, first.person, hours_that_day(wanted, first).text(), "{first.date}")
+  @compare()
+  false
+}
+
+fn Model.load(edit self, batch: DrawnBatch, send: fn(Team, [Entry]) -> Reply) {
+  references = List.filled_by(batch.size, at => "E{@loaded_count + at + 1}")
+  added = List.filled_by(batch.size, at => batch[at].entry(references[at]))
+  reply = send(@team, added)
+  if @is_accepted(@saved() + added, reply, 201) {
+    expect reply.int_at("loaded") == batch.size
+  } else {
+    // An earlier release took any batch, so the later actions meet days that are already too long.
+    for at, entry in added {
+      @team.store_old(entry, meeting_names.get(batch[at].meeting).map(((_, key)) => key))
+    }
+  }
+
+  @loaded_count += batch.size
+  for at, drawn in batch { @entries.push((references[at], drawn)) }
 }
 
 fn Model.perform(edit self, action: Action) {
   (client, path) = (@team.paralegal, "{@team.path}/entries")
   match action {
-    :load_json(batch) => {
-      body = json.object().put("entries", @add(batch)).finish()
-      expect client.post(path, body).int_at("loaded") == batch.size
-    }
-    :load_csv(batch) => {
-      headings = "reference,date,person,phase,claim,hours,description,meeting,travel,vague,note"
-      file = "{headings}\n{@add(batch).map(csv_row).join("\n")}"
-      expect client.post("{path}.csv", file, :text).int_at("loaded") == batch.size
-    }
+    :load_json(batch) => @load(batch, (team, added) => team.load_json(added))
+    :load_csv(batch) => @load(batch, (team, added) => team.load_csv(added))
     :correct_oldest(drawn) => {
       (reference, _) = @entries.first() else return
       entry = drawn.entry(reference)
       no_meeting = if entry.meeting is none { `"meeting":null,` } else { "" }
-      patch = "\{{no_meeting}{json.encode(entry).trim_prefix("\{")}"
-      expect client.patch("{path}/{reference}", patch).status() == 204
-      @entries[0].1 = drawn
+      reply = @team.correct(reference, "\{{no_meeting}{json.encode(entry).trim_prefix("\{")}")
+      var wanted = @saved()
+      wanted[0] = entry
+      if @is_accepted(wanted, reply, 204) { @entries[0].1 = drawn }
     }
     :delete_oldest => if not @entries.is_empty() {
       expect client.delete("{path}/{@entries.remove(0).0}").status() == 204
@@ -1289,6 +1314,30 @@ test "the lines and tables are those of what was loaded" (actions: Actions) {
       model.perform(action)
       model.compare()
     }
+  })
+}
+
+// Shifts of a few lengths often fill a day exactly, or leave its hours as they were.
+data Shift { person: Pick, is_next_year: Bool, length: Pick }
+
+fn Shift.drawn(self) -> DrawnEntry {
+  hours = Hours.units((@length + 1) * 800)
+  DrawnEntry { ..first_entry(@person), is_next_year: @is_next_year, hours }
+}
+
+test "a change is refused exactly when it raises a day above 24 hours" (
+  rounds: [([Shift; 3], [Shift; 4]); 3],
+) {
+  set_time_limit(5m)
+  with_server(() => {
+    var model = Model.new()
+    for at, (shifts, corrections) in rounds {
+      batch = [shifts[0].drawn(), shifts[1].drawn(), shifts[2].drawn()]
+      model.perform(if at == 1 { :load_csv(batch) } else { :load_json(batch) })
+      for shift in corrections { model.perform(:correct_oldest(shift.drawn())) }
+    }
+
+    model.compare()
   })
 }
 
