@@ -8,7 +8,6 @@
 - **Should a filed request be frozen?** Today the tables always follow the current entries, rates and cuts, and no earlier version is kept.
 - **Should a brief visit hold a seat at a meeting?** Today it does. With a limit of one, a partner's 0.1 hours are billed and a junior's 6 hours are all cut. The alternative needs each entry's start and end.
 - **What is a word, for `min_words`?** Today it's whatever lies between spaces, so "Trial - prep" has three and "Draft/revise/file motion" has two. The alternative is to count runs of letters and digits.
-- **Should time that looks billed twice be refused?** Today only a repeated reference is. The same work loads as both T1 and t1, and one person can have over 24 hours on a date.
 - **Should a CSV file's extra columns be refused?** Today they're ignored, even one such as `rate` or `no_charge`, though JSON's unknown fields are refused. Refusing them would mean trimming each export first.
 - **Should the CSV tables show codes?** Today their rows have only names, so two people with the same name look alike.
 - **May the admin get into a matter?** Today they can issue themselves any account's token, and so read its notes. That ends the account's old token. Preventing it needs a sign-in that the admin doesn't control.
@@ -23,6 +22,8 @@
 6. An outside reviewer never sees a confidential note and changes nothing, and nobody sees a matter that they aren't on.
 7. No entry is billed twice, and none is left out or priced by a guess.
 8. Meetings on one date whose names differ only in case, extra spaces or the style of their quotes and dashes share one staffing limit, whenever they were loaded. README.md lists those marks.
+9. No load or correction raises a person's day above 24 hours, even when several arrive at once.
+10. A refused batch or correction changes nothing.
 
 ## Other rules
 - One server serves one firm. Every lawyer on a matter counts as its supervising lawyer.
@@ -31,7 +32,7 @@
 - While an entry has no rate, or is dated before its person's first position, the tables answer 409 and name it. So does a page of lines that has it, or that has a meeting on its date if it's for one too.
 - An entry has 0.01 to 24 hours, and a rate is $0 to $100,000. Hours, rates and percentages with more than two decimal places are refused.
 - A batch is refused if it repeats a reference, or names a person, a phase or a claim that isn't declared. Entries with different references are never taken for duplicates.
-- A code or a reference has 1 to 40 letters, digits, hyphens or underscores, and its case matters. A table's rows are in the order of their codes.
+- A code or a reference has 1 to 40 letters, digits, hyphens or underscores, and its case matters, as it does in some billing systems. So T1 and t1 are two entries. A table's rows are in the order of their codes.
 - Someone with several entries for a meeting takes one seat, and all those entries are kept or cut together.
 - A person, a phase or a claim can't be deleted while an entry or a cut names it.
 - A kind of cut may be listed more than once. A reduction that rounds to nothing isn't shown in an entry's line.

@@ -67,6 +67,8 @@ Accounts, matters, members, entries and lines come in pages. Pass a page's `next
 
 **An entry** has the fields in the example, and may have a `meeting` (its name), `travel`, `vague` and a confidential `note`. A CSV file needs all eleven columns, and may leave those four blank.
 
+**A person's day** may have 24.00 recorded hours at most, in one matter and before any cut. A batch or a correction that would raise it above that gets 409 and saves nothing, as in "AP on 2025-03-03: would have 24.01 hours, which is over 24". Of several such days, that gives the earliest date, and then the earlier code. A day that's already stored with more is still read and billed, and any change that doesn't raise its hours is accepted.
+
 **Seniority** is, from the top, `senior_partner`, `partner`, `counsel`, `senior_associate`, `associate`, `junior_associate`, `law_clerk` or `paralegal`. An entry is priced at the rate for its year and for its person's seniority on its date.
 
 ## Cuts
@@ -94,6 +96,8 @@ A reduction is rounded to the nearest hundredth of an hour, and an entry's fee t
 - In each table, an entry is counted in the one row for its person, phase, claim or rate, under the right name. The rows of every table add up to the same total, to the cent. Each row of `by_cut` has what its own cut took, and they add up to the total that was cut.
 
 Those proofs start once the rows have been read and the people and rates indexed, and end before the reply is written as JSON or CSV. So these are only tested: loading and saving, counting a description's words, matching meetings' names, reading the people and rates, reading the cuts in the lawyer's order, reading every entry that a table or a page needs, the order of a table's rows, and the JSON and CSV.
+
+**A person's day.** Given the hours before and after a change, it's proved that the check finds fault exactly when a day rises and ends above 24 hours, and that it gives the first such day, with the hours that it would have. Reading those hours, making the check for each load and correction, and having simultaneous ones take turns are only tested. The database doesn't enforce this limit.
 
 **Confidential notes.** It's proved that:
 - Adding, changing or removing a note makes no difference to the entry or the cut that a reviewer's request gets from src/notes.stet, and can't make that module refuse.

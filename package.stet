@@ -12,6 +12,9 @@ limits src/main.stet
   // These are the only rows with notes that a reviewer's request can reach.
   only src/notes may use src/access.visible_entries, src/access.visible_cuts
 
+  // An entry is only saved where its person's day is checked.
+  only src/entries may use src/access.editable_entries
+
   // A route takes the admin or one of src/access's callers, and no caller that lets in a reviewer
   // may write.
   nobody may use http.SignedIn.admit, http.MaybeStaff.admit, verbs.HasRole.admit

@@ -12,6 +12,7 @@ import server/row
 import server/verbs { Verbs }
 import ./access { Member, Preparer }
 import ./amounts { Hours }
+import ./days { Day, DayHours }
 import ./notes
 import ./quotas
 import ./texts { Code, Description, Name, Note }
@@ -135,12 +136,13 @@ fn load_csv(preparer: Preparer, edit tx: Tx, body: http.Body) -> Created<Loaded>
   Created(load(preparer, edit tx, rows.map(cells => cells.entry())))
 }
 
-// Saves all the entries, or none.
-fn load(preparer: Preparer, edit tx: Tx, entries: [Entry]) -> Loaded {
+// Saves all the entries, or none. `replaced` is what a correction has just deleted.
+fn load(preparer: Preparer, edit tx: Tx, entries: [Entry], replaced: [Entry] = []) -> Loaded {
   rows = access.editable_entries(preparer)
   refuse_repeats(preparer, edit tx, entries)
   refuse_unknown_codes(preparer, edit tx, entries)
   quotas.enforce(:entries, row.required(tx.one<Int>("select count(*) from {rows}")) + entries.size)
+  refuse_impossible_days(preparer, edit tx, entries, replaced)
   Loaded { loaded: tx.insert_all(rows, entries.map(entry => stored(entry))) }
 }
 
@@ -177,6 +179,26 @@ fn unknown(entry: Entry, kind: Literal) -> error.Error {
   )
 }
 
+fn Entry.day_hours(self) -> DayHours {
+  DayHours { day: Day { date: @date, person: @person }, hours: @hours }
+}
+
+// The database doesn't enforce this, so it relies on the matter's lock.
+fn refuse_impossible_days(preparer: Preparer, edit tx: Tx, added: [Entry], replaced: [Entry]) {
+  dates = added.map(entry => entry.date)
+  others = tx.all<DayHours>("""
+    select date, person, sum(hours) as hours from {access.editable_entries(preparer)}
+    where date between {dates.min()} and {dates.max()}
+    group by date, person
+    """)
+
+  before = others + replaced.map(entry => entry.day_hours())
+  after = others + added.map(entry => entry.day_hours())
+  DayHours { day, hours } = days.first_impossible(before, after) else return
+  refusal = error.conflict("would have {hours} hours, which is over 24", code: "impossible_day")
+  fail error.with_field(refusal, "{day.person} on {day.date}")
+}
+
 // Adds the entry's reference to the message that the caller gets.
 pub fn about(reference: Str, take failure: error.Error) -> error.Error {
   error.with_field(failure, reference)
@@ -188,7 +210,7 @@ fn correct_entry(preparer: Preparer, edit tx: Tx, reference: Code, patch: http.P
 
   // Loading it afresh gives a correction the same checks as a new entry.
   delete_entry(preparer, edit tx, reference)
-  _ = load(preparer, edit tx, [patch.applied_to(before)])
+  _ = load(preparer, edit tx, [patch.applied_to(before)], replaced: [before])
 }
 
 fn delete_entry(preparer: Preparer, edit tx: Tx, reference: Code) {

@@ -901,10 +901,11 @@ test "two names are one meeting exactly when their marks are alike" (ending: Dra
     marks = alike_marks.flat_map(row => row.map(mark => copy mark))
     var batch: List<Entry> = [plain_entry("A", "AP", 1)]
     for at, mark in marks {
-      (reference, name) = ("B{at.zero_pad(2)}", "a{mark}b{junior_ending}")
+      name = "a{mark}b{junior_ending}"
+      entry = Entry { ..plain_entry("B{at.zero_pad(2)}", "BK", 0.1), meeting: name }
       old_key = unicode.words(unicode.name_key(name)).join(" ")
-      team.store_old(hour_at("{reference}-old", "BK", name), old_key)
-      batch.push(hour_at("{reference}-new", "BK", name))
+      team.store_old(Entry { ..entry, reference: "{entry.reference}-old" }, old_key)
+      batch.push(entry)
     }
 
     expect team.load_json(batch).status() == 201
@@ -935,8 +936,7 @@ fn Team.entries(self) -> Reply { @paralegal.get("{@path}/entries") }
 fn expect_day_refused(reply: Reply, person: Str, hours: Str, date: Str = "2025-03-03") {
   expect reply.status() == 409
   expect reply.text_at("code") == "impossible_day"
-  expect reply.text_at("error")
-    == "{person}: would have {hours} hours on {date}, which is more than a day has"
+  expect reply.text_at("error") == "{person} on {date}: would have {hours} hours, which is over 24"
 }
 
 test "a batch can't give a person more than 24 hours on a date" {
@@ -949,6 +949,7 @@ test "a batch can't give a person more than 24 hours on a date" {
     expect column(team.entries(), "items", "reference") == ["T1"]
 
     expect team.load_json([plain_entry("t1", "AP", 4), plain_entry("T2", "BK", 1)]).status() == 201
+    expect team.load_json([]).int_at("loaded") == 0
     expect matter_for_two("Roe").load_csv([plain_entry("T1", "AP", 24)]).status() == 201
   })
 }

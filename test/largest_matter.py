@@ -35,13 +35,15 @@ cuts = [cut for n in range(5) for cut in (
 def draw_entry(n):
     # Everyone at one meeting is the slowest case to rank.
     is_meeting = n % 2 == 0
+    # Each person has 100 short entries for that meeting, and one of up to 24 hours in each year.
+    turn, person = divmod(n // 2, len(people))
     return {
         "reference": f"T{n:06}",
-        "date": "1927-01-01" if is_meeting else f"{draw.choice(YEARS)}-06-01",
-        "person": f"P{draw.randrange(len(people)):03}",
+        "date": "1927-01-01" if is_meeting else f"{YEARS[turn % len(YEARS)]}-06-01",
+        "person": f"P{person:03}",
         "phase": draw.choice(tags),
         "claim": draw.choice(tags),
-        "hours": Decimal(draw.randint(1, 2400)) / 100,
+        "hours": Decimal(draw.randint(1, 24 if is_meeting else 2400)) / 100,
         "description": "correspondence " * draw.randint(1, 11),
         "meeting": "All hands" if is_meeting else None,
         "travel": draw.random() < 0.3,
@@ -113,6 +115,8 @@ def fill(send):
                                     for (year, seniority), hourly in rates.items()]})
     send("PUT", "cuts", {"cuts": cuts})
 
+    check_impossible_days(send)
+
     # Each of these two bodies is close to the limit of 10 MiB.
     send("POST", "entries", {"entries": entries[:35_000]})
     file = io.StringIO()
@@ -134,6 +138,14 @@ def check_quotas(send):
         except urllib.error.HTTPError as refusal:
             assert json.load(refusal)["code"] == "over_quota"
     send("PATCH", "entries/T000001", {"note": "A full matter can still be corrected."})
+
+
+def check_impossible_days(send):
+    try:
+        send("POST", "entries", {"entries": [{**entry, "hours": 24} for entry in entries[:35_000]]})
+        raise SystemExit("a batch gave people over 24 hours on a date")
+    except urllib.error.HTTPError as refusal:
+        assert json.load(refusal)["error"].startswith("P000 on 1927-01-01: would have 840.00 hours")
 
 
 def check_tables(send):
