@@ -1,4 +1,5 @@
 // These tests run the real server beside an empty database, on a simulated network and clock.
+import csv
 import json
 import keys { FakeKeys }
 import tasks
@@ -1028,6 +1029,54 @@ test "when a load and two corrections each want a day's last hours, one of them 
     }
 
     expect test_db.rows("select reference from entry where person = 'AP'").size == 3
+  })
+}
+
+// ## Values that can't be stored
+
+// Loads a good entry and then one with this value, which an Entry may not be able to hold.
+fn Team.load_odd(self, field: Str, value: Str, is_csv: Bool) -> Reply {
+  first: Map<Text, Text> = Map.of_pairs([
+    ("reference", "T1"),
+    ("date", "2025-03-03"),
+    ("person", "AP"),
+    ("phase", "L300"),
+    ("claim", "force"),
+    ("description", "Call the client"),
+    ("meeting", "Call"),
+    ("note", "Client may recant"),
+  ])
+  var second = copy first
+  second["reference"] = "T2"
+  second[field] = value
+  if not is_csv {
+    objects = [first, second].map(texts => `{"hours":1,` + json.encode(texts).trim_prefix("\{"))
+    return @load([objects[0], objects[1]])
+  }
+
+  var file = csv.Writer.for_programs(',')
+  file.write_row(first.keys() + ["hours", "travel", "vague"])
+  for texts in [first, second] { file.write_row(texts.values() + ["1", "", ""]) }
+  @paralegal.post("{@path}/entries.csv", file.take_text(), :text)
+}
+
+test "a NUL or the year 0000 is refused by its field and its entry" {
+  with_server(() => {
+    team = prepared_matter()
+    slips = [
+      ("description", "Call\u{0}", "can't have a NUL character"),
+      ("meeting", "\u{0}Call", "can't have a NUL character"),
+      ("note", "\u{0}", "can't have a NUL character"),
+      ("date", "0000-01-01", "can't be in the year 0000"),
+    ]
+    for (field, value, reason) in slips {
+      in_json = team.load_odd(field, value, is_csv: false)
+      expect (in_json.status(), in_json.text_at("error")) == (400, "entries[1].{field}: {reason}")
+      in_csv = team.load_odd(field, value, is_csv: true)
+      expect (in_csv.status(), in_csv.text_at("error")) == (400, "{field}: {reason}, on line 3")
+    }
+
+    expect saved_entries() == 0
   })
 }
 
