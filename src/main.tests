@@ -3,6 +3,7 @@ import csv
 import json
 import keys { FakeKeys }
 import tasks
+import time { Date }
 import unicode
 import server/access_test { Customer }
 import server/db { Schema }
@@ -1077,6 +1078,65 @@ test "a NUL or the year 0000 is refused by its field and its entry" {
     }
 
     expect saved_entries() == 0
+  })
+}
+
+const odd_characters: [Str] = ["", "\u{0}", "\u{1}", "\u{7f}", "\u{85}", "\u{ffff}", "\u{10ffff}"]
+
+test "any text or date in an entry is saved, or is refused by its field and its entry" (
+  text: Text,
+  date: Date,
+) {
+  set_time_limit(5m)
+  with_server(() => {
+    team = prepared_matter()
+    dates: List<Text> = ["{date}", "0000-12-31", "0001-01-01", "9999-12-31", "10000-01-01"]
+    texts = odd_characters.map(odd => "{text}{odd}{text}")
+    for field in ["date", "description", "meeting", "note"] {
+      for value in if field == "date" { dates } else { texts } {
+        for is_csv in [false, true] {
+          reply = team.load_odd(field, value, is_csv)
+          if reply.status() == 201 {
+            for reference in ["T1", "T2"] {
+              expect team.lawyer.delete("{team.path}/entries/{reference}").status() == 204
+            }
+          } else {
+            place = if is_csv { "{field}" } else { "entries[1].{field}" }
+            expect reply.status() == 400 and reply.text_at("error").starts_with("{place}: ")
+            expect reply.text_at("error").ends_with(", on line 3") == is_csv
+            expect saved_entries() == 0
+          }
+        }
+      }
+    }
+  })
+}
+
+test "any other name or note is saved, or is refused by its field" (text: Text) {
+  set_time_limit(5m)
+  with_server(() => {
+    team = loaded_matter()
+    person = `{"name":?,"positions":[{"seniority":"partner","since":"2015-01-01"}]}`
+    chosen = `{"cuts":[{"type":"travel","percent":50,"note":?}]}`
+    requests: List<(Str, Text, Str, Str)> = [
+      ("POST", "/accounts", `{"name":?,"role":"lawyer"}`, "name"),
+      ("POST", "/matters", `{"name":?}`, "name"),
+      ("PUT", "{team.path}/people/AP", person, "name"),
+      ("PUT", "{team.path}/phases/L300", `{"name":?}`, "name"),
+      ("PUT", "{team.path}/claims/force", `{"name":?}`, "name"),
+      ("PUT", "{team.path}/cuts", chosen, "cuts[0].note"),
+      ("PATCH", "{team.path}/entries/T1", `{"description":?}`, "description"),
+      ("PATCH", "{team.path}/entries/T1", `{"meeting":?}`, "meeting"),
+      ("PATCH", "{team.path}/entries/T1", `{"note":?}`, "note"),
+    ]
+    for (method, path, body, field) in requests {
+      client = if path == "/accounts" { admin() } else { team.lawyer }
+      for odd in odd_characters {
+        reply = client.call(method, path, body.replace("?", json.quote("{text}{odd}{text}")))
+        if reply.status() is 201 | 204 { continue }
+        expect reply.status() == 400 and reply.text_at("error").starts_with("{field}: ")
+      }
+    }
   })
 }
 
