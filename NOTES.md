@@ -32,6 +32,7 @@
 - While an entry has no rate, or is dated before its person's first position, the tables answer 409 and name it. So does a page of lines that has it, or that has a meeting on its date if it's for one too.
 - An entry has 0.01 to 24 hours, and a rate is $0 to $100,000. Hours, rates and percentages with more than two decimal places are refused.
 - A batch is refused if it repeats a reference, or names a person, a phase or a claim that isn't declared. Entries with different references are never taken for duplicates.
+- No text may have a NUL character, and no entry may be dated in the year 0000. The refusal is a 400 that names the field, and in a batch the entry: by its place in JSON, counting from 0, and by its line in CSV.
 - A code or a reference has 1 to 40 letters, digits, hyphens or underscores, and its case matters, as it does in some billing systems. So T1 and t1 are two entries. A table's rows are in the order of their codes.
 - Someone with several entries for a meeting takes one seat, and all those entries are kept or cut together.
 - A person, a phase or a claim can't be deleted while an entry or a cut names it.

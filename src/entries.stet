@@ -31,9 +31,12 @@ pub fn add_routes(edit router: http.Router<Text>) {
 
 pub type RecordedHours = Hours where 0.01 <= it <= 24
 
+// Postgres has no year 0000, and its own refusal doesn't say which entry it was.
+pub type EntryDate = Date where it.year >= 1, "can't be in the year 0000"
+
 pub data Entry {
   reference: Code,  // the billing system's id, which stops an entry from being loaded twice
-  date: Date,
+  date: EntryDate,
   person: Code,
   phase: Code,
   legal_claim: Code,
@@ -93,7 +96,7 @@ fn load_json(preparer: Preparer, edit tx: Tx, batch: Batch) -> Created<Loaded> {
 // An Entry as a spreadsheet has it, where a blank flag means no.
 data CsvEntry {
   reference: Code,
-  date: Date,
+  date: EntryDate,
   person: Code,
   phase: Code,
   legal_claim: Code,
