@@ -1,17 +1,7 @@
 # Notes
 
 ## Open questions
-- **Does a senior attendee hold a seat at a meeting if an earlier cut took all of their time?** Today they do. Attendance is counted as it was recorded, so the order of the cuts never changes who is kept.
-- **Who is kept when attendees are equally senior?** Today it's whoever reached that seniority first, even if they've held another since, and then whoever's code sorts first.
-- **May reviewers read an entry's description?** Today they may, since they can't judge a cut for vagueness without it. Only a `note` is confidential, so privileged detail belongs there.
-- **What about work that served a successful and an unsuccessful claim?** Today an entry has one claim. Split the entry, or tag it with a claim that stands for the shared work, which a cut can reduce by its own percentage.
-- **Should a filed request be frozen?** Today the tables always follow the current entries, rates and cuts, and no earlier version is kept.
-- **Should a brief visit hold a seat at a meeting?** Today it does. With a limit of one, a partner's 0.1 hours are billed and a junior's 6 hours are all cut. The alternative needs each entry's start and end.
-- **What is a word, for `min_words`?** Today it's whatever lies between spaces, so "Trial - prep" has three and "Draft/revise/file motion" has two. The alternative is to count runs of letters and digits.
-- **Should a CSV file's extra columns be refused?** Today they're ignored, even one such as `rate` or `no_charge`, though JSON's unknown fields are refused. Refusing them would mean trimming each export first.
-- **Should the CSV tables show codes?** Today their rows have only names, so two people with the same name look alike.
-- **May the admin get into a matter?** Today they can issue themselves any account's token, and so read its notes. That ends the account's old token. Preventing it needs a sign-in that the admin doesn't control.
-- **Does it matter if a reviewer can guess that a matter has many notes?** Today long notes make the tables slightly slower, by about half a millisecond for 3,000 of them. Keeping notes in a table of their own would hide that.
+- **Should a filed request be frozen?** That's left for a later ticket. Today the tables always follow the current entries, rates and cuts, and no earlier version is kept.
 
 ## Rules that must always hold
 1. The hours that we request and the hours that we cut add up exactly to the hours that we recorded.
@@ -35,6 +25,10 @@
 - No text may have a NUL character, and no entry may be dated in the year 0000. The refusal is a 400 that names the field, and in a batch the entry: by its place in JSON, counting from 0, and by its line in CSV.
 - A code or a reference has 1 to 40 letters, digits, hyphens or underscores, and its case matters, as it does in some billing systems. So T1 and t1 are two entries. A table's rows are in the order of their codes.
 - Someone with several entries for a meeting takes one seat, and all those entries are kept or cut together.
+- A senior attendee holds a seat, however brief the visit and whatever earlier cuts took. A tie goes to whoever reached that seniority first, even if they've held another since, and then to the earlier code.
+- An entry has one claim. Split work that served two, or tag it with a claim that stands for the shared work, which a cut can reduce by its own percentage.
+- For `min_words`, a word is whatever lies between spaces, so "Trial - prep" has three and "Draft/revise/file motion" has two.
+- Reviewers read an entry's description. Only a `note` is confidential, so privileged detail belongs there.
 - A person, a phase or a claim can't be deleted while an entry or a cut names it.
 - A kind of cut may be listed more than once. A reduction that rounds to nothing isn't shown in an entry's line.
 - CSV downloads have no notes, whoever asks for them.

@@ -85,6 +85,12 @@ Meetings' names are compared without their case or extra spaces. ‘ and ’ cou
 
 A reduction is rounded to the nearest hundredth of an hour, and an entry's fee to the nearest cent, with halves going up. Tables only add those figures. So if a rate has cents, a row's amount can differ from its hours times the rate by up to half a cent for each entry.
 
+## Limits
+- A CSV file's extra columns are ignored. **One such as `no_charge` or `rate` has no effect,** and its entries are billed like any others.
+- The CSV tables show names without codes, so two people with the same name look alike.
+- The admin is trusted. They can reach a matter, and its notes, by issuing a member's token, which ends that member's old one.
+- Reply times don't hide that there are notes. Many long ones make the tables slightly slower.
+
 ## What's proved, and what's tested
 **The calculation.** These are proved of the lines and tables that a route returns, for any entries, people, rates and cuts that it has read:
 - Requested and cut time add up exactly to recorded time, in hours and in dollars, for each entry and in total.
@@ -110,4 +116,4 @@ A proof can't see what SQL does, so these trust that sign-in finds the caller's 
 
 **The database** itself refuses a second entry with the same reference, and one with impossible hours or an unknown person, phase or claim. It also refuses to delete a claim that a cut names.
 
-The tests also include generated changes that are compared with a model, simultaneous writers, crashes during a load, and a matter of 100,000 entries on the built server.
+The tests also include generated changes that are compared with a model, entries as an earlier release stored them, simultaneous writers, crashes during a load, and a matter of 100,000 entries on the built server.

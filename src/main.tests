@@ -331,6 +331,18 @@ test "entries load from CSV, and a bad cell or a missing column refuses the file
   })
 }
 
+test "a CSV file's extra columns have no effect" {
+  with_server(() => {
+    team = prepared_matter()
+    file = """
+      reference,date,person,phase,claim,hours,description,meeting,travel,vague,note,no_charge,rate
+      T1,2025-03-03,AP,L300,force,1,Call the client,,,,,yes,1
+      """
+    expect team.paralegal.post("{team.path}/entries.csv", file, :text).status() == 201
+    expect team.tables().text_at("total.requested.amount") == "600.00"
+  })
+}
+
 test "a CSV file that could be read in two ways is refused" {
   with_server(() => {
     team = prepared_matter()
