@@ -9,7 +9,7 @@ pub Day is Ordered
 
 pub data DayHours is Row { day: Day, hours: Hours }
 
-pub spec fn hours_on(recorded: [DayHours], day: Day) -> Int {
+spec fn hours_on(recorded: [DayHours], day: Day) -> Int {
   recorded.sum(part => if part.day == day { part.hours.units } else { 0 })
 }
 
