@@ -1,28 +1,32 @@
 # Notes
 
 ## Open questions
-- **Should a filed request be frozen?** That's left for a later ticket. Today the tables always follow the current entries, rates and cuts, and no earlier version is kept.
+None.
 
 ## Rules that must always hold
 1. The hours that we request and the hours that we cut add up exactly to the hours that we recorded.
 2. No entry falls below zero, in hours or in dollars, and no cut adds to an entry.
 3. Cuts apply in the order that the supervising lawyer chose, each to what the earlier ones left, and every reduction is explained.
 4. When a meeting exceeds the staffing limit, the most senior attendees are the ones kept.
-5. Every table reaches the same total, to the cent.
+5. A request's exhibit and all its tables reach the same total, to the cent.
 6. An outside reviewer never sees a confidential note and changes nothing, and nobody sees a matter that they aren't on.
 7. No entry is billed twice, and none is left out or priced by a guess.
 8. Meetings on one date whose names differ only in case, extra spaces or the style of their quotes and dashes share one staffing limit, whenever they were loaded. README.md lists those marks.
 9. No load or correction raises a person's day above 24 hours, even when several arrive at once.
-10. A refused batch or correction changes nothing.
+10. A refused batch, correction or filing changes nothing.
+11. A filing's tables, lines and exhibit never change, whatever later happens to the matter, and they have no notes, whoever reads them.
+12. Every entry is in exactly one place: a filing that isn't withdrawn, or the next request. So their hours add up to those recorded, even when filings, withdrawals, loads and corrections arrive at once.
+13. While an entry is filed, it can't be deleted, and only its note can change.
+14. A meeting is never split between requests.
 
 ## Other rules
 - One server serves one firm. Every lawyer on a matter counts as its supervising lawyer.
 - A lawyer can't remove themselves from a matter, so it always has one.
 - An account's role never changes. The admin's own token can't read a matter.
-- While an entry has no rate, or is dated before its person's first position, the tables answer 409 and name it. So does a page of lines that has it, or that has a meeting on its date if it's for one too.
+- While an unfiled entry has no rate, or is dated before its person's first position, the tables, the exhibit and a filing that would cover it answer 409 and name it. So does a page of lines that has it, or that has a meeting on its date if it's for one too.
 - An entry has 0.01 to 24 hours, and a rate is $0 to $100,000. Hours, rates and percentages with more than two decimal places are refused.
 - A batch is refused if it repeats a reference, or names a person, a phase or a claim that isn't declared. Entries with different references are never taken for duplicates.
-- No text may have a NUL character, and no entry may be dated in the year 0000. The refusal is a 400 that names the field, and in a batch the entry: by its place in JSON, counting from 0, and by its line in CSV.
+- No text may have a NUL character, and neither an entry's date nor a `through` may be in the year 0000. The refusal is a 400 that names the field, and in a batch the entry: by its place in JSON, counting from 0, and by its line in CSV.
 - A code or a reference has 1 to 40 letters, digits, hyphens or underscores, and its case matters, as it does in some billing systems. So T1 and t1 are two entries. A table's rows are in the order of their codes.
 - Someone with several entries for a meeting takes one seat, and all those entries are kept or cut together.
 - A senior attendee holds a seat, however brief the visit and whatever earlier cuts took. A tie goes to whoever reached that seniority first, even if they've held another since, and then to the earlier code.
@@ -31,5 +35,7 @@
 - Reviewers read an entry's description. Only a `note` is confidential, so privileged detail belongs there.
 - A person, a phase or a claim can't be deleted while an entry or a cut names it.
 - A kind of cut may be listed more than once. A reduction that rounds to nothing isn't shown in an entry's line.
+- A correction may repeat a filed entry's other fields beside its note, so long as their values stay the same.
+- Two filings may have the same name, and a filing's `through` may be in the future, or before an earlier filing's.
 - CSV downloads have no notes, whoever asks for them.
-- A matter holds at most 100,000 entries, 500 people, 100 phases, 100 claims, 800 rates and 20 cuts. A batch of entries is at most 10 MiB, a name 200 characters, a description 4,000 and a note 2,000.
+- A matter holds at most 100,000 entries, 500 people, 100 phases, 100 claims, 800 rates, 20 cuts and 50 filings. Filed entries and withdrawn filings count. A batch of entries is at most 10 MiB, a name 200 characters, a description 4,000 and a note 2,000.
