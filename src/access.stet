@@ -5,6 +5,7 @@ import error
 import json { Json }
 import keys
 import sql { Row }
+import time { Date }
 import server/auth
 import server/db { Tx }
 import server/http { SignedIn, Staff }
@@ -245,11 +246,22 @@ pub fn editable_entries(preparer: Preparer) -> sql.Writable<Entries> {
   Entries.writable(preparer.member.matter)
 }
 
-pub fn entry_facts(member: Member) -> sql.Rows<EntryFacts> {
+// Which of a matter's entries a read covers.
+pub type Scope = recorded | next_request(through: Date?)
+
+fn entries_in(member: Member, scope: Scope) -> sql.Rows<Entries> {
+  recorded = Entries.readable(member.matter)
+  match scope {
+    :recorded | :next_request(none) => recorded
+    :next_request(some(through)) => recorded.where("date <= {through}")
+  }
+}
+
+pub fn entry_facts(member: Member, scope: Scope) -> sql.Rows<EntryFacts> {
   """
     select reference, date, person, phase, legal_claim, hours, meeting_key, word_count, is_travel,
       is_vague
-    from {Entries.readable(member.matter)}
+    from {entries_in(member, scope)}
     """
 }
 
@@ -261,11 +273,11 @@ pub fn Member.sees_notes(self) -> Bool {
   }
 }
 
-pub fn visible_entries(member: Member) -> sql.Rows<Entry> {
+pub fn visible_entries(member: Member, scope: Scope) -> sql.Rows<Entry> {
   """
     select reference, date, person, phase, legal_claim, hours, description, meeting, is_travel,
       is_vague, case when {member.sees_notes()} then note end as note
-    from {Entries.readable(member.matter)}
+    from {entries_in(member, scope)}
     """
 }
 

@@ -56,12 +56,12 @@ pub Entry is Json {
 
 pub Entry is Row
 
-pub fn list_entries(member: Member, edit tx: Tx, paging: owned.Wanted<500>) -> Page<Entry> {
+fn list_entries(member: Member, edit tx: Tx, paging: owned.Wanted<500>) -> Page<Entry> {
   claim if succeeds and member.role is :reviewer {
     every entry in result.items { entry.note is none }
   }
 
-  notes.read_entries(member, edit tx, paging.page())
+  notes.read_entries(member, edit tx, :recorded, paging.page())
 }
 
 fn show_entry(member: Member, edit tx: Tx, reference: Code) -> Entry {

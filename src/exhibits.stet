@@ -5,7 +5,7 @@ import server/http
 import server/sheets
 import server/verbs { Verbs }
 import ./access { Member }
-import ./pricing
+import ./pricing { Preview }
 import ./report { Report, ReportRow }
 import ./totals { Totals }
 
@@ -18,8 +18,13 @@ pub fn add_routes(edit router: http.Router<Text>) {
 type Exhibit = by_person | by_phase | by_person_and_phase | by_claim | by_rate | by_cut
 Exhibit is Json
 
-fn download(member: Member, request: http.Request, exhibit: Exhibit) -> http.Response {
-  tables = report.report_for(member, request)
+fn download(
+  member: Member,
+  request: http.Request,
+  exhibit: Exhibit,
+  preview: Preview,
+) -> http.Response {
+  tables = report.report_for(member, request, preview)
   sheet = match exhibit {
     :by_person => totals_sheet(["Person"], tables.by_person, tables.total)
     :by_phase => totals_sheet(["Phase"], tables.by_phase, tables.total)

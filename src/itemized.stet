@@ -9,7 +9,8 @@ import ./amounts { Hours, Time, Usd }
 import ./chosen_cuts { ChosenCut }
 import ./entries { Entry }
 import ./lines { Line }
-import ./pricing { EntryFacts, Terms }
+import ./notes
+import ./pricing { EntryFacts, Preview, Terms }
 import ./seniority { Seniority }
 import ./wording
 
@@ -30,7 +31,12 @@ data Item is Json {
 data Reduction is Json { step: Int, hours: Hours, amount: Usd, explanation: Text }
 data Items is Json { items: List<Item>, next: Text? }
 
-fn list_items(member: Member, request: http.Request, paging: owned.Wanted<500>) -> Items {
+fn list_items(
+  member: Member,
+  request: http.Request,
+  paging: owned.Wanted<500>,
+  preview: Preview,
+) -> Items {
   // The reply itemizes what was read in one snapshot.
   claim db.snapshot.calls.size <= 1
   claim if succeeds {
@@ -44,7 +50,7 @@ fn list_items(member: Member, request: http.Request, paging: owned.Wanted<500>) 
   }
 
   (page, facts, terms) = db.snapshot(tx => {
-    listed = entries.list_entries(member, edit tx, paging)
+    listed = notes.read_entries(member, edit tx, preview.scope(), paging.page())
     (listed, facts_around(member, edit tx, listed.items), pricing.read_terms(member, edit tx))
   })
 
@@ -57,7 +63,7 @@ fn facts_around(member: Member, edit tx: Tx, listed: [Entry]) -> List<EntryFacts
   references: List<Text> = listed.map(entry => entry.reference)
   dates = listed.filter(entry => entry.meeting is not none).map(entry => entry.date)
   tx.all<EntryFacts>("""
-    select * from {access.entry_facts(member)}
+    select * from {access.entry_facts(member, :next_request(none))}
     where reference = any({references}) or (meeting_key is not null and date = any({dates}::date[]))
     order by date, reference
     """)

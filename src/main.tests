@@ -1152,6 +1152,56 @@ test "any other name or note is saved, or is refused by its field" (text: Text) 
   })
 }
 
+// ## Previews
+
+const motion_cuts: [Str] = [`{"type":"travel","percent":50,"note":"SECRET"}`, one_attendee]
+
+// A motion through March covers T1, T2 and T3, and leaves T4.
+fn matter_to_file(name: Str = "Doe") -> Team {
+  team = matter_for_two(name)
+  ben = `{"name":"Ben Kim","positions":[{"seniority":"associate","since":"2020-01-01"}]}`
+  expect team.put("people/BK", ben).status() == 204
+  expect team.choose_cuts(motion_cuts).status() == 204
+  batch = [
+    `{"reference":"T1","date":"2025-03-03","person":"AP","phase":"L300","claim":"force","hours":4,"description":"Drive to the county jail","travel":true,"note":"SECRET"}`,
+    `{"reference":"T2","date":"2025-03-31","person":"AP","phase":"L300","claim":"force","hours":1,"description":"Confer with client","meeting":"Client's call"}`,
+    `{"reference":"T3","date":"2025-03-31","person":"BK","phase":"L300","claim":"force","hours":1,"description":"Confer with client","meeting":"Client's call"}`,
+    `{"reference":"T4","date":"2025-04-01","person":"BK","phase":"L300","claim":"force","hours":2,"description":"Draft fee motion"}`,
+  ]
+  expect team.load(batch).status() == 201
+  team
+}
+
+fn Team.get(self, path: Str) -> Reply { @lawyer.get("{@path}/{path}") }
+fn Team.references(self, path: Str) -> List<Text> { column(@get(path), "items", "entry.reference") }
+
+const motion_total: Str = `{"worked":{"hours":6.00,"amount":3300.00},"cut":{"hours":3.00,"amount":1500.00},"requested":{"hours":3.00,"amount":1800.00}}`
+
+test "a preview leaves out the entries after its date, which then need no rate" {
+  with_server(() => {
+    team = matter_to_file()
+    expect team.tables().json_at("total.requested") == `{"hours":5.00,"amount":2400.00}`
+    expect team.load_json([plain_entry("T6", "AP", 1, "2026-01-05")]).status() == 201
+    expect team.get("tables?through=2025-03-31").json_at("total") == motion_total
+    expect team.get("tables/by_cut/csv?through=2025-03-30").contains("Total,,2.00,1200.00")
+    expect team.references("lines?through=2025-03-31") == ["T1", "T2", "T3"]
+    expect team.references("lines?through=2025-03-02") == []
+    expect team.get("tables?through=2026-01-05").status() == 409
+  })
+}
+
+test "a preview's date has to be one that an entry could have" {
+  with_server(() => {
+    team = matter_to_file()
+    for path in ["tables", "tables/by_cut/csv", "lines"] {
+      for date in ["2025-02-30", "0000-12-31", "March"] {
+        refusal = team.get("{path}?through={date}")
+        expect refusal.status() == 400 and refusal.text_at("error").starts_with("through: ")
+      }
+    }
+  })
+}
+
 // ## A matter in plain lists
 // The calculation is proved, so this model calls it. What it checks is all that lies between that
 // and the caller: reading JSON and CSV, saving, choosing the rows for a page, and writing replies.

@@ -2,14 +2,19 @@
 // module, as package.stet enforces. The statements in access.stet already leave a reviewer's notes
 // out, but a proof can't see what SQL does, so the ones here don't rely on that.
 import server/db { Page, Tx }
-import ./access { Member }
+import ./access { Member, Scope }
 import ./chosen_cuts { StoredCut }
 import ./entries { Entry }
 import ./texts { Code, Note }
 
 // Each of these three returns only what's shown of the rows that it read, and adds no refusal.
 
-pub fn read_entries(member: Member, edit tx: Tx, wanted: db.PageRequest) -> Page<Entry> {
+pub fn read_entries(
+  member: Member,
+  edit tx: Tx,
+  scope: Scope,
+  wanted: db.PageRequest,
+) -> Page<Entry> {
   claim if fails { Tx.page<Entry> failed _ }
   claim if succeeds {
     any Tx.page<Entry>(_, _, _, _) returned page {
@@ -18,7 +23,7 @@ pub fn read_entries(member: Member, edit tx: Tx, wanted: db.PageRequest) -> Page
     }
   }
 
-  page = tx.page<Entry>(access.visible_entries(member), "date, reference", wanted)
+  page = tx.page<Entry>(access.visible_entries(member, scope), "date, reference", wanted)
   Page { items: page.items.map(entry => shown_entry(member, entry)), next: page.next }
 }
 
@@ -30,7 +35,8 @@ pub fn read_entry(member: Member, edit tx: Tx, reference: Code) -> Entry? {
     }
   }
 
-  tx.one<Entry>("select * from {access.visible_entries(member)} where reference = {reference}")
+  recorded = access.visible_entries(member, :recorded)
+  tx.one<Entry>("select * from {recorded} where reference = {reference}")
     .map(entry => shown_entry(member, entry))
 }
 

@@ -4,10 +4,10 @@ import sql { Row }
 import time { Date }
 import server/db { Tx }
 import server/http
-import ./access { Member }
+import ./access { Member, Scope }
 import ./amounts { HourlyRate }
 import ./chosen_cuts { ChosenCut }
-import ./entries { RecordedHours }
+import ./entries { EntryDate, RecordedHours }
 import ./lines { Line }
 import ./meetings
 import ./people { Person }
@@ -16,6 +16,11 @@ import ./work { Work }
 
 // Enough for a request to price the largest matter that the quotas allow.
 pub const request_limits = http.Options { cpu: 10s, memory: 1 << 30 }
+
+// `?through=` leaves later entries out of the next request.
+pub data Preview is http.Query { through: EntryDate? }
+
+pub fn Preview.scope(self) -> Scope { :next_request(@through) }
 
 // An entry without its description or its note.
 pub data EntryFacts is Row {

@@ -7,7 +7,7 @@ import server/verbs { Verbs }
 import ./access { Member }
 import ./amounts { Time, Usd }
 import ./lines { Line }
-import ./pricing { EntryFacts, Terms }
+import ./pricing { EntryFacts, Preview, Terms }
 import ./seniority { Seniority }
 import ./tags { Tag }
 import ./totals { Figure, Grouping, Heading, Totals }
@@ -45,7 +45,7 @@ pub data CutRow is Json { step: Int, rule: Text, cut: Time, note: Text? }
 
 data Records { terms: Terms, phases: List<Tag>, claims: List<Tag>, entries: List<EntryFacts> }
 
-pub fn report_for(member: Member, request: http.Request) -> Report {
+pub fn report_for(member: Member, request: http.Request, preview: Preview) -> Report {
   // The reply is the report on what was read in one snapshot.
   claim db.snapshot.calls.size <= 1
   claim if succeeds {
@@ -61,7 +61,7 @@ pub fn report_for(member: Member, request: http.Request) -> Report {
     phases: tags.list_phases(member, edit tx).phases,
     claims: tags.list_claims(member, edit tx).claims,
     entries: tx.all<EntryFacts>(
-      "select * from {access.entry_facts(member)} order by date, reference"
+      "select * from {access.entry_facts(member, preview.scope())} order by date, reference"
     ),
   })
 
