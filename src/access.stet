@@ -281,6 +281,14 @@ pub fn visible_entries(member: Member, scope: Scope) -> sql.Rows<Entry> {
     """
 }
 
+pub fn entries_without_notes(member: Member, scope: Scope) -> sql.Rows<Entry> {
+  """
+    select reference, date, person, phase, legal_claim, hours, description, meeting, is_travel,
+      is_vague, null::text as note
+    from {entries_in(member, scope)}
+    """
+}
+
 pub type Cuts {}
 
 Cuts is tables.OfTenant {

@@ -1,17 +1,21 @@
-// Each table as a CSV file, to paste into the motion.
+// Each table as a CSV file, to paste into the motion, and all the lines as another.
 import csv
+import error
 import json { Json }
+import server/db
 import server/http
 import server/sheets
 import server/verbs { Verbs }
 import ./access { Member }
+import ./itemized { Item }
 import ./pricing { Preview }
-import ./report { Report, ReportRow }
+import ./report { Names, Report, ReportRow }
 import ./totals { Totals }
 
 pub fn add_routes(edit router: http.Router<Text>) {
   router.with(pricing.request_limits, large => {
     large.read("GET /matters/:matter/tables/:exhibit/csv", download)
+    large.stream("GET /matters/:matter/lines/csv", download_lines)
   })
 }
 
@@ -63,10 +67,14 @@ fn totals_sheet(titles: List<Text>, rows: [ReportRow], total: Totals) -> csv.Wri
   sheet.write_row(titles + figure_titles)
   for row in rows { sheet.write_row(labels(row) + figures(row.totals.value)) }
 
-  var total_labels: List<Text> = ["Total"]
-  total_labels.grow_to(titles.size, "")
-  sheet.write_row(total_labels + figures(total))
+  sheet.write_row(total_cells(titles.size, total))
   sheet
+}
+
+fn total_cells(label_count: Size, total: Totals) -> List<Text> {
+  var total_labels: List<Text> = ["Total"]
+  total_labels.grow_to(label_count, "")
+  total_labels + figures(total)
 }
 
 // A file is likely to leave the firm, so it has no notes, whoever downloads it.
@@ -79,4 +87,67 @@ fn cuts_sheet(tables: Report) -> csv.Writer {
 
   sheet.write_row(["Total", "", tables.total.cut.hours.text(), tables.total.cut.amount.text()])
   sheet
+}
+
+// ## The itemized exhibit
+// It can be too large to hold in memory, so it's sent as it's read.
+
+fn download_lines(member: Member, edit out: http.Stream, preview: Preview) {
+  db.long_snapshot(edit out, (tx, stream) => {
+    records = report.read_records(member, edit tx, preview.scope())
+    send_lines(edit stream, records.names(), add => {
+      itemized.each_batch(member, edit tx, records, (_, items) => add(items))
+    })
+  })
+}
+
+// `fill` passes on a request's items in batches, and returns the total of its tables.
+fn send_lines(
+  edit out: http.Stream,
+  names: Names,
+  fill: fn(fn([Item]) fails error.Error) -> Totals fails error.Error,
+) {
+  out.send_with(http.bytes(200, sheets.content_type, []).as_attachment("lines.csv"), to => {
+    var sheet = csv.Writer.for_people(','), sent = Totals {}
+    to.add("\u{feff}")  // Without this mark, Excel misreads letters outside ASCII.
+    sheet.write_row(item_titles + figure_titles + ["Reductions"])
+    total = fill(items => {
+      for item in items {
+        sheet.write_row(item_cells(item, names))
+        sent = sent.plus(totals_of(item))
+      }
+
+      to.add(sheet.take_text())
+    })
+
+    if sent != total {
+      panic("an exhibit's lines add up to the total of its tables")
+    }
+
+    sheet.write_row(total_cells(item_titles.size, total) + [""])
+    to.add(sheet.take_text())
+  })
+}
+
+const item_titles: List<Text> = [
+  "Reference", "Date", "Person", "Phase", "Claim", "Description", "Rate",
+]
+
+fn item_cells(item: Item, names: Names) -> List<Text> {
+  entry = item.entry
+  what: List<Text> = [
+    entry.reference,
+    "{entry.date}",
+    names.people[entry.person],
+    names.phases[entry.phase],
+    names.claims[entry.legal_claim],
+    entry.description,
+    item.rate.text(),
+  ]
+  explanations = item.reductions.map(reduction => reduction.explanation).join(" ")
+  what + figures(totals_of(item)) + [explanations]
+}
+
+fn totals_of(item: Item) -> Totals {
+  Totals { worked: item.worked, cut: item.cut, requested: item.requested }
 }

@@ -1,4 +1,5 @@
 // The fee request entry by entry, with the reason for each reduction.
+import error
 import json { Json }
 import server/db { Tx }
 import server/http
@@ -11,14 +12,16 @@ import ./entries { Entry }
 import ./lines { Line }
 import ./notes
 import ./pricing { EntryFacts, Preview, Terms }
+import ./report { Records }
 import ./seniority { Seniority }
+import ./totals { Totals }
 import ./wording
 
 pub fn add_routes(edit router: http.Router<Text>) {
   router.with(pricing.request_limits, large => large.read("GET /matters/:matter/lines", list_items))
 }
 
-data Item is Json {
+pub data Item is Json {
   entry: Entry,
   seniority: Seniority,
   rate: Usd,
@@ -28,7 +31,7 @@ data Item is Json {
   requested: Time,
 }
 
-data Reduction is Json { step: Int, hours: Hours, amount: Usd, explanation: Text }
+pub data Reduction is Json { step: Int, hours: Hours, amount: Usd, explanation: Text }
 data Items is Json { items: List<Item>, next: Text? }
 
 fn list_items(
@@ -112,6 +115,56 @@ fn itemize(listed: [Entry], facts: [EntryFacts], terms: Terms) -> List<Item> {
   }
 
   items
+}
+
+const batch_size = 1000
+
+// Passes all of a request's items to `visit`, in order and without notes, and returns the total of
+// its tables. They come in batches because the descriptions alone can be over a gigabyte. The
+// entries mustn't have changed since `records` was read.
+pub fn each_batch(
+  member: Member,
+  edit tx: Tx,
+  records: Records,
+  visit: fn(edit Tx, [Item]) fails error.Error,
+) -> Totals {
+  all_lines = records.terms.lines_for(records.entries)
+  for start in 0..all_lines.size by batch_size {
+    end = min(start + batch_size, all_lines.size)
+    facts = records.entries[start..end]
+    listed = entries_between(member, edit tx, facts[0], facts[facts.size - 1])
+    visit(edit tx, itemize_batch(listed, facts, all_lines[start..end], records.terms.cuts))
+  }
+
+  totals.grand_total(all_lines)
+}
+
+fn entries_between(
+  member: Member,
+  edit tx: Tx,
+  first: EntryFacts,
+  last: EntryFacts,
+) -> List<Entry> {
+  tx.all<Entry>("""
+    select * from {access.entries_without_notes(member, :next_request(none))}
+    where (date, reference) >= ({first.date}, {first.reference})
+      and (date, reference) <= ({last.date}, {last.reference})
+    order by date, reference
+    """)
+}
+
+fn itemize_batch(
+  listed: [Entry],
+  facts: [EntryFacts],
+  priced: [Line],
+  cuts: [ChosenCut],
+) -> List<Item> {
+  require listed.size == facts.size and priced.size == facts.size
+  require every at, entry in listed { entry.reference == facts[at].reference }
+  claim result.size == priced.size
+    and every at, item in result { item.entry == listed[at] and item.shows(priced[at], cuts) }
+
+  List.filled_by(listed.size, at => item_for(listed[at], priced[at], cuts))
 }
 
 fn item_for(entry: Entry, line: Line, cuts: [ChosenCut]) -> Item {

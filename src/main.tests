@@ -1193,12 +1193,59 @@ test "a preview leaves out the entries after its date, which then need no rate" 
 test "a preview's date has to be one that an entry could have" {
   with_server(() => {
     team = matter_to_file()
-    for path in ["tables", "tables/by_cut/csv", "lines"] {
+    for path in ["tables", "tables/by_cut/csv", "lines", "lines/csv"] {
       for date in ["2025-02-30", "0000-12-31", "March"] {
         refusal = team.get("{path}?through={date}")
         expect refusal.status() == 400 and refusal.text_at("error").starts_with("through: ")
       }
     }
+  })
+}
+
+// ## The itemized exhibit
+
+const motion_exhibit: [Str] = [
+  "Reference,Date,Person,Phase,Claim,Description,Rate,Hours worked,Hours cut,Hours requested,Amount worked,Amount cut,Amount requested,Reductions",
+  "T1,2025-03-03,Ana Park,Discovery,Excessive force,Drive to the county jail,600.00,4.00,2.00,2.00,2400.00,1200.00,1200.00,Travel: 50% of 4.00 hours is cut.",
+  "T2,2025-03-31,Ana Park,Discovery,Excessive force,Confer with client,600.00,1.00,0.00,1.00,600.00,0.00,600.00,",
+  `T3,2025-03-31,Ben Kim,Discovery,Excessive force,Confer with client,300.00,1.00,1.00,0.00,300.00,300.00,0.00,"Overstaffed meeting (number 2 in seniority of 2 attendees, with a limit of 1): 100% of 1.00 hours is cut."`,
+  "Total,,,,,,,6.00,3.00,3.00,3300.00,1500.00,1800.00,",
+]
+
+test "the exhibit has each line and the total, for everyone on the matter" {
+  with_server(() => {
+    team = matter_to_file()
+    for client in [team.lawyer, team.paralegal, team.reviewer] {
+      file = client.get("{team.path}/lines/csv?through=2025-03-31")
+      expect file.body.starts_with("\u{feff}") and file.body.lines() == motion_exhibit
+      expect file.header("content-type") == team.get("tables/by_cut/csv").header("content-type")
+      expect file.header("content-disposition").starts_with("attachment")
+    }
+
+    expect team.get("lines/csv?through=2025-03-02").body.lines()
+      == [motion_exhibit[0], "Total,,,,,,,0.00,0.00,0.00,0.00,0.00,0.00,"]
+  })
+}
+
+test "the exhibit joins a line's explanations, and no cell of it runs as a formula" {
+  with_server(() => {
+    team = finished_matter()
+    expect team.correct("T1", `{"description":"=1+1","reference":"-T1"}`).status() == 204
+    expect team.put("phases/L300", `{"name":"@SUM(A1)"}`).status() == 204
+    rows = csv.rows(team.get("lines/csv").body, ',')
+    expect rows[1][0] == "'-T1" and rows[1][3] == "'@SUM(A1)" and rows[1][5] == "'=1+1"
+    expect rows[5][13]
+      == "Vague (described in only 2 words): 20% of 10.00 hours is cut. Work on an unsuccessful claim (monell): 75% of 8.00 hours is cut."
+  })
+}
+
+test "there's no exhibit while one of its entries has no rate" {
+  with_server(() => {
+    team = matter_to_file()
+    expect team.load_json([plain_entry("T6", "AP", 1, "2026-01-05")]).status() == 201
+    refusal = team.get("lines/csv")
+    expect (refusal.status(), refusal.text_at("error"))
+      == (409, "T6: there's no 2026 rate for partner")
   })
 }
 
@@ -1625,7 +1672,7 @@ test "a reviewer can't tell that there are notes" {
     // A refusal could give a note away too, so the reviewer meets each one that names an entry.
     for (date, status) in [("2014-03-05", 409), ("2024-03-05", 409), ("2025-03-05", 200)] {
       _ = team.lawyer.patch("{team.path}/entries/T6", json.object().put("date", date).finish())
-      for path in ["lines", "tables", "tables/by_cut/csv"] {
+      for path in ["lines", "lines/csv", "tables", "tables/by_cut/csv"] {
         expect team.reviewer.get("{team.path}/{path}").status() == status
       }
     }

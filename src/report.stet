@@ -1,10 +1,10 @@
 // The tables of a fee request. They're worked out afresh for each request, from one snapshot.
 import format
 import json { Json }
-import server/db
+import server/db { Tx }
 import server/http
 import server/verbs { Verbs }
-import ./access { Member }
+import ./access { Member, Scope }
 import ./amounts { Time, Usd }
 import ./lines { Line }
 import ./pricing { EntryFacts, Preview, Terms }
@@ -43,7 +43,29 @@ pub ReportRow is Json { legal_claim as "claim" }
 
 pub data CutRow is Json { step: Int, rule: Text, cut: Time, note: Text? }
 
-data Records { terms: Terms, phases: List<Tag>, claims: List<Tag>, entries: List<EntryFacts> }
+pub data Records { terms: Terms, phases: List<Tag>, claims: List<Tag>, entries: List<EntryFacts> }
+
+pub fn read_records(member: Member, edit tx: Tx, scope: Scope) -> Records {
+  Records {
+    terms: pricing.read_terms(member, edit tx),
+    phases: tags.list_phases(member, edit tx).phases,
+    claims: tags.list_claims(member, edit tx).claims,
+    entries: tx.all<EntryFacts>(
+      "select * from {access.entry_facts(member, scope)} order by date, reference"
+    ),
+  }
+}
+
+// The name that goes with each code.
+pub data Names { people: Map<Text, Text>, phases: Map<Text, Text>, claims: Map<Text, Text> }
+
+pub fn Records.names(self) -> Names {
+  Names {
+    people: Map.of(@terms.people.values(), person => (person.code, person.name)),
+    phases: Map.of(@phases, tag => (tag.code, tag.name)),
+    claims: Map.of(@claims, tag => (tag.code, tag.name)),
+  }
+}
 
 pub fn report_for(member: Member, request: http.Request, preview: Preview) -> Report {
   // The reply is the report on what was read in one snapshot.
@@ -56,15 +78,7 @@ pub fn report_for(member: Member, request: http.Request, preview: Preview) -> Re
     every row in result.by_cut { row.note is none }
   }
 
-  records = db.snapshot(tx => Records {
-    terms: pricing.read_terms(member, edit tx),
-    phases: tags.list_phases(member, edit tx).phases,
-    claims: tags.list_claims(member, edit tx).claims,
-    entries: tx.all<EntryFacts>(
-      "select * from {access.entry_facts(member, preview.scope())} order by date, reference"
-    ),
-  })
-
+  records = db.snapshot(tx => read_records(member, edit tx, preview.scope()))
   request.compute(() => records.report())
 }
 

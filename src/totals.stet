@@ -7,12 +7,16 @@ import ./work { Work }
 
 pub data Totals is Json { worked: Time = Time {}, cut: Time = Time {}, requested: Time = Time {} }
 
-fn Totals.with_line(self, line: Line) -> Totals {
+pub fn Totals.plus(self, other: Totals) -> Totals {
   Totals {
-    worked: @worked.plus(line.worked),
-    cut: @cut.plus(line.cut),
-    requested: @requested.plus(line.requested),
+    worked: @worked.plus(other.worked),
+    cut: @cut.plus(other.cut),
+    requested: @requested.plus(other.requested),
   }
+}
+
+fn Totals.with_line(self, line: Line) -> Totals {
+  @plus(Totals { worked: line.worked, cut: line.cut, requested: line.requested })
 }
 
 spec fn Totals.is_balanced(self) -> Bool {
