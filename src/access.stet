@@ -252,8 +252,9 @@ pub type Scope = recorded | next_request(through: Date?)
 fn entries_in(member: Member, scope: Scope) -> sql.Rows<Entries> {
   recorded = Entries.readable(member.matter)
   match scope {
-    :recorded | :next_request(none) => recorded
-    :next_request(some(through)) => recorded.where("date <= {through}")
+    :recorded => recorded
+    :next_request(none) => recorded.where("filed_in is null")
+    :next_request(some(through)) => recorded.where("filed_in is null and date <= {through}")
   }
 }
 
@@ -306,4 +307,28 @@ pub fn visible_cuts(member: Member) -> sql.Rows<StoredCut> {
     select step, rule, case when {member.sees_notes()} then note end as note
     from {Cuts.readable(member.matter)}
     """
+}
+
+// ## What has been filed
+
+pub type Filings {}
+
+Filings is tables.OfTenant {
+  Tenant = Matter
+  name = "filing"
+  tenant_column = "matter_id"
+}
+
+pub fn filings(member: Member) -> sql.Rows<Filings> { Filings.readable(member.matter) }
+
+pub fn editable_filings(supervisor: Supervisor) -> sql.Writable<Filings> {
+  Filings.writable(supervisor.member.matter)
+}
+
+// Moves the next request's entries into this filing, and returns how many there were.
+pub fn mark_filed(edit tx: Tx, supervisor: Supervisor, number: Int, through: Date) -> Int {
+  tx.execute_and_count("""
+    update {Entries.writable(supervisor.member.matter)} set filed_in = {number}
+    where filed_in is null and date <= {through}
+    """)
 }

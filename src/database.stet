@@ -113,5 +113,41 @@ pub Migrations is db.Schema {
         """,
       message: "a cut names this claim",
     ),
+    // The tables are JSON in a text column, since they can be too large for jsonb.
+    db.step(
+      "create_filing",
+      """
+        create table filing (
+          matter_id bigint not null references matter,
+          number integer not null,
+          name text not null,
+          through date not null,
+          entry_count integer not null,
+          total jsonb not null,
+          is_withdrawn boolean not null,
+          names jsonb not null,
+          tables text not null,
+          primary key (matter_id, number))
+        """,
+    ),
+    db_rules.on_update(
+      "filing_is_only_withdrawn",
+      "filing",
+      """
+        new.is_withdrawn
+          and (new.name, new.through, new.entry_count, new.total, new.names, new.tables)
+            = (old.name, old.through, old.entry_count, old.total, old.names, old.tables)
+        """,
+    ),
+    // This says which filing has an entry, and is null while it's in the next request. An older
+    // build would ask again for filed time, so it mustn't start.
+    db.step(
+      "add_entry_filed_in",
+      """
+        alter table entry
+          add column filed_in integer,
+          add foreign key (matter_id, filed_in) references filing
+        """,
+    ).block_rollback(),
   ]
 }

@@ -7,6 +7,7 @@ import server/http
 import server/sheets
 import server/verbs { Verbs }
 import ./access { Member }
+import ./filings
 import ./itemized { Item }
 import ./pricing { Preview }
 import ./report { Names, Report, ReportRow }
@@ -16,6 +17,7 @@ pub fn add_routes(edit router: http.Router<Text>) {
   router.with(pricing.request_limits, large => {
     large.read("GET /matters/:matter/tables/:exhibit/csv", download)
     large.stream("GET /matters/:matter/lines/csv", download_lines)
+    large.read("GET /matters/:matter/filings/:number/tables/:exhibit/csv", download_filed)
   })
 }
 
@@ -28,7 +30,14 @@ fn download(
   exhibit: Exhibit,
   preview: Preview,
 ) -> http.Response {
-  tables = report.report_for(member, request, preview)
+  table_file(report.report_for(member, request, preview), exhibit)
+}
+
+fn download_filed(member: Member, number: Int, exhibit: Exhibit) -> http.Response {
+  table_file(filings.tables_of(member, number), exhibit)
+}
+
+fn table_file(tables: Report, exhibit: Exhibit) -> http.Response {
   sheet = match exhibit {
     :by_person => totals_sheet(["Person"], tables.by_person, tables.total)
     :by_phase => totals_sheet(["Phase"], tables.by_phase, tables.total)

@@ -13,6 +13,7 @@ import ./access
 import ./accounts
 import ./database
 import ./exhibits
+import ./filings
 import ./itemized
 import ./report
 import ./chosen_cuts
@@ -31,6 +32,7 @@ fn add_routes(edit router: http.Router<Text>) {
   report.add_routes(edit router)
   itemized.add_routes(edit router)
   exhibits.add_routes(edit router)
+  filings.add_routes(edit router)
   router.health("/healthz", () => true)
 }
 

@@ -1249,6 +1249,130 @@ test "there's no exhibit while one of its entries has no rate" {
   })
 }
 
+// ## Filings
+
+fn Team.file(self, through: Str = "2025-03-31") -> Reply {
+  body = json.object().put("name", "Fee motion").put("through", through).finish()
+  @lawyer.post("{@path}/filings", body)
+}
+
+fn filed_matter(name: Str = "Doe") -> Team {
+  team = matter_to_file(name)
+  expect team.file().status() == 201
+  team
+}
+
+fn expect_conflict(reply: Reply, message: Str) {
+  expect (reply.status(), reply.text_at("error")) == (409, message)
+}
+
+const request_views: [Str] = [
+  "tables", "tables/by_person/csv", "tables/by_phase/csv", "tables/by_person_and_phase/csv",
+  "tables/by_claim/csv", "tables/by_rate/csv", "tables/by_cut/csv",
+]
+
+// Returns all that can be read of the request at this path.
+fn views(client: TestClient, path: Str, query: Str = "") -> List<Text> {
+  request_views.map(view => {
+    reply = client.get("{path}/{view}{query}")
+    expect reply.status() == 200
+    reply.body
+  })
+}
+
+test "a filing is its preview without the notes, and leaves later time for the next request" {
+  with_server(() => {
+    team = matter_to_file()
+    expect team.get("filings").body == `{"filings":[]}`
+    preview = views(team.reviewer, team.path, "?through=2025-03-31")
+    motion = team.file()
+    expect motion.status() == 201
+    expect motion.body
+      == `{"number":1,"name":"Fee motion","through":"2025-03-31","entries":3,"total":`
+        + motion_total
+        + `,"withdrawn":false}`
+    for client in [team.lawyer, team.paralegal, team.reviewer] {
+      expect client.get("{team.path}/filings").body == listed("filings", [motion.body])
+      filed = views(client, "{team.path}/filings/1")
+      expect filed == preview and not filed.any(view => view.contains("SECRET"))
+    }
+
+    expect team.references("lines") == ["T4"] and team.get("lines/csv").body.lines().size == 3
+    expect team.tables().json_at("total.requested") == `{"hours":2.00,"amount":600.00}`
+    expect column(team.entries(), "items", "reference") == ["T1", "T2", "T3", "T4"]
+  })
+}
+
+test "a filing outlasts new rates, names and cuts, and a restart" {
+  with_server(() => {
+    team = filed_matter()
+    filed = views(team.lawyer, "{team.path}/filings/1")
+    changes = [
+      ("rates", `{"rates":[{"year":2025,"seniority":"associate","hourly":400}]}`),
+      (
+        "people/AP",
+        `{"name":"Ana Lee","positions":[{"seniority":"partner","since":"2015-01-01"}]}`,
+      ),
+      ("phases/L300", `{"name":"Fact discovery"}`),
+      ("claims/force", `{"name":"Battery"}`),
+    ]
+    for (path, body) in changes { expect team.put(path, body).status() == 204 }
+
+    expect team.choose_cuts([]).status() == 204
+    expect views(team.lawyer, "{team.path}/filings/1") == filed
+    scenarios.kill()
+    scenarios.start([])
+    expect views(team.lawyer, "{team.path}/filings/1") == filed
+    expect team.tables().text_at("total.requested.amount") == "800.00"
+
+    // T2 has no rate now, but it's filed, so another meeting on its date doesn't need it.
+    late = Entry { ..plain_entry("T5", "BK", 1, "2025-03-31"), meeting: "Mediation" }
+    expect team.load_json([late]).status() == 201
+    expect team.references("lines") == ["T5", "T4"]
+  })
+}
+
+test "a filing is refused, and takes no number, if it has no entries or one has no rate" {
+  with_server(() => {
+    team = matter_to_file()
+    expect team.load_json([plain_entry("T6", "AP", 1, "2026-01-05")]).status() == 201
+    expect_conflict(team.file("2026-12-31"), "T6: there's no 2026 rate for partner")
+    expect_conflict(team.file("2025-03-02"), "no unfiled entry is dated on or before that day")
+    expect team.file("0000-12-31").text_at("error") == "through: can't be in the year 0000"
+    motion = team.file()
+    expect (motion.int_at("number"), motion.int_at("entries")) == (1, 3)
+  })
+}
+
+test "only a matter's lawyer makes a filing, and only its members read one" {
+  with_server(() => {
+    (team, other) = (filed_matter(), filed_matter("Roe"))
+    for client in [team.paralegal, team.reviewer] {
+      expect client.post("{team.path}/filings", `{"name":"More","through":"2025-04-30"}`).status()
+        == 403
+    }
+
+    expect other.get("filings").int_at("filings.0.number") == 1
+    expect other.lawyer.get("{team.path}/filings").status() == 404
+    for view in request_views {
+      expect other.lawyer.get("{team.path}/filings/1/{view}").status() == 404
+      for unknown in ["2", "0", "4294967297", "first"] {
+        expect team.get("filings/{unknown}/{view}").status() == 404
+      }
+    }
+  })
+}
+
+test "an entry that's cut to nothing is still filed" {
+  with_server(() => {
+    team = matter_to_file()
+    expect team.choose_cuts([`{"type":"travel","percent":100}`]).status() == 204
+    motion = team.file("2025-03-03")
+    expect motion.int_at("entries") == 1 and motion.text_at("total.requested.hours") == "0.00"
+    expect team.references("lines") == ["T2", "T3", "T4"]
+  })
+}
+
 // ## A matter in plain lists
 // The calculation is proved, so this model calls it. What it checks is all that lies between that
 // and the caller: reading JSON and CSV, saving, choosing the rows for a page, and writing replies.

@@ -1,4 +1,4 @@
-// A matter is one case, with one fee request. Its lawyers say who else is on it.
+// A matter is one case, with its fee requests. Its lawyers say who else is on it.
 import error
 import json { Json }
 import sql { Row }

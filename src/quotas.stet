@@ -8,6 +8,7 @@ pub table Quota | most: Int {
   claims        | 100
   entries       | 100_000
   cuts          | 20
+  filings       | 50
 }
 
 // `count` is how many the matter would have after the change.

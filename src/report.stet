@@ -1,4 +1,4 @@
-// The tables of a fee request. They're worked out afresh for each request, from one snapshot.
+// The tables of a fee request. Until it's filed, they're worked out afresh from one snapshot.
 import format
 import json { Json }
 import server/db { Tx }
@@ -43,6 +43,13 @@ pub ReportRow is Json { legal_claim as "claim" }
 
 pub data CutRow is Json { step: Int, rule: Text, cut: Time, note: Text? }
 
+pub type FiledReport = Report where it.by_cut.all(row => row.note is none)
+
+pub fn Report.without_notes(take self) -> FiledReport {
+  by_cut = @by_cut.map(row => CutRow { ..row, note: none })
+  Report { ..self, by_cut }
+}
+
 pub data Records { terms: Terms, phases: List<Tag>, claims: List<Tag>, entries: List<EntryFacts> }
 
 pub fn read_records(member: Member, edit tx: Tx, scope: Scope) -> Records {
@@ -57,7 +64,7 @@ pub fn read_records(member: Member, edit tx: Tx, scope: Scope) -> Records {
 }
 
 // The name that goes with each code.
-pub data Names { people: Map<Text, Text>, phases: Map<Text, Text>, claims: Map<Text, Text> }
+pub data Names is Json { people: Map<Text, Text>, phases: Map<Text, Text>, claims: Map<Text, Text> }
 
 pub fn Records.names(self) -> Names {
   Names {
@@ -82,7 +89,7 @@ pub fn report_for(member: Member, request: http.Request, preview: Preview) -> Re
   request.compute(() => records.report())
 }
 
-fn Records.report(self) -> Report {
+pub fn Records.report(self) -> Report {
   claim if succeeds {
     adds_up_to(result.by_person, result.total)
       and adds_up_to(result.by_phase, result.total)
