@@ -325,6 +325,20 @@ pub fn editable_filings(supervisor: Supervisor) -> sql.Writable<Filings> {
   Filings.writable(supervisor.member.matter)
 }
 
+pub type FiledLines {}
+
+FiledLines is tables.OfTenant {
+  Tenant = Matter
+  name = "filed_line"
+  tenant_column = "matter_id"
+}
+
+pub fn filed_lines(member: Member) -> sql.Rows<FiledLines> { FiledLines.readable(member.matter) }
+
+pub fn editable_filed_lines(supervisor: Supervisor) -> sql.Writable<FiledLines> {
+  FiledLines.writable(supervisor.member.matter)
+}
+
 // Moves the next request's entries into this filing, and returns how many there were.
 pub fn mark_filed(edit tx: Tx, supervisor: Supervisor, number: Int, through: Date) -> Int {
   tx.execute_and_count("""

@@ -149,5 +149,21 @@ pub Migrations is db.Schema {
           add foreign key (matter_id, filed_in) references filing
         """,
     ).block_rollback(),
+    // A line doesn't refer to its entry, which may be changed or deleted after a withdrawal.
+    db.step(
+      "create_filed_line",
+      """
+        create table filed_line (
+          matter_id bigint not null,
+          filing integer not null,
+          date date not null,
+          reference text not null,
+          item text not null,
+          primary key (matter_id, filing, date, reference),
+          foreign key (matter_id, filing) references filing)
+        """,
+    ),
+    db_rules.on_update("filed_line_is_final", "filed_line", "false"),
+    db_rules.on_delete("filed_line_is_kept", "filed_line", "false"),
   ]
 }

@@ -18,6 +18,7 @@ pub fn add_routes(edit router: http.Router<Text>) {
     large.read("GET /matters/:matter/tables/:exhibit/csv", download)
     large.stream("GET /matters/:matter/lines/csv", download_lines)
     large.read("GET /matters/:matter/filings/:number/tables/:exhibit/csv", download_filed)
+    large.stream("GET /matters/:matter/filings/:number/lines/csv", download_filed_lines)
   })
 }
 
@@ -107,6 +108,21 @@ fn download_lines(member: Member, edit out: http.Stream, preview: Preview) {
     send_lines(edit stream, records.names(), add => {
       itemized.each_batch(member, edit tx, records, (_, items) => add(items))
     })
+  })
+}
+
+// A filing never changes, so its pages need no snapshot.
+fn download_filed_lines(member: Member, edit out: http.Stream, number: Int) {
+  outline = filings.outline_of(member, number)
+  send_lines(edit out, outline.names.value, add => {
+    var wanted = db.PageRequest { limit: 500 }
+    loop {
+      page = filings.items_of(member, number, wanted)
+      add(page.items)
+      wanted.after = page.next else break
+    }
+
+    outline.total.value
   })
 }
 

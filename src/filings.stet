@@ -6,11 +6,13 @@ import sql { Row }
 import time { Date }
 import server/db { Tx }
 import server/http { Created }
+import server/owned
 import server/row
 import server/row_ids
 import server/verbs { Verbs }
 import ./access { Member, Supervisor }
 import ./entries { EntryDate }
+import ./itemized { Item, Items }
 import ./pricing
 import ./quotas
 import ./report { FiledReport, Names, Report }
@@ -22,6 +24,7 @@ pub fn add_routes(edit router: http.Router<Text>) {
   router.with(pricing.request_limits, large => {
     large.change("POST /matters/:matter/filings", file)
     large.read("GET /matters/:matter/filings/:number/tables", tables_of)
+    large.read("GET /matters/:matter/filings/:number/lines", list_items)
   })
 }
 
@@ -43,6 +46,19 @@ Summary is Json {
 Summary is row_ids.Searchable { skip name }
 
 data Filing is Row { summary: Summary, names: json.AsText<Names>, tables: json.AsText<FiledReport> }
+
+type FiledItem = Item where it.entry.note is none
+data FiledLine is Row { filing: Int, date: Date, reference: Text, item: json.AsText<FiledItem> }
+
+fn FiledLine.new(filing: Int, item: Item) -> FiledLine {
+  FiledLine {
+    filing,
+    date: item.entry.date,
+    reference: item.entry.reference,
+    item: json.AsText(item),
+  }
+}
+
 data NewFiling is Json { name: Name, through: EntryDate }
 
 // The matter's lock keeps its records still from the first read to the commit.
@@ -72,6 +88,11 @@ fn file(supervisor: Supervisor, edit tx: Tx, new: NewFiling) -> Created<Summary>
     tables: json.AsText(tables),
   })
 
+  _ = itemized.each_batch(supervisor.member, edit tx, records, (same, items) => {
+    filed = items.map(item => FiledLine(number, item))
+    _ = same.insert_all(access.editable_filed_lines(supervisor), filed)
+  })
+
   if access.mark_filed(edit tx, supervisor, number, new.through) != summary.entry_count {
     panic("the entries that are marked as filed are those that were priced")
   }
@@ -99,4 +120,29 @@ pub fn tables_of(member: Member, number: Int) -> Report {
   error.found(
     db.one<json.AsText<FiledReport>>("select tables from {filings} where number = {number}")
   ).value
+}
+
+// What a filing's exhibit needs besides its lines.
+pub data Outline is Row { names: json.AsText<Names>, total: json.AsText<Totals> }
+
+pub fn outline_of(member: Member, number: Int) -> Outline {
+  filings = access.filings(member)
+  error.found(db.one<Outline>("select names, total from {filings} where number = {number}"))
+}
+
+fn list_items(member: Member, number: Int, paging: owned.Wanted<500>) -> Items {
+  claim if succeeds {
+    every item in result.items { item.entry.note is none }
+  }
+
+  _ = error.found(
+    db.one<Int>("select number from {access.filings(member)} where number = {number}")
+  )
+  items_of(member, number, paging.page())
+}
+
+pub fn items_of(member: Member, number: Int, wanted: db.PageRequest) -> Items {
+  filed = access.filed_lines(member).where("filing = {number}")
+  page = db.page<FiledLine>(filed, "date, reference", wanted)
+  Items { items: page.items.map(line => line.item.value), next: page.next }
 }

@@ -32,7 +32,7 @@ pub data Item is Json {
 }
 
 pub data Reduction is Json { step: Int, hours: Hours, amount: Usd, explanation: Text }
-data Items is Json { items: List<Item>, next: Text? }
+pub data Items is Json { items: List<Item>, next: Text? }
 
 fn list_items(
   member: Member,

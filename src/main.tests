@@ -1268,7 +1268,7 @@ fn expect_conflict(reply: Reply, message: Str) {
 
 const request_views: [Str] = [
   "tables", "tables/by_person/csv", "tables/by_phase/csv", "tables/by_person_and_phase/csv",
-  "tables/by_claim/csv", "tables/by_rate/csv", "tables/by_cut/csv",
+  "tables/by_claim/csv", "tables/by_rate/csv", "tables/by_cut/csv", "lines", "lines/csv",
 ]
 
 // Returns all that can be read of the request at this path.
@@ -1370,6 +1370,32 @@ test "an entry that's cut to nothing is still filed" {
     motion = team.file("2025-03-03")
     expect motion.int_at("entries") == 1 and motion.text_at("total.requested.hours") == "0.00"
     expect team.references("lines") == ["T2", "T3", "T4"]
+  })
+}
+
+test "a filing's lines come in pages, and as an exhibit" {
+  with_server(() => {
+    team = filed_matter()
+    expect team.file("2025-04-30").status() == 201
+    expect team.references("filings/1/lines?limit=2") == ["T1", "T2"]
+    next = team.get("filings/1/lines?limit=2").text_at("next")
+    expect team.references("filings/1/lines?after={next}") == ["T3"]
+    expect team.references("filings/2/lines") == ["T4"]
+    expect team.get("filings/1/lines/csv").body.lines() == motion_exhibit
+  })
+}
+
+test "the database itself refuses to alter a filing" {
+  with_server(() => {
+    _ = filed_matter()
+    with Db = test_db.of_scene() {
+      expect db.execute("update filing set tables = '', is_withdrawn = true") fails
+      expect db.execute("delete from filing") fails
+      expect db.execute("update filed_line set item = ''") fails
+      expect db.execute("delete from filed_line") fails
+      expect db.execute("update filing set is_withdrawn = true") == 1
+      expect db.execute("update filing set is_withdrawn = false") fails
+    }
   })
 }
 
