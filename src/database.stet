@@ -165,5 +165,8 @@ pub Migrations is db.Schema {
     ),
     db_rules.on_update("filed_line_is_final", "filed_line", "false"),
     db_rules.on_delete("filed_line_is_kept", "filed_line", "false"),
+    // Any correction but a note's deletes its entry first, so this covers those too, even in an
+    // older build that's still serving.
+    db_rules.on_delete("filed_entry_is_kept", "entry", "old.filed_in is null"),
   ]
 }

@@ -210,12 +210,28 @@ pub fn about(reference: Str, take failure: error.Error) -> error.Error {
 fn correct_entry(preparer: Preparer, edit tx: Tx, reference: Code, patch: http.Patch<Entry>) {
   rows = access.editable_entries(preparer)
   before = error.found(tx.one<Entry>("select * from {rows} where reference = {reference}"))
+  corrected = patch.applied_to(before)
+
+  // A note is no part of a request, so it can change even while its entry is filed.
+  if corrected == Entry { ..before, note: corrected.note } {
+    return tx.must_change("update {rows} set note = {corrected.note} where reference = {reference}")
+  }
 
   // Loading it afresh gives a correction the same checks as a new entry.
   delete_entry(preparer, edit tx, reference)
-  _ = load(preparer, edit tx, [patch.applied_to(before)], replaced: [before])
+  _ = load(preparer, edit tx, [corrected], replaced: [before])
 }
 
 fn delete_entry(preparer: Preparer, edit tx: Tx, reference: Code) {
-  tx.must_change("delete from {access.editable_entries(preparer)} where reference = {reference}")
+  rows = access.editable_entries(preparer)
+  filed_in = tx.one<Int>(
+    "select filed_in from {rows} where reference = {reference} and filed_in is not null"
+  )
+  if filed_in is some(number) {
+    refusal =
+      error.conflict("is in filing {number}, so only its note can change", code: "filed_entry")
+    fail about(reference, refusal)
+  }
+
+  tx.must_change("delete from {rows} where reference = {reference}")
 }

@@ -1399,6 +1399,50 @@ test "the database itself refuses to alter a filing" {
   })
 }
 
+// ## Filed entries
+
+test "a filed entry can't be deleted, and only its note can change" {
+  with_server(() => {
+    team = filed_matter()
+    (before, filed) = (team.entries().body, views(team.lawyer, "{team.path}/filings/1"))
+    refusal = "T3: is in filing 1, so only its note can change"
+    patches: [Str] = [
+      `{"reference":"T9"}`,
+      `{"date":"2025-04-01"}`,
+      `{"person":"AP"}`,
+      `{"phase":"L400"}`,
+      `{"claim":"monell"}`,
+      `{"hours":2}`,
+      `{"description":"Confer"}`,
+      `{"meeting":null}`,
+      `{"meeting":"client's call"}`,
+      `{"travel":true}`,
+      `{"vague":true,"note":"Too short"}`,
+    ]
+    for patch in patches { expect_conflict(team.correct("T3", patch), refusal) }
+
+    expect_conflict(team.lawyer.delete("{team.path}/entries/T3"), refusal)
+    with Db = test_db.of_scene() {
+      expect db.execute("delete from entry where reference = 'T3'") fails
+    }
+
+    expect team.correct("T3", `{"hours":1.00,"note":"Ben came late"}`).status() == 204
+    expect team.get("entries/T3").text_at("note") == "Ben came late"
+    expect views(team.lawyer, "{team.path}/filings/1") == filed
+    expect team.references("lines") == ["T4"]
+    expect team.correct("T3", `{"note":null}`).status() == 204
+    expect team.entries().body == before
+  })
+}
+
+test "a filed entry keeps its reference, and counts toward its person's day" {
+  with_server(() => {
+    team = filed_matter()
+    expect_conflict(team.load([trip]), "T1: would be loaded twice")
+    expect_day_refused(team.load_json([plain_entry("T5", "AP", 20.01)]), "AP", "24.01")
+  })
+}
+
 // ## A matter in plain lists
 // The calculation is proved, so this model calls it. What it checks is all that lies between that
 // and the caller: reading JSON and CSV, saving, choosing the rows for a page, and writing replies.
