@@ -13,6 +13,7 @@ import server/verbs { Verbs }
 import ./access { Member, Preparer }
 import ./amounts { Hours }
 import ./days { Day, DayHours }
+import ./meetings { Meeting }
 import ./notes
 import ./quotas
 import ./texts { Code, Description, Name, Note }
@@ -146,7 +147,10 @@ fn load(preparer: Preparer, edit tx: Tx, entries: [Entry], replaced: [Entry] = [
   refuse_unknown_codes(preparer, edit tx, entries)
   quotas.enforce(:entries, row.required(tx.one<Int>("select count(*) from {rows}")) + entries.size)
   refuse_impossible_days(preparer, edit tx, entries, replaced)
-  Loaded { loaded: tx.insert_all(rows, entries.map(entry => stored(entry))) }
+
+  added = entries.map(entry => stored(entry))
+  refuse_filed_meetings(preparer, edit tx, added)
+  Loaded { loaded: tx.insert_all(rows, added) }
 }
 
 // The table's keys refuse the same things as these two functions, but can't say which entry it was.
@@ -200,6 +204,32 @@ fn refuse_impossible_days(preparer: Preparer, edit tx: Tx, added: [Entry], repla
   DayHours { day, hours } = days.first_impossible(before, after) else return
   refusal = error.conflict("would have {hours} hours, which is over 24", code: "impossible_day")
   fail error.with_field(refusal, "{day.person} on {day.date}")
+}
+
+data FiledMeeting is Row { date: Date, meeting_key: Text, filed_in: Int }
+
+fn meeting_on(date: Date, stored_key: Str) -> Meeting {
+  Meeting { date, key: meetings.with_plain_marks(stored_key) }
+}
+
+// If a meeting were split between requests, each of them would fill its staffing limit.
+fn refuse_filed_meetings(preparer: Preparer, edit tx: Tx, added: [StoredEntry]) {
+  dates = added.filter_map(new => new.meeting_key.map(_ => new.entry.date))
+  if dates.is_empty() { return }
+
+  filed = tx.all<FiledMeeting>("""
+    select distinct date, meeting_key, filed_in from {access.editable_entries(preparer)}
+    where date between {dates.min()} and {dates.max()}
+      and meeting_key is not null and filed_in is not null
+    """)
+
+  numbers = Map.of(filed, held => (meeting_on(held.date, held.meeting_key), held.filed_in))
+  for new in added {
+    key = new.meeting_key else continue
+    number = numbers.get(meeting_on(new.entry.date, key)) else continue
+    refusal = error.conflict("is for a meeting that's in filing {number}", code: "filed_meeting")
+    fail about(new.entry.reference, refusal)
+  }
 }
 
 // Adds the entry's reference to the message that the caller gets.

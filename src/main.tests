@@ -1326,8 +1326,7 @@ test "a filing outlasts new rates, names and cuts, and a restart" {
     expect team.tables().text_at("total.requested.amount") == "800.00"
 
     // T2 has no rate now, but it's filed, so another meeting on its date doesn't need it.
-    late = Entry { ..plain_entry("T5", "BK", 1, "2025-03-31"), meeting: "Mediation" }
-    expect team.load_json([late]).status() == 201
+    expect team.load_json([late_entry("Mediation")]).status() == 201
     expect team.references("lines") == ["T5", "T4"]
   })
 }
@@ -1440,6 +1439,52 @@ test "a filed entry keeps its reference, and counts toward its person's day" {
     team = filed_matter()
     expect_conflict(team.load([trip]), "T1: would be loaded twice")
     expect_day_refused(team.load_json([plain_entry("T5", "AP", 20.01)]), "AP", "24.01")
+  })
+}
+
+fn late_entry(meeting: Text?) -> Entry {
+  Entry { ..plain_entry("T5", "BK", 0.5, "2025-03-31"), meeting }
+}
+
+test "nothing can be added to a filed meeting, whatever the cuts are" {
+  with_server(() => {
+    team = filed_matter()
+    if each(false, true) { expect team.choose_cuts([]).status() == 204 }
+    before = team.entries().body
+    batch = [plain_entry("T6", "BK", 1), late_entry("client’s  call")]
+    for reply in [team.load_json(batch), team.load_csv(batch)] {
+      expect_conflict(reply, "T5: is for a meeting that's in filing 1")
+    }
+
+    moved = team.correct("T4", `{"date":"2025-03-31","meeting":"client’s  call"}`)
+    expect_conflict(moved, "T4: is for a meeting that's in filing 1")
+    expect team.entries().body == before
+
+    // On another date, or in another matter, it's another meeting.
+    expect team.correct("T4", `{"meeting":"Client's call"}`).status() == 204
+    expect matter_to_file("Roe").load_json(batch).status() == 201
+  })
+}
+
+test "a filed meeting is matched however its own marks were styled" {
+  with_server(() => {
+    team = matter_for_two()
+    team.store_old(hour_at("T1", "AP", "“Smith” prep — day 1"), "“smith” prep — day 1")
+    expect team.file().status() == 201
+    late = hour_at("T2", "BK", `"Smith" prep - day 1`)
+    expect_conflict(team.load_json([late]), "T2: is for a meeting that's in filing 1")
+  })
+}
+
+test "late time within a filed period goes into the next request" {
+  with_server(() => {
+    team = filed_matter()
+    expect team.load_json([late_entry(none)]).status() == 201
+    second = team.file("2025-04-30")
+    expect (second.int_at("number"), second.int_at("entries")) == (2, 2)
+    expect second.json_at("total.requested") == `{"hours":2.50,"amount":750.00}`
+    expect team.tables().json_at("total") == json.encode(totals.Totals {})
+    expect team.file("2025-04-30").status() == 409
   })
 }
 
