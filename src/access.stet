@@ -346,3 +346,9 @@ pub fn mark_filed(edit tx: Tx, supervisor: Supervisor, number: Int, through: Dat
     where filed_in is null and date <= {through}
     """)
 }
+
+// Returns this filing's entries to the next request.
+pub fn mark_unfiled(edit tx: Tx, supervisor: Supervisor, number: Int) {
+  recorded = Entries.writable(supervisor.member.matter)
+  tx.execute("update {recorded} set filed_in = null where filed_in = {number}")
+}

@@ -23,6 +23,7 @@ pub fn add_routes(edit router: http.Router<Text>) {
   router.query("GET /matters/:matter/filings", list_filings)
   router.with(pricing.request_limits, large => {
     large.change("POST /matters/:matter/filings", file)
+    large.change("POST /matters/:matter/filings/:number/withdraw", withdraw)
     large.read("GET /matters/:matter/filings/:number/tables", tables_of)
     large.read("GET /matters/:matter/filings/:number/lines", list_items)
   })
@@ -98,6 +99,16 @@ fn file(supervisor: Supervisor, edit tx: Tx, new: NewFiling) -> Created<Summary>
   }
 
   Created(summary)
+}
+
+fn withdraw(supervisor: Supervisor, edit tx: Tx, number: Int) {
+  filings = access.editable_filings(supervisor)
+  if error.found(tx.one<Bool>("select is_withdrawn from {filings} where number = {number}")) {
+    fail error.conflict("filing {number} is already withdrawn", code: "already_withdrawn")
+  }
+
+  tx.execute("update {filings} set is_withdrawn = true where number = {number}")
+  access.mark_unfiled(edit tx, supervisor, number)
 }
 
 data Summaries is Json { filings: List<Summary> }

@@ -1343,10 +1343,11 @@ test "a filing is refused, and takes no number, if it has no entries or one has 
   })
 }
 
-test "only a matter's lawyer makes a filing, and only its members read one" {
+test "only a matter's lawyer makes or withdraws a filing, and only its members read one" {
   with_server(() => {
     (team, other) = (filed_matter(), filed_matter("Roe"))
     for client in [team.paralegal, team.reviewer] {
+      expect client.post("{team.path}/filings/1/withdraw", "").status() == 403
       expect client.post("{team.path}/filings", `{"name":"More","through":"2025-04-30"}`).status()
         == 403
     }
@@ -1485,6 +1486,59 @@ test "late time within a filed period goes into the next request" {
     expect second.json_at("total.requested") == `{"hours":2.50,"amount":750.00}`
     expect team.tables().json_at("total") == json.encode(totals.Totals {})
     expect team.file("2025-04-30").status() == 409
+  })
+}
+
+// ## Withdrawing
+
+fn Team.withdraw(self, number: Int) -> Reply {
+  @lawyer.post("{@path}/filings/{number}/withdraw", "")
+}
+
+test "a withdrawn filing stays as it was, and its entries are filed again under a new number" {
+  with_server(() => {
+    team = filed_matter()
+    filed = views(team.lawyer, "{team.path}/filings/1")
+    expect [1, 1, 2].map(number => team.withdraw(number).status()) == [204, 409, 404]
+    expect team.tables().text_at("total.requested.amount") == "2400.00"
+    expect team.correct("T1", `{"hours":3}`).status() == 204
+
+    amended = team.file()
+    expect amended.int_at("number") == 2
+    expect amended.json_at("total.worked") == `{"hours":5.00,"amount":2700.00}`
+    expect amended.json_at("total.requested") == `{"hours":2.50,"amount":1500.00}`
+    expect column(team.get("filings"), "filings", "withdrawn") == ["true", "false"]
+    expect views(team.lawyer, "{team.path}/filings/1") == filed
+    expect team.get("filings/1/lines/csv").body.lines() == motion_exhibit
+  })
+}
+
+test "withdrawing an earlier filing frees just its own entries, meetings and people" {
+  with_server(() => {
+    team = filed_matter()
+    filed = views(team.lawyer, "{team.path}/filings/1")
+    expect team.file("2025-04-30").status() == 201
+    expect team.withdraw(1).status() == 204
+    expect team.load_json([late_entry("Client's call")]).status() == 201
+    for path in ["entries/T1", "entries/T2", "people/AP"] {
+      expect team.lawyer.delete("{team.path}/{path}").status() == 204
+    }
+
+    expect team.references("lines") == ["T3", "T5"]
+    expect views(team.lawyer, "{team.path}/filings/1") == filed
+  })
+}
+
+test "a matter has at most 50 filings, counting withdrawn ones" {
+  with_server(() => {
+    team = matter_to_file()
+    for number in 1..=50 {
+      expect team.file().int_at("number") == number
+      expect team.withdraw(number).status() == 204
+    }
+
+    expect_conflict(team.file(), "a matter may have at most 50 filings")
+    expect team.references("lines") == ["T1", "T2", "T3", "T4"]
   })
 }
 
