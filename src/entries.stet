@@ -15,18 +15,22 @@ import ./amounts { Hours }
 import ./days { Day, DayHours }
 import ./meetings { Meeting }
 import ./notes
+import ./pricing
 import ./quotas
 import ./texts { Code, Description, Name, Note }
 
 pub fn add_routes(edit router: http.Router<Text>) {
-  router.with(http.Options { max_body: 10 << 20, cpu: 10s }, batches => {
-    batches.change("POST /matters/:matter/entries", load_json)
-    batches.change("POST /matters/:matter/entries.csv", load_csv)
+  // These may read the name of every filed meeting.
+  router.with(pricing.request_limits, large => {
+    large.change("PATCH /matters/:matter/entries/:reference", correct_entry)
+    large.with(http.Options { max_body: 10 << 20 }, batches => {
+      batches.change("POST /matters/:matter/entries", load_json)
+      batches.change("POST /matters/:matter/entries.csv", load_csv)
+    })
   })
 
   router.query("GET /matters/:matter/entries", list_entries)
   router.query("GET /matters/:matter/entries/:reference", show_entry)
-  router.change("PATCH /matters/:matter/entries/:reference", correct_entry)
   router.change("DELETE /matters/:matter/entries/:reference", delete_entry)
 }
 

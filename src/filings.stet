@@ -22,10 +22,14 @@ import ./totals { Totals }
 pub fn add_routes(edit router: http.Router<Text>) {
   router.query("GET /matters/:matter/filings", list_filings)
   router.with(pricing.request_limits, large => {
-    large.change("POST /matters/:matter/filings", file)
-    large.change("POST /matters/:matter/filings/:number/withdraw", withdraw)
     large.read("GET /matters/:matter/filings/:number/tables", tables_of)
     large.read("GET /matters/:matter/filings/:number/lines", list_items)
+  })
+
+  // The largest filing saves 200 MB of tables and 2 GB of lines.
+  router.with(http.Options { time_limit: 10m, cpu: 30s, memory: 2 << 30 }, long => {
+    long.change("POST /matters/:matter/filings", file)
+    long.change("POST /matters/:matter/filings/:number/withdraw", withdraw)
   })
 }
 

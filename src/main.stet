@@ -54,6 +54,9 @@ fn main() {
   // A write locks its matter as its caller is admitted (access.stet), so what a handler has checked
   // is still true when it commits. Serializable transactions would also conflict across matters.
   var opened = db.open_from_settings(db.all_read_committed())
+
+  // A filing works out its tables between two statements, which can take over the usual 3 s.
+  opened.idle_transaction_timeout = 30s
   opened.migrate<database.Migrations>()
 
   // Up to four cores serve requests. They share what's created above, and the database's

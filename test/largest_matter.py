@@ -1,5 +1,5 @@
 #!/usr/bin/env python3
-"""Fills a matter to every quota on the built server, and checks its tables by separate arithmetic."""
+"""Fills a matter to every quota on the built server, checks its tables by separate arithmetic, and files it."""
 import collections
 import csv
 import io
@@ -44,7 +44,7 @@ def draw_entry(n):
         "phase": draw.choice(tags),
         "claim": draw.choice(tags),
         "hours": Decimal(draw.randint(1, 24 if is_meeting else 2400)) / 100,
-        "description": "correspondence " * draw.randint(1, 11),
+        "description": " ".join(["correspondence"] * draw.randint(1, 11)) + ".",
         "meeting": "All hands" if is_meeting else None,
         "travel": draw.random() < 0.3,
         "vague": draw.random() < 0.1,
@@ -89,7 +89,7 @@ def call(token, method, path, body=None):
     started = time.monotonic()
     with urllib.request.urlopen(request) as response:
         reply = response.read().decode("utf-8-sig")
-    if len(text) + len(reply) > 100_000:
+    if len(text) + len(reply) > 100_000 or "filings" in path:
         print(f"{method} {path}: {len(text)} bytes in, {len(reply)} out, "
               f"{time.monotonic() - started:.1f} s")
     return json.loads(reply, parse_float=Decimal) if reply.startswith("{") else reply
@@ -176,6 +176,33 @@ def check_tables(send):
         assert line["requested"]["amount"] == amounts[line["entry"]["reference"]]
 
 
+def check_exhibit(file):
+    _, *rows, last = csv.reader(io.StringIO(file))
+    in_order = sorted(entries, key=lambda entry: (entry["date"], entry["reference"]))
+    assert [(row[0], row[5], Decimal(row[12])) for row in rows] == [
+        (entry["reference"], entry["description"], requested_amount(entry)) for entry in in_order]
+    for column in range(7, 13):
+        assert sum(Decimal(row[column]) for row in rows) == Decimal(last[column])
+
+
+def check_filing(send):
+    views = ["tables", "tables/by_rate/csv", "lines", "lines/csv"]
+    preview = {view: send("GET", view) for view in views}
+    check_exhibit(preview["lines/csv"])
+    for line in preview["lines"]["items"]:
+        del line["entry"]["note"]
+
+    motion = send("POST", "filings", {"name": "Fee motion", "through": "2026-12-31"})
+    assert (motion["entries"], motion["total"]) == (len(entries), preview["tables"]["total"])
+    assert send("GET", "lines")["items"] == []
+
+    send("POST", "filings/1/withdraw")
+    assert send("GET", "tables") == preview["tables"]
+    send("PUT", "cuts", {"cuts": []})
+    for view in views:
+        assert send("GET", f"filings/1/{view}") == preview[view], view
+
+
 server = subprocess.Popen([os.environ["PROGRAM"]], env={**os.environ, "ADMIN_TOKEN": ADMIN_TOKEN})
 try:
     wait_until_ready()
@@ -189,6 +216,7 @@ try:
     fill(send)
     check_quotas(send)
     check_tables(send)
+    check_filing(send)
 finally:
     server.terminate()
     server.wait()
