@@ -1573,6 +1573,8 @@ type Action =
   | delete_oldest
   | promote(Pick, Seniority)
   | choose(DrawnCuts)
+  | file(covers_next_year: Bool)
+  | withdraw(Pick)
 
 type Actions = List<Action> where it.size <= 8
 
@@ -1619,6 +1621,8 @@ data Model {
   loaded_count: Int = 0,
   promotions: Map<Pick, Seniority> = Map(),
   cuts: List<Cut> = [],
+  filed_in: Map<Text, Int> = Map(),  // by reference
+  filings: List<List<Text>> = [],    // each one's views, as it was filed
 }
 
 fn hired() -> Position {
@@ -1657,6 +1661,30 @@ fn hours_that_day(all: [Entry], entry: Entry) -> Hours {
     .sum(other => other.hours)
 }
 
+fn model_meeting(entry: Entry) -> (Date, Text)? {
+  (_, key) = try meeting_names.first_where(((name, _)) => entry.meeting == name)
+  (entry.date, key)
+}
+
+fn Model.first_to_join_filing(self, wanted: [Entry]) -> (Text, Int)? {
+  for entry in wanted {
+    if @filed_in.has(entry.reference) or entry.meeting is none { continue }
+    for other in wanted {
+      number = @filed_in.get(other.reference) else continue
+      if model_meeting(other) == model_meeting(entry) { return (entry.reference, number) }
+    }
+  }
+
+  none
+}
+
+// Checks the reply to a change that's to more than an entry's note, if that entry is filed.
+fn Model.is_refused_as_filed(self, reference: Str, reply: Reply) -> Bool {
+  number = @filed_in.get(reference) else return false
+  expect_conflict(reply, "{reference}: is in filing {number}, so only its note can change")
+  true
+}
+
 // Checks the reply to a request to change the entries to `wanted`, and returns true if it was
 // saved.
 fn Model.is_accepted(self, wanted: [Entry], reply: Reply, status: Int) -> Bool {
@@ -1666,6 +1694,11 @@ fn Model.is_accepted(self, wanted: [Entry], reply: Reply, status: Int) -> Bool {
   })
 
   first = raised.min_by(entry => (entry.date, entry.person[..])) else {
+    if @first_to_join_filing(wanted) is some((reference, number)) {
+      expect_conflict(reply, "{reference}: is for a meeting that's in filing {number}")
+      return false
+    }
+
     expect reply.status() == status
     return true
   }
@@ -1681,6 +1714,8 @@ fn Model.load(edit self, batch: DrawnBatch, send: fn(Team, [Entry]) -> Reply) {
   reply = send(@team, added)
   if @is_accepted(@saved() + added, reply, 201) {
     expect reply.int_at("loaded") == batch.size
+  } else if @first_to_join_filing(@saved() + added) is not none {
+    return
   } else {
     // An earlier release took any batch, so the later actions meet days that are already too long.
     for at, entry in added {
@@ -1690,6 +1725,27 @@ fn Model.load(edit self, batch: DrawnBatch, send: fn(Team, [Entry]) -> Reply) {
 
   @loaded_count += batch.size
   for at, drawn in batch { @entries.push((references[at], drawn)) }
+}
+
+fn Model.unfiled(self) -> List<(Text, DrawnEntry)> {
+  @entries.filter(((reference, _)) => not @filed_in.has(reference))
+}
+
+fn Model.file(edit self, covers_next_year: Bool) {
+  through = if covers_next_year { "2026-01-01" } else { "2025-12-31" }
+  covered = @unfiled().filter(((_, drawn)) => covers_next_year or not drawn.is_next_year)
+  preview = views(@team.reviewer, @team.path, "?through={through}")
+  reply = @team.file(through)
+  expect reply.status() == if covered.is_empty() { 409 } else { 201 }
+  if covered.is_empty() { return }
+
+  @filings.push(preview)
+  number = @filings.size
+  for (reference, _) in covered { @filed_in[reference] = number }
+
+  expect (reply.int_at("number"), reply.int_at("entries")) == (number, covered.size)
+  expect reply.json_at("total") == json.encode(totals.grand_total(@lines_of(covered)))
+  @compare_exhibit("filings/{number}/lines/csv", covered)
 }
 
 fn Model.perform(edit self, action: Action) {
@@ -1703,11 +1759,30 @@ fn Model.perform(edit self, action: Action) {
       no_meeting = if entry.meeting is none { `"meeting":null,` } else { "" }
       reply = @team.correct(reference, "\{{no_meeting}{json.encode(entry).trim_prefix("\{")}")
       var wanted = @saved()
+      if wanted[0] != entry and @is_refused_as_filed(reference, reply) { return }
       wanted[0] = entry
       if @is_accepted(wanted, reply, 204) { @entries[0].1 = drawn }
     }
-    :delete_oldest => if not @entries.is_empty() {
-      expect client.delete("{path}/{@entries.remove(0).0}").status() == 204
+    :delete_oldest => {
+      (reference, _) = @entries.first() else return
+      reply = client.delete("{path}/{reference}")
+      if @is_refused_as_filed(reference, reply) { return }
+      expect reply.status() == 204
+      _ = @entries.remove(0)
+    }
+    :file(covers_next_year) => @file(covers_next_year)
+    :withdraw(earlier) => {
+      number = earlier + 1
+      status = if number > @filings.size {
+        404
+      } else if @filed_in.values().has(number) {
+        204
+      } else {
+        409
+      }
+
+      expect @team.withdraw(number).status() == status
+      @filed_in.retain((_, holder) => holder != number)
     }
     :promote(person, seniority) => {
       @promotions[person] = seniority
@@ -1754,16 +1829,17 @@ fn Model.work(self, reference: Str, drawn: DrawnEntry) -> Work {
 
 // Each page has one line, so that every meeting is split between pages.
 fn Model.compare_lines(self, expected: [lines.Line]) {
+  unfiled = @unfiled()
   var after = "", seen = Set<Int>()
   while seen.size < expected.size {
     page = @team.lawyer.get("{@team.path}/lines?limit=1&after={after}")
     reference = page.text_at("items.0.entry.reference")
-    at = @entries.find_where(((known, _)) => known == reference)
-      else panic("a listed entry was loaded")
+    at = unfiled.find_where(((known, _)) => known == reference)
+      else panic("a listed entry was loaded, and isn't filed")
     expect seen.add(at)
 
     line = expected[at]
-    expect page.json_at("items.0.entry") == json.encode(@entries[at].1.entry(reference))
+    expect page.json_at("items.0.entry") == json.encode(unfiled[at].1.entry(reference))
     expect page.json_at("items.0.worked") == json.encode(line.worked)
     expect page.json_at("items.0.requested") == json.encode(line.requested)
     expect column(page, "items.0.reductions", "hours")
@@ -1792,10 +1868,30 @@ fn Model.compare_tables(self, expected: [lines.Line]) {
   }
 }
 
+fn Model.lines_of(self, covered: [(Text, DrawnEntry)]) -> List<lines.Line> {
+  lines.lines_for(covered.map(((reference, drawn)) => @work(reference, drawn)), @cuts)
+}
+
+fn Model.compare_exhibit(self, path: Str, covered: [(Text, DrawnEntry)]) {
+  in_order = covered.sorted_by(((reference, drawn)) => (drawn.is_next_year, reference[..]))
+  (expected, rows) = (@lines_of(in_order), csv.rows(@team.get(path).body, ','))
+  expect rows[1..].map(row => row[0]) == in_order.map(((reference, _)) => reference) + ["Total"]
+  for at, row in rows[1..] {
+    counted = if at < expected.size { expected[at..at + 1] } else { expected[..] }
+    totals.Totals { worked, cut, requested } = totals.grand_total(counted)
+    expect row[7..10].join(",") == "{worked.hours},{cut.hours},{requested.hours}"
+    expect row[10..13].join(",") == "{worked.amount},{cut.amount},{requested.amount}"
+  }
+}
+
 fn Model.compare(self) {
-  expected = lines.lines_for(@entries.map(((reference, drawn)) => @work(reference, drawn)), @cuts)
+  expected = @lines_of(@unfiled())
   @compare_lines(expected)
   @compare_tables(expected)
+  @compare_exhibit("lines/csv", @unfiled())
+  for at, filed in @filings {
+    expect views(@team.lawyer, "{@team.path}/filings/{at + 1}") == filed
+  }
 }
 
 // These three spell one meeting's name in three ways.
@@ -1850,6 +1946,37 @@ test "a change is refused exactly when it raises a day above 24 hours" (
     }
 
     model.compare()
+  })
+}
+
+data FilingRound {
+  batch: DrawnBatch,
+  covers_next_year: Bool,
+  correction: DrawnEntry,
+  withdrawn: Pick,
+}
+
+// These never fill a day, so only a filing can stand in their way.
+fn DrawnEntry.shortened(self) -> DrawnEntry { DrawnEntry { ..self, hours: 1.25 } }
+
+test "each entry is in one filing or the next request, and no filing changes" (
+  rounds: [FilingRound; 4],
+) {
+  set_time_limit(5m)
+  with_server(() => {
+    var model = Model.new()
+    model.perform(:choose([:vague(20, 2), :crowd(0), :travel(50), :lost(75)]))
+    for round in rounds {
+      model.perform(:load_json([
+        round.batch[0].shortened(),
+        round.batch[1].shortened(),
+        round.batch[2].shortened(),
+      ]))
+      model.perform(:file(round.covers_next_year))
+      model.perform(:withdraw(round.withdrawn))
+      model.perform(:correct_oldest(round.correction.shortened()))
+      model.compare()
+    }
   })
 }
 
