@@ -2,6 +2,7 @@
 import csv
 import json
 import keys { FakeKeys }
+import sql
 import tasks
 import time { Date }
 import unicode
@@ -1539,6 +1540,118 @@ test "a matter has at most 50 filings, counting withdrawn ones" {
 
     expect_conflict(team.file(), "a matter may have at most 50 filings")
     expect team.references("lines") == ["T1", "T2", "T3", "T4"]
+  })
+}
+
+// ## Filings beside other writes
+// The requests only overlap once the server has a connection open for each, so these repeat them.
+
+test "a motion that's sent twice at once is filed once" {
+  with_server(() => {
+    team = matter_to_file()
+    for number in 1..=3 {
+      expect tasks.map_index(2, _ => team.file().status()).sorted() == [201, 409]
+      expect team.get("filings").int_at("filings.size") == number
+      expect tasks.map_index(2, _ => team.withdraw(number).status()).sorted() == [204, 409]
+    }
+  })
+}
+
+test "a correction that races a filing is either in it or refused" {
+  with_server(() => {
+    filer = each(0, 1)
+    for name in ["Doe", "Roe", "Poe"] {
+      team = matter_to_file(name)
+      replies = tasks.map_index(2, i => if i == filer {
+        team.file()
+      } else {
+        team.correct("T1", `{"hours":3}`)
+      })
+
+      requested = team.get("filings/1/tables").text_at("total.requested.amount")
+      expect (replies[1 - filer].status(), requested) is (204, "1500.00") | (409, "1800.00")
+    }
+  })
+}
+
+// Checks that the standing filings and the next request share out the recorded entries, with each
+// meeting in just one of them.
+fn Team.expect_each_entry_once(self) {
+  var requests: List<Text> = [""]
+  for at, withdrawn in column(@get("filings"), "filings", "withdrawn") {
+    if withdrawn == "false" { requests.push("filings/{at + 1}/") }
+  }
+
+  var billed = List<Entry>()
+  for request in requests {
+    page = json.decode<itemized.Items>(@reviewer.get("{@path}/{request}lines").body)
+    covered = page.items.map(item => item.entry)
+    hours: Hours = covered.sum(entry => entry.hours)
+    expect @get("{request}tables").text_at("total.worked.hours") == hours.text()
+    for entry in covered {
+      expect entry.meeting is none or billed.all(other => other.meeting != entry.meeting)
+    }
+
+    billed.append(covered)
+  }
+
+  billed.sort_by(entry => (entry.date, entry.reference[..]))
+  expect json.encode(billed) == @reviewer.get("{@path}/entries").json_at("items")
+}
+
+test "each entry is in one place when filings, a withdrawal, loads and corrections race" {
+  with_server(() => {
+    for first in 0..7 {
+      team = filed_matter("Doe {first}")
+      statuses = tasks.map_index(7, i => {
+        reply = match (first + i) % 7 {
+          0 => team.withdraw(1)
+          1 => team.correct("T1", `{"hours":3}`)
+          2 => team.file("2025-04-30")
+          3 => team.load_json([late_entry("Client's call")])
+          4 => team.file()
+          5 => team.load_csv([plain_entry("T6", "BK", 1)])
+          else => team.lawyer.delete("{team.path}/entries/T4")
+        }
+
+        reply.status()
+      })
+
+      expect statuses.all(status => status is 201 | 204 | 409)
+      team.expect_each_entry_once()
+    }
+  })
+}
+
+test "whatever fails, a filing is saved whole or not at all, and its retry makes no second one" {
+  set_time_limit(5m)
+  with_server(() => {
+    var team = matter_to_file()
+    team.lawyer = team.lawyer.with_header("idempotency-key", "motion")
+    _ = simulate(() => team.file())
+    team.expect_each_entry_once()
+    expect team.file().int_at("number") == 1
+    expect team.get("filings/1/lines/csv").body.lines() == motion_exhibit
+    expect team.references("lines") == ["T4"]
+  })
+}
+
+test "entries that were stored before there were filings can be filed" {
+  stored: Sql = """
+    insert into matter (name) values ('Doe v. City');
+    insert into account (name, role) values ('Ana', 'lawyer');
+    insert into membership values (1, 1);
+    insert into person values (1, 'AP', 'Ana Park', '[\{"seniority":"partner","since":"2015-01-01"}]');
+    insert into rate values (1, 2025, 'partner', 600);
+    insert into phase values (1, 'L300', 'Discovery');
+    insert into legal_claim values (1, 'force', 'Excessive force');
+    insert into entry
+      values (1, 'T1', '2025-03-03', 'AP', 'L300', 'force', 4, 'Drive', 1, null, null, true, false, null)
+    """
+  test_db.run(main, database.Migrations.steps[..9], inserts: [stored], () => {
+    ana = with_token("Ana", admin().post("/accounts/1/token", "").text_at("token"))
+    motion = ana.post("/matters/1/filings", `{"name":"Fee motion","through":"2025-03-31"}`)
+    expect motion.text_at("total.requested.amount") == "2400.00"
   })
 }
 
