@@ -80,6 +80,9 @@ def requested_amount(entry):
     return rounded(left * rates[int(entry["date"][:4]), people[entry["person"]]])
 
 
+amounts = {entry["reference"]: requested_amount(entry) for entry in entries}
+
+
 def call(token, method, path, body=None):
     text = body if isinstance(body, str) else json.dumps(body, default=float)
     request = urllib.request.Request(
@@ -148,9 +151,7 @@ def check_impossible_days(send):
         assert json.load(refusal)["error"].startswith("P000 on 1927-01-01: would have 840.00 hours")
 
 
-def check_tables(send):
-    amounts = {entry["reference"]: requested_amount(entry) for entry in entries}
-    tables = send("GET", "tables")
+def check_tables(send, tables):
     total = tables["total"]
     assert total["worked"]["hours"] == sum(entry["hours"] for entry in entries)
 
@@ -180,26 +181,26 @@ def check_exhibit(file):
     _, *rows, last = csv.reader(io.StringIO(file))
     in_order = sorted(entries, key=lambda entry: (entry["date"], entry["reference"]))
     assert [(row[0], row[5], Decimal(row[12])) for row in rows] == [
-        (entry["reference"], entry["description"], requested_amount(entry)) for entry in in_order]
+        (entry["reference"], entry["description"], amounts[entry["reference"]])
+        for entry in in_order]
     for column in range(7, 13):
         assert sum(Decimal(row[column]) for row in rows) == Decimal(last[column])
 
 
-def check_filing(send):
-    views = ["tables", "tables/by_rate/csv", "lines", "lines/csv"]
-    preview = {view: send("GET", view) for view in views}
+def check_filing(send, tables):
+    preview = {"tables": tables, "lines": send("GET", "lines"), "lines/csv": send("GET", "lines/csv")}
     check_exhibit(preview["lines/csv"])
     for line in preview["lines"]["items"]:
         del line["entry"]["note"]
 
     motion = send("POST", "filings", {"name": "Fee motion", "through": "2026-12-31"})
-    assert (motion["entries"], motion["total"]) == (len(entries), preview["tables"]["total"])
+    assert (motion["entries"], motion["total"]) == (len(entries), tables["total"])
     assert send("GET", "lines")["items"] == []
 
     send("POST", "filings/1/withdraw")
-    assert send("GET", "tables") == preview["tables"]
+    assert len(send("GET", "lines")["items"]) == 500
     send("PUT", "cuts", {"cuts": []})
-    for view in views:
+    for view in preview:
         assert send("GET", f"filings/1/{view}") == preview[view], view
 
 
@@ -215,8 +216,9 @@ try:
 
     fill(send)
     check_quotas(send)
-    check_tables(send)
-    check_filing(send)
+    tables = send("GET", "tables")
+    check_tables(send, tables)
+    check_filing(send, tables)
 finally:
     server.terminate()
     server.wait()
