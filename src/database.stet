@@ -149,6 +149,9 @@ pub Migrations is db.Schema {
           add foreign key (matter_id, filed_in) references filing
         """,
     ).block_rollback(),
+    // Until it's analyzed, Postgres guesses that few entries are unfiled, and sorts them for each
+    // page.
+    db.step("analyze_entry_filed_in", "analyze entry (filed_in)"),
     // A line doesn't refer to its entry, which may be changed or deleted after a withdrawal.
     db.step(
       "create_filed_line",
