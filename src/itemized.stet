@@ -14,7 +14,7 @@ import ./notes
 import ./pricing { EntryFacts, Preview, Terms }
 import ./report { Records }
 import ./seniority { Seniority }
-import ./totals { Totals }
+import ./totals { Figure, Totals }
 import ./wording
 
 pub fn add_routes(edit router: http.Router<Text>) {
@@ -128,6 +128,14 @@ pub fn each_batch(
   records: Records,
   visit: fn(edit Tx, [Item]) fails error.Error,
 ) -> Totals {
+  claim if succeeds {
+    any priced: List<Line> {
+      records.terms.are_lines_of(priced, records.entries) and every figure: Figure {
+        figure.of_totals(result) == priced.sum(line => figure.of_line(line))
+      }
+    }
+  }
+
   all_lines = records.terms.lines_for(records.entries)
   for start in 0..all_lines.size by batch_size {
     end = min(start + batch_size, all_lines.size)

@@ -46,6 +46,11 @@ pub data CutRow is Json { step: Int, rule: Text, cut: Time, note: Text? }
 pub type FiledReport = Report where it.by_cut.all(row => row.note is none)
 
 pub fn Report.without_notes(take self) -> FiledReport {
+  // Nothing but the notes is lost.
+  claim result == Report { ..old self, by_cut: result.by_cut }
+  claim result.by_cut.size == old @by_cut.size
+    and every at, row in old @by_cut { CutRow { ..result.by_cut[at], note: row.note } == row }
+
   by_cut = @by_cut.map(row => CutRow { ..row, note: none })
   Report { ..self, by_cut }
 }
