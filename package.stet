@@ -15,6 +15,10 @@ limits src/main.stet
   // An entry is only saved where its person's day is checked.
   only src/entries may use src/access.editable_entries
 
+  // An entry only joins or leaves a filing as that filing is saved or withdrawn.
+  only src/filings may use src/access.mark_filed, src/access.mark_unfiled
+  only src/filings may use src/access.editable_filings, src/access.editable_filed_lines
+
   // A route takes the admin or one of src/access's callers, and no caller that lets in a reviewer
   // may write.
   nobody may use http.SignedIn.admit, http.MaybeStaff.admit, verbs.HasRole.admit
