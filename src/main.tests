@@ -2136,6 +2136,18 @@ fn set_up_team(name: Str) -> Customer {
     :text,
   )
 
+  // These filings have just T0, so the other entries can still be changed.
+  early = Entry {
+    ..plain_entry("T0", "AP", 1, "2025-01-06"),
+    description: "Meet {name}",
+    note: "A weak witness",
+  }
+
+  _ = team.load_json([early])
+  _ = team.file("2025-01-31")
+  _ = team.withdraw(1)
+  _ = team.file("2025-01-31")
+
   // These have no entries, so they can be deleted.
   named = json.object().put("name", "{name} unused").finish()
   person = `{"name":"Di","positions":[{"seniority":"partner","since":"2015-01-01"}]}`
@@ -2154,6 +2166,7 @@ fn set_up_team(name: Str) -> Customer {
     refused: [(team.reviewer, "POST PUT PATCH DELETE /matters/*")],
     never_changes: [
       ([team.paralegal], "select * from cut where matter_id = {team.id}"),
+      ([team.paralegal], "select * from filing where matter_id = {team.id}"),
       ([team.paralegal], "select * from membership where matter_id = {team.id}"),
     ],
     never_sees: [([team.reviewer], "select note from entry union select note from cut")],
@@ -2210,6 +2223,7 @@ test "a reviewer can't tell that there are notes" {
       }
     }
 
+    expect team.file("2025-03-04").status() == 201
     expect team.reviewer.post(csv_path, file, :text).status() == 403
     for path in ["people/AP", "phases/L300", "claims/force"] {
       expect team.reviewer.delete("{team.path}/{path}").status() == 403
