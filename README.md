@@ -1,6 +1,6 @@
 # Legal Fee Request Tables
 
-An HTTP service on Postgres that turns a law firm's time entries into the tables for a fee request. Paralegals load the entries and the rates. A supervising lawyer chooses cuts for travel, overstaffed meetings, vague entries and unsuccessful claims. The service applies them in order and explains each reduction, and outside reviewers read the result without the firm's notes.
+An HTTP service on Postgres that turns a law firm's time entries into the tables for a fee request. Paralegals load the entries and the rates. A supervising lawyer chooses cuts for travel, overstaffed meetings, vague entries and unsuccessful claims. The service applies them in order and explains each reduction, and outside reviewers read the result without the firm's notes. Filing a request keeps it as the court received it, and later time goes into the next one.
 
 ## Running it
 Build it with `stet build`. It needs Postgres 14 or later, and creates its own tables.
@@ -59,9 +59,14 @@ The rest are under `/matters/:matter`. "Firm" means the matter's lawyers and par
 | `PATCH`, `DELETE /entries/:reference` | firm | Correct an entry, or delete it |
 | `PUT /cuts` | lawyer | Replace the list of cuts |
 | `GET /people`, `/phases`, `/claims`, `/rates`, `/cuts`, `/entries`, `/entries/:reference` | all | What was loaded |
-| `GET /lines` | all | Each entry with its rate, and its reductions explained |
+| `GET /lines` | all | Each unfiled entry with its rate, and its reductions explained |
+| `GET /lines/csv` | all | The exhibit, which is all those lines and their total in one file |
 | `GET /tables` | all | `by_person`, `by_phase`, `by_person_and_phase`, `by_claim`, `by_rate` and `by_cut`, with their `total` |
 | `GET /tables/:name/csv` | all | One of those tables as a file |
+| `POST /filings` | lawyer | File a request |
+| `POST /filings/:number/withdraw` | lawyer | Withdraw a filing |
+| `GET /filings` | all | Each filing's `number`, `name`, `through`, count of `entries`, `total` and `withdrawn` |
+| `GET /filings/:number/lines`, `…/lines/csv`, `…/tables`, `…/tables/:name/csv` | all | What was filed |
 
 Accounts, matters, members, entries and lines come in pages. Pass a page's `next` as `?after=` for the following one.
 
@@ -85,9 +90,22 @@ Meetings' names are compared without their case or extra spaces. ‘ and ’ cou
 
 A reduction is rounded to the nearest hundredth of an hour, and an entry's fee to the nearest cent, with halves going up. Tables only add those figures. So if a rate has cents, a row's amount can differ from its hours times the rate by up to half a cent for each entry.
 
+## Filings
+The matter's own lines, tables and exhibit are its *next request*, which has the entries that aren't filed. Add `?through=2025-03-31` to leave out later ones. Then `POST /filings` with `{"name":"Fee motion","through":"2025-03-31"}` files those entries, priced and cut as they are at that moment. It gets 409 if there are none, if one has no rate, or if the matter already has 50 filings, counting withdrawn ones.
+
+A filing keeps its figures, names, rules and explanations for good, and has no notes, whoever reads it. Its entries are still in `/entries`, keep their references and count toward a person's day. Deleting one, or changing anything but its note, gets 409, as in "T3: is in filing 1, so only its note can change".
+
+**Late time** that's dated within a filed period goes into the next request.
+
+**To amend a filing,** withdraw it. It stays listed and readable, and its entries return to the next request, to be corrected and filed under a new number.
+
 ## Limits
+- **A meeting can't be split between requests,** since each would fill its staffing limit. A batch or a correction that would add an entry to a filed meeting gets 409, whatever the cuts are, as in "T5: is for a meeting that's in filing 1". To add it, withdraw that filing.
+- A matter's other changes wait while it's being filed, and give up after 30 s. Filing 100,000 entries takes about 10 s, or two minutes if every text is as long as it can be.
+- The next request's exhibit holds a database connection until it has been downloaded. Those downloads get a quarter of the connections, which is four by default, and any more wait.
+- Builds from before there were filings won't start on an upgraded database. Stop any that's still serving before you file, since its tables would include filed time.
 - A CSV file's extra columns are ignored. **One such as `no_charge` or `rate` has no effect,** and its entries are billed like any others.
-- The CSV tables show names without codes, so two people with the same name look alike.
+- The CSV files show names without codes, so two people with the same name look alike.
 - The admin is trusted. They can reach a matter, and its notes, by issuing a member's token, which ends that member's old one.
 - Reply times don't hide that there are notes. Many long ones make the tables slightly slower.
 
@@ -103,17 +121,21 @@ A reduction is rounded to the nearest hundredth of an hour, and an entry's fee t
 
 Those proofs start once the rows have been read and the people and rates indexed, and end before the reply is written as JSON or CSV. So these are only tested: loading and saving, counting a description's words, matching meetings' names, reading the people and rates, reading the cuts in the lawyer's order, reading every entry that a table or a page needs, the order of a table's rows, and the JSON and CSV.
 
+**The exhibit and a filing** come from that same calculation. It's proved that their total is the sum of their entries' lines, that each line of a batch is shown with its own figures and reductions, and that taking the notes out of the tables changes nothing else. Two things are checked on every call: that each description is paired with its own entry's line, and that an exhibit's lines add up to that total, without which the download breaks off. The exhibit's cells are only tested.
+
+These are only tested too: that a filing reads back as it was previewed and never changes, that each entry is in just one request, that a filed entry or meeting can't be altered, and that simultaneous changes keep all of that true.
+
 **A person's day.** Given the hours before and after a change, it's proved that the check finds fault exactly when a day rises and ends above 24 hours, and that it gives the first such day, with the hours that it would have. Reading those hours, making the check for each load and correction, and having simultaneous ones take turns are only tested. The database doesn't enforce this limit.
 
 **Confidential notes.** It's proved that:
 - Adding, changing or removing a note makes no difference to the entry or the cut that a reviewer's request gets from src/notes.stet, and can't make that module refuse.
-- A reviewer's entries, cuts, lines and tables have no `note`.
+- A reviewer's entries, cuts, lines and tables have no `note`, and nor do a filing's lines and tables, whoever reads them. For a filing, that's because each is checked as it's saved and read.
 - Of the columns that are worked out for an entry, only `note` depends on its note.
 
 A proof can't see what SQL does, so these trust that sign-in finds the caller's real role, and that no statement sorts or filters by a note or copies it to another column. That's tested, by comparing a reviewer's replies and refusals on every route with the notes and without them. So is the second defense, which is that a reviewer's statements don't return notes at all. Nothing checks how long a reply takes.
 
 **Who may do what** isn't proved. `stet test` refuses a route that writes if its caller's type is one that's meant for reviewers, and a statement that doesn't take its table from src/access.stet. The caller's role and their place on the matter are checked on every request. Tests try each of a matter's routes in each role, and from another matter.
 
-**The database** itself refuses a second entry with the same reference, and one with impossible hours or an unknown person, phase or claim. It also refuses to delete a claim that a cut names.
+**The database** itself refuses a second entry with the same reference, and one with impossible hours or an unknown person, phase or claim. It also refuses to delete a claim that a cut names, a filed entry or a filing, or to change a filing's tables or lines.
 
-The tests also include generated changes that are compared with a model, entries as an earlier release stored them, simultaneous writers, crashes during a load, and a matter of 100,000 entries on the built server.
+The tests also include generated changes that are compared with a model, entries as an earlier release stored them, simultaneous writers, crashes during a load or a filing, and a matter of 100,000 entries on the built server. slow/longest_texts.py files one with the longest texts, and has to be run by hand.
