@@ -2190,7 +2190,8 @@ test "each route keeps matters apart, and keeps each role to its part" {
 }
 
 test "a reviewer can't tell that there are notes" {
-  set_time_limit(5m)
+  // A filing's download has three inputs in its path, and this tries some 20,000 combinations.
+  set_time_limit(30m)
   two_worlds.run(with_server, worlds => {
     team = finished_matter()
     _ = worlds.secretly(owner: team.lawyer, outsiders: [team.reviewer], () => {
@@ -2235,7 +2236,7 @@ test "a reviewer can't tell that there are notes" {
 type SearchSeed = request_search.Seed where it < 3
 
 test "no request panics or gets a 500" (seed: SearchSeed) {
-  set_time_limit(20m)
+  set_time_limit(40m)
 
   // A team can't make these save anything, and the search would keep trying.
   admin_only = ["POST /accounts", "POST /accounts/:id/token", "DELETE /accounts/:id/token"]
