@@ -1252,8 +1252,8 @@ test "there's no exhibit while one of its entries has no rate" {
 
 // ## Filings
 
-fn Team.file(self, through: Str = "2025-03-31") -> Reply {
-  body = json.object().put("name", "Fee motion").put("through", through).finish()
+fn Team.file(self, through: Str = "2025-03-31", name: Str = "Fee motion") -> Reply {
+  body = json.object().put("name", name).put("through", through).finish()
   @lawyer.post("{@path}/filings", body)
 }
 
@@ -2144,9 +2144,10 @@ fn set_up_team(name: Str) -> Customer {
   }
 
   _ = team.load_json([early])
-  _ = team.file("2025-01-31")
+  _ = team.file("2025-01-31", "{name} motion")
   _ = team.withdraw(1)
-  _ = team.file("2025-01-31")
+  _ = team.file("2025-01-31", "{name} motion")
+  _ = team.load_json([Entry { ..early, reference: "late" }])  // so that it can be sent again
 
   // These have no entries, so they can be deleted.
   named = json.object().put("name", "{name} unused").finish()
