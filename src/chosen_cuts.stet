@@ -35,16 +35,7 @@ pub fn list_cuts(member: Member, edit tx: Tx) -> ChosenCuts {
 
 fn replace_cuts(supervisor: Supervisor, edit tx: Tx, new: ChosenCuts) {
   quotas.enforce(:cuts, new.cuts.size)
-  declared = Set.of(tags.list_claims(supervisor.member, edit tx).claims.map(tag => tag.code))
-  for at, chosen in new.cuts {
-    if chosen.cut.value is :unsuccessful_claims(rule)
-        and not rule.claims.all(code => declared.has(code)) {
-      fail error.bad_request(
-        "cut {at + 1} names a claim that this matter doesn't have",
-        code: "unknown_code",
-      )
-    }
-  }
+  refuse_unknown_codes(supervisor.member, edit tx, new.cuts)
 
   rows = access.editable_cuts(supervisor)
   tx.execute("delete from {rows}")
@@ -55,4 +46,23 @@ fn replace_cuts(supervisor: Supervisor, edit tx: Tx, new: ChosenCuts) {
       note: chosen.note,
     })
   }
+}
+
+fn refuse_unknown_codes(member: Member, edit tx: Tx, new: [ChosenCut]) {
+  claims = Set.of(tags.list_claims(member, edit tx).claims.map(tag => tag.code))
+  phases = Set.of(tags.list_phases(member, edit tx).phases.map(tag => tag.code))
+  for at, chosen in new {
+    cut = chosen.cut.value
+    if cut is :unsuccessful_claims(rule) and not rule.claims.all(code => claims.has(code)) {
+      fail unknown(at + 1, "claim")
+    }
+
+    if cut.phases() is some(codes) and not codes.all(code => phases.has(code)) {
+      fail unknown(at + 1, "phase")
+    }
+  }
+}
+
+fn unknown(step: Int, kind: Literal) -> error.Error {
+  error.bad_request("cut {step} names a {kind} that this matter doesn't have", code: "unknown_code")
 }

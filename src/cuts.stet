@@ -18,18 +18,47 @@ pub Cut is Json {
 
 pub type PositiveCount = Int where it >= 1
 
-pub data Percentage { percent: CutPercent }
-pub data StaffingLimit { limit: PositiveCount }
+pub data Percentage { percent: CutPercent, phases: PhaseCodes? = none }
+pub data StaffingLimit { limit: PositiveCount, phases: PhaseCodes? = none }
 
 // An entry is vague if it's marked so, or if its description has fewer words than `min_words`.
-pub data Vagueness { percent: CutPercent, min_words: PositiveCount? = none }
+pub data Vagueness {
+  percent: CutPercent,
+  min_words: PositiveCount? = none,
+  phases: PhaseCodes? = none,
+}
 
-pub data Unsuccessful { claims: ClaimCodes, percent: CutPercent }
+pub data Unsuccessful { claims: ClaimCodes, percent: CutPercent, phases: PhaseCodes? = none }
 pub type ClaimCodes = List<Code> where 1 <= it.size <= 100
 
-// This and `chosen_percent` state README.md's table of cuts, without calling the code.
-pub spec fn Cut.applies_to(self, work: Work, seat: Seat?) -> Bool {
+pub type PhaseCodes = List<Code>
+  where 1 <= it.size <= 100 and Set.of(it).size == it.size, "must have 1 to 100 different codes"
+
+// A cut that lists no phases reaches them all.
+pub fn Cut.phases(self) -> read PhaseCodes? {
   match self {
+    :travel(rule) => rule.phases
+    :overstaffing(rule) => rule.phases
+    :vague(rule) => rule.phases
+    :unsuccessful_claims(rule) => rule.phases
+  }
+}
+
+pub spec fn Cut.reaches(self, work: Work) -> Bool {
+  listed = match self {
+    :travel(rule) => rule.phases
+    :overstaffing(rule) => rule.phases
+    :vague(rule) => rule.phases
+    :unsuccessful_claims(rule) => rule.phases
+  }
+
+  codes = listed else return true
+  any code in codes { code == work.phase }
+}
+
+// This, `reaches` and `chosen_percent` state README.md's table of cuts, without calling the code.
+pub spec fn Cut.applies_to(self, work: Work, seat: Seat?) -> Bool {
+  @reaches(work) and match self {
     :travel(_) => work.is_travel
     :overstaffing(rule) => seat is some(held) and held.outranked_by >= rule.limit
     :vague(rule) =>
@@ -51,6 +80,7 @@ pub spec fn Cut.chosen_percent(self) -> CutPercent {
 pub fn Cut.percent_of(self, work: Work, seat: Seat?) -> CutPercent {
   claim result == if @applies_to(work, seat) { @chosen_percent() } else { 0 }
 
+  if @phases() is some(codes) and not codes.any(code => code == work.phase) { return 0 }
   match self {
     :travel(rule) => if work.is_travel { rule.percent } else { 0 }
     :overstaffing(rule) => if seat is some(held) and not held.is_kept(rule.limit) { 100 } else { 0 }

@@ -63,10 +63,14 @@ spec fn Line.is_whole_unless_cut(self, cuts: [Cut]) -> Bool {
   @requested == @worked or any cut in cuts { cut.applies_to(@work, @seat) }
 }
 
-// Nothing is requested for an attendee who is past a staffing limit, whatever the other cuts are.
+// In the phases that a staffing limit reaches, nothing is requested for an attendee who is past it,
+// whatever the other cuts are.
 spec fn Line.is_nothing_past_a_limit(self, cuts: [Cut]) -> Bool {
   every cut in cuts {
-    if cut is :overstaffing(rule) and @seat is some(held) and held.outranked_by >= rule.limit {
+    if cut is :overstaffing(rule)
+        and cut.reaches(@work)
+        and @seat is some(held)
+        and held.outranked_by >= rule.limit {
       @requested == Time {}
     }
   }
@@ -149,10 +153,11 @@ pub proof fn limit_keeps_the_most_senior(
     every other in attendees { kept.has(other) or senior.is_ahead_of(other) }
   }
 
-  // The cut takes nothing from those who are kept, and nothing is requested for the others.
+  // The cut takes nothing from those who are kept, or in a phase that it doesn't reach. Nothing is
+  // requested for the meeting's other entries.
   claim every line in lines {
     if meeting.has(line.work) {
-      if kept.has(meetings.attendee_of(line.work)) {
+      if kept.has(meetings.attendee_of(line.work)) or not cuts[at].reaches(line.work) {
         line.reductions[at] == Time {}
       } else {
         line.requested == Time {}

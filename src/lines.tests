@@ -46,6 +46,23 @@ test "a senior attendee holds a seat even if an earlier cut took all their time"
   expect hours_requested(entries, [unsuccessful(100), overstaffing(2)]) == [0, 0, 1]
 }
 
+fn at_trial(take work: Work) -> Work { Work { ..work, phase: "L400" } }
+
+test "a limit for some phases ranks the whole meeting, and cuts only in those phases" {
+  entries = [
+    at_trial(at_meeting("A", :partner)),
+    at_meeting("B", :associate),
+    at_trial(at_meeting("B", :associate)),
+    at_trial(at_meeting("C", :paralegal)),
+  ]
+  (discovery, trial) = (overstaffing(1, ["L300"]), overstaffing(1, ["L400"]))
+  expect hours_requested(entries, [discovery]) == [1, 0, 1, 1]
+  expect hours_requested(entries, [trial]) == [1, 1, 0, 0]
+
+  // A meeting doesn't gain seats by having entries in several phases.
+  expect hours_requested(entries, [discovery, trial]) == [1, 0, 0, 0]
+}
+
 // ## A plain model
 // It's written from README.md, and calls none of the code that it checks. It applies one cut at a
 // time to all the entries, and finds who is kept by sorting.

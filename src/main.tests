@@ -1655,6 +1655,137 @@ test "entries that were stored before there were filings can be filed" {
   })
 }
 
+// ## Cuts for some phases
+
+// Discovery and trial each have a vague trip and a meeting of two, and pleadings has no entries.
+// They come to 24.00 hours and $11,700.00.
+fn matter_in_phases(chosen: [Str], name: Str = "Doe") -> Team {
+  team = matter_for_two(name)
+  expect team.put("phases/L200", `{"name":"Pleadings"}`).status() == 204
+  discovery = [
+    Entry { ..plain_entry("T1", "AP", 4), is_travel: true, is_vague: true },
+    Entry { ..plain_entry("T2", "AP", 1, "2025-03-04"), meeting: "Team call" },
+    Entry { ..plain_entry("T3", "BK", 1, "2025-03-04"), meeting: "Team call" },
+  ]
+  trial = [
+    Entry { ..plain_entry("T4", "AP", 2, "2025-06-02"), is_travel: true, is_vague: true },
+    Entry { ..plain_entry("T5", "AP", 8, "2025-06-02"), meeting: "Trial day 1" },
+    Entry { ..plain_entry("T6", "BK", 8, "2025-06-02"), meeting: "Trial day 1" },
+  ]
+  expect team.load_json(discovery).status() == 201
+  expect team.load_json(trial.map(entry => Entry { ..entry, phase: "L400" })).status() == 201
+  expect team.choose_cuts(chosen).status() == 204
+  team
+}
+
+const discovery_limit: Str = `{"type":"overstaffing","limit":1,"phases":["L300"]}`
+const trial_and_discovery_limit: Str = `{"type":"overstaffing","limit":1,"phases":["L400","L300"]}`
+
+const travel_by_phase: [Str] = [
+  `{"type":"travel","percent":50,"phases":["L300"]}`,
+  `{"type":"travel","percent":25,"phases":["L400"]}`,
+]
+
+fn Team.hours_cut(self) -> List<Text> { column(@get("lines"), "items", "cut.hours") }
+
+test "a staffing limit for discovery leaves trial alone" {
+  with_server(() => {
+    team = matter_in_phases([discovery_limit])
+    expect team.hours_cut() == ["0.00", "0.00", "1.00", "0.00", "0.00", "0.00"]
+    expect column(team.get("lines"), "items.2.reductions", "explanation") == [
+      "Overstaffed meeting (number 2 in seniority of 2 attendees, with a limit of 1): 100% of 1.00 hours is cut.",
+    ]
+    expect team.tables().json_at("total.requested") == `{"hours":23.00,"amount":11400.00}`
+    expect team.get("lines/csv").body.lines().last()
+      == "Total,,,,,,,24.00,1.00,23.00,11700.00,300.00,11400.00,"
+  })
+}
+
+test "a cut reaches every phase unless it lists some, and reads back as it was sent" {
+  with_server(() => {
+    limit = each(one_attendee, trial_and_discovery_limit)
+    team = matter_in_phases([limit])
+    expect team.hours_cut() == ["0.00", "0.00", "1.00", "0.00", "0.00", "8.00"]
+    expect team.tables().json_at("total.requested") == `{"hours":15.00,"amount":9000.00}`
+    for client in [team.lawyer, team.paralegal, team.reviewer] {
+      expect client.get("{team.path}/cuts").body == listed("cuts", [limit])
+    }
+  })
+}
+
+test "travel is cut by one share in discovery and by another at trial" {
+  with_server(() => {
+    team = matter_in_phases(travel_by_phase)
+    tables = team.tables()
+    expect column(tables, "by_cut", "cut.hours") == ["2.00", "0.50"]
+    expect column(tables, "by_cut", "cut.amount") == ["1200.00", "300.00"]
+    expect tables.json_at("total.requested") == `{"hours":21.50,"amount":10200.00}`
+    expect team.hours_cut() == ["2.00", "0.00", "0.00", "0.50", "0.00", "0.00"]
+    expect column(team.get("lines"), "items.3.reductions", "explanation")
+      == ["Travel: 25% of 2.00 hours is cut."]
+  })
+}
+
+test "a cut for some phases takes from what the earlier cuts left" {
+  with_server(() => {
+    team = matter_in_phases([
+      `{"type":"travel","percent":50}`,
+      `{"type":"vague","percent":20,"phases":["L400"]}`,
+      `{"type":"unsuccessful_claims","claims":["force"],"percent":10,"phases":["L300"]}`,
+    ])
+    tables = team.tables()
+    expect column(tables, "by_cut", "cut.hours") == ["3.00", "0.20", "0.40"]
+    expect column(tables, "by_cut", "cut.amount") == ["1800.00", "120.00", "210.00"]
+    expect tables.json_at("total.requested") == `{"hours":20.40,"amount":9570.00}`
+    expect column(team.get("lines"), "items", "requested.hours")
+      == ["1.80", "0.90", "0.90", "0.80", "8.00", "8.00"]
+  })
+}
+
+test "a bad list of phases is refused by its cut, and leaves the cuts as they were" {
+  with_server(() => {
+    team = matter_in_phases([discovery_limit])
+    expect open_matter("Roe").put("phases/L999", `{"name":"Appeal"}`).status() == 204
+    malformed = "cuts[1].phases: must have 1 to 100 different codes"
+    undeclared = "cut 2 names a phase that this matter doesn't have"
+    slips = [
+      (`[]`, malformed),
+      (`["L300","L300"]`, malformed),
+      (`["L300","L400","L300"]`, malformed),
+      (`["L999"]`, undeclared),
+      (`["l300"]`, undeclared),
+      (`["L300","force"]`, undeclared),
+    ]
+    for cut in usual_cuts {
+      for (phases, message) in slips {
+        refusal = team.choose_cuts([one_attendee, with_phases(cut, phases)])
+        expect (refusal.status(), refusal.text_at("error")) == (400, message)
+      }
+    }
+
+    expect team.get("cuts").body == listed("cuts", [discovery_limit])
+    expect team.tables().text_at("total.requested.amount") == "11400.00"
+  })
+}
+
+fn with_phases(cut: Str, phases: Str) -> Text { cut.replace("}", `,"phases":` + phases + "}") }
+
+test "a cut may list 100 phases but no more, and a null lists none" {
+  with_server(() => {
+    team = open_matter()
+    codes = List.filled_by(101, at => "P{at}")
+    for code in codes[..100] {
+      expect team.put("phases/{code}", `{"name":"Phase"}`).status() == 204
+    }
+
+    expect team.choose_cuts([with_phases(one_attendee, json.encode(codes[..100]))]).status() == 204
+    expect team.choose_cuts([with_phases(one_attendee, json.encode(codes))]).text_at("error")
+      == "cuts[0].phases: must have 1 to 100 different codes"
+    expect team.choose_cuts([with_phases(one_attendee, "null")]).status() == 204
+    expect team.get("cuts").body == listed("cuts", [one_attendee])
+  })
+}
+
 // ## A matter in plain lists
 // The calculation is proved, so this model calls it. What it checks is all that lies between that
 // and the caller: reading JSON and CSV, saving, choosing the rows for a page, and writing replies.

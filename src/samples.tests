@@ -1,7 +1,7 @@
 // Work and cuts for the tests of the calculation.
 import time { Date }
 import ./amounts { CutPercent, EntryHours }
-import ./cuts { Cut, Percentage, PositiveCount, StaffingLimit, Unsuccessful, Vagueness }
+import ./cuts { Cut, Percentage, PhaseCodes, PositiveCount, StaffingLimit, Unsuccessful, Vagueness }
 import ./seniority { Position, Seniority }
 import ./work { Work }
 
@@ -33,13 +33,22 @@ pub fn at_meeting(person: Str, seniority: Seniority, since: Str = "2020-01-01") 
   }
 }
 
-pub fn travel(percent: CutPercent) -> Cut { :travel(Percentage { percent }) }
-pub fn overstaffing(limit: PositiveCount) -> Cut { :overstaffing(StaffingLimit { limit }) }
-
-pub fn unsuccessful(percent: CutPercent) -> Cut {
-  :unsuccessful_claims(Unsuccessful { claims: ["lost"], percent })
+pub fn travel(percent: CutPercent, phases: PhaseCodes? = none) -> Cut {
+  :travel(Percentage { percent, phases })
 }
 
-pub fn vague(percent: CutPercent, min_words: PositiveCount? = none) -> Cut {
-  :vague(Vagueness { percent, min_words })
+pub fn overstaffing(limit: PositiveCount, phases: PhaseCodes? = none) -> Cut {
+  :overstaffing(StaffingLimit { limit, phases })
+}
+
+pub fn unsuccessful(percent: CutPercent, phases: PhaseCodes? = none) -> Cut {
+  :unsuccessful_claims(Unsuccessful { claims: ["lost"], percent, phases })
+}
+
+pub fn vague(
+  percent: CutPercent,
+  min_words: PositiveCount? = none,
+  phases: PhaseCodes? = none,
+) -> Cut {
+  :vague(Vagueness { percent, min_words, phases })
 }
