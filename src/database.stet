@@ -171,5 +171,16 @@ pub Migrations is db.Schema {
     // Any correction but a note's deletes its entry first, so this covers those too, even in an
     // older build that's still serving.
     db_rules.on_delete("filed_entry_is_kept", "entry", "old.filed_in is null"),
+    // An older build would apply a cut that lists phases to all of them, so it mustn't start.
+    db_rules.on_delete(
+      "cut_keeps_its_phases",
+      "phase",
+      """
+        not exists (
+          select 1 from cut
+          where cut.matter_id = old.matter_id and cut.rule -> 'phases' @> to_jsonb(old.code))
+        """,
+      message: "a cut names this phase",
+    ).block_rollback(),
   ]
 }

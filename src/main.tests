@@ -1786,6 +1786,61 @@ test "a cut may list 100 phases but no more, and a null lists none" {
   })
 }
 
+const pleadings_travel: Str = `{"type":"travel","percent":50,"phases":["L200"]}`
+
+test "a phase can't be deleted while a cut of its matter names it, even if no entry does" {
+  with_server(() => {
+    (team, other) = (matter_in_phases([pleadings_travel]), matter_in_phases([one_attendee], "Roe"))
+    expect column(team.tables(), "by_cut", "cut.hours") == ["0.00"]
+    expect team.tables().text_at("total.requested.amount") == "11700.00"
+    expect_conflict(team.paralegal.delete("{team.path}/phases/L200"), "a cut names this phase")
+    expect other.paralegal.delete("{other.path}/phases/L200").status() == 204
+
+    expect team.choose_cuts([]).status() == 204
+    expect team.paralegal.delete("{team.path}/phases/L200").status() == 204
+  })
+}
+
+test "if a phase is deleted while a cut for it is chosen, just one of those succeeds" {
+  with_server(() => {
+    deleter = each(0, 1)
+
+    // The requests only overlap once the server has a connection open for each.
+    for name in ["Doe", "Roe", "Poe"] {
+      team = matter_in_phases([], name)
+      statuses = tasks.map_index(2, i => if i == deleter {
+        team.paralegal.delete("{team.path}/phases/L200").status()
+      } else {
+        team.choose_cuts([pleadings_travel]).status()
+      })
+
+      expect (statuses[deleter], statuses[1 - deleter]) is (204, 400) | (409, 204)
+    }
+  })
+}
+
+test "a cut that was stored before cuts had phases still reaches every phase" {
+  stored: Sql = """
+    insert into matter (name) values ('Doe v. City');
+    insert into account (name, role) values ('Ana', 'lawyer');
+    insert into membership values (1, 1);
+    insert into person values (1, 'AP', 'Ana Park', '[\{"seniority":"partner","since":"2015-01-01"}]');
+    insert into rate values (1, 2025, 'partner', 600);
+    insert into phase values (1, 'L300', 'Discovery'), (1, 'L400', 'Trial');
+    insert into legal_claim values (1, 'force', 'Excessive force');
+    insert into entry values
+      (1, 'T1', '2025-03-03', 'AP', 'L300', 'force', 4, 'Drive', 1, null, null, true, false, null),
+      (1, 'T4', '2025-06-02', 'AP', 'L400', 'force', 2, 'Drive', 1, null, null, true, false, null);
+    insert into cut values (1, 1, '\{"type":"travel","percent":50.00}', null)
+    """
+  test_db.run(main, database.Migrations.steps[..17], inserts: [stored], () => {
+    ana = with_token("Ana", admin().post("/accounts/1/token", "").text_at("token"))
+    expect ana.get("/matters/1/cuts").body == `{"cuts":[{"type":"travel","percent":50.00}]}`
+    expect ana.get("/matters/1/tables").json_at("by_cut")
+      == `[{"step":1,"rule":"Travel time is cut by 50%.","cut":{"hours":3.00,"amount":1800.00}}]`
+  })
+}
+
 // ## A matter in plain lists
 // The calculation is proved, so this model calls it. What it checks is all that lies between that
 // and the caller: reading JSON and CSV, saving, choosing the rows for a page, and writing replies.
