@@ -1841,6 +1841,43 @@ test "a cut that was stored before cuts had phases still reaches every phase" {
   })
 }
 
+// Returns a request's rules, which have to be the same in JSON and in CSV.
+fn Team.rules(self, request: Str = "") -> List<Text> {
+  rules = column(@reviewer.get("{@path}/{request}tables"), "by_cut", "rule")
+  rows = csv.rows(@get("{request}tables/by_cut/csv").body, ',')
+  expect rows[1..rows.size - 1].map(row => row[1]) == rules
+  rules
+}
+
+test "a rule ends with the names of its cut's phases, in the order listed" {
+  with_server(() => {
+    usual = "Each meeting is billed for no more than its 1 most senior attendee."
+    expect matter_in_phases([one_attendee, trial_and_discovery_limit, pleadings_travel]).rules()
+      == [
+        usual,
+        "{usual} Applies only to: Trial; Discovery.",
+        "Travel time is cut by 50%. Applies only to: Pleadings.",
+      ]
+  })
+}
+
+test "renaming a phase changes the next request's rules, and not a filing's" {
+  with_server(() => {
+    team = matter_in_phases(travel_by_phase)
+    rules = team.rules()
+    expect rules == [
+      "Travel time is cut by 50%. Applies only to: Discovery.",
+      "Travel time is cut by 25%. Applies only to: Trial.",
+    ]
+    expect team.file().json_at("total.requested") == `{"hours":4.00,"amount":2100.00}`
+
+    expect team.put("phases/L300", `{"name":"Fact discovery"}`).status() == 204
+    expect team.rules() == ["Travel time is cut by 50%. Applies only to: Fact discovery.", rules[1]]
+    expect team.rules("filings/1/") == rules
+    expect team.tables().json_at("total.requested") == `{"hours":17.50,"amount":8100.00}`
+  })
+}
+
 // ## A matter in plain lists
 // The calculation is proved, so this model calls it. What it checks is all that lies between that
 // and the caller: reading JSON and CSV, saving, choosing the rows for a page, and writing replies.

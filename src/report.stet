@@ -9,7 +9,7 @@ import ./amounts { Time, Usd }
 import ./lines { Line }
 import ./pricing { EntryFacts, Preview, Terms }
 import ./seniority { Seniority }
-import ./tags { Tag }
+import ./tags { Tag, tag_for }
 import ./totals { Figure, Grouping, Heading, Totals }
 import ./wording
 
@@ -179,7 +179,7 @@ spec fn Records.has_names_of(self, row: ReportRow) -> Bool {
 spec fn Records.is_table_of_cuts(self, rows: [CutRow], all_lines: [Line]) -> Bool {
   rows.size == @terms.cuts.size and every at, row in rows {
     row.step == at + 1
-      and row.rule == wording.rule(@terms.cuts[at].cut.value)
+      and row.rule == wording.rule(@terms.cuts[at].cut.value, @phases)
       and row.note == @terms.cuts[at].note
       and totals.is_taken_by(row.cut, at, all_lines)
   }
@@ -203,11 +203,6 @@ fn Records.rows(self, all_lines: [Line], grouping: Grouping) -> List<ReportRow> 
   })
 }
 
-fn tag_for(declared: [Tag], code: Str) -> Tag {
-  declared.first_where(tag => tag.code == code)
-    else panic("foreign keys tie each entry to its tags")
-}
-
 fn Records.cut_rows(self, taken: [Time]) -> List<CutRow> {
   claim result.sum(row => row.cut.hours) == taken.sum(cut => cut.hours)
   claim result.sum(row => row.cut.amount) == taken.sum(cut => cut.amount)
@@ -215,7 +210,12 @@ fn Records.cut_rows(self, taken: [Time]) -> List<CutRow> {
   var rows = List<CutRow>()
   for at, cut in taken {
     chosen = @terms.cuts[at]
-    rows.push(CutRow { step: at + 1, rule: wording.rule(chosen.cut.value), cut, note: chosen.note })
+    rows.push(CutRow {
+      step: at + 1,
+      rule: wording.rule(chosen.cut.value, @phases),
+      cut,
+      note: chosen.note,
+    })
   }
 
   rows

@@ -31,6 +31,11 @@ pub fn list_claims(member: Member, edit tx: Tx) -> Claims {
   Claims { claims: tx.all<Tag>("select * from {access.claims(member)} order by code") }
 }
 
+pub fn tag_for(declared: [Tag], code: Str) -> Tag {
+  declared.first_where(tag => tag.code == code)
+    else panic("the database keeps each tag that an entry or a cut names")
+}
+
 data Named is Json { name: Name }
 
 fn put_phase(preparer: Preparer, edit tx: Tx, code: Code, named: Named) {

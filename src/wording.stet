@@ -2,12 +2,19 @@
 import ./amounts { Hours, Percent }
 import ./cuts { Cut }
 import ./lines { Line }
+import ./tags { Tag }
 
 fn percentage(percent: Percent) -> Text { "{percent.text().without_trailing_zeros()}%" }
 fn word_count(count: Int) -> Text { count.with_noun("word", "words") }
 
-// Says what a cut does in general.
-pub fn rule(cut: Cut) -> Text {
+// Says what a cut does in general, and how far it reaches.
+pub fn rule(cut: Cut, declared_phases: [Tag]) -> Text {
+  codes = cut.phases() else return effect(cut)
+  names = codes.map(code => tags.tag_for(declared_phases, code).name)
+  "{effect(cut)} Applies only to: {names.join("; ")}."
+}
+
+fn effect(cut: Cut) -> Text {
   match cut {
     :travel(travel) => "Travel time is cut by {percentage(travel.percent)}."
     :overstaffing(staffing) => {
