@@ -16,6 +16,7 @@ import urllib.request
 PORT = os.environ.get("PORT", "8080")
 ADMIN_TOKEN = "a token for this script alone"
 YEARS = range(1827, 2027)
+PHASES = [f"{n:040}" for n in range(100)]
 
 draw = random.Random(1)
 letters = "".join(chr(draw.randrange(0x20000, 0x2A000)) for _ in range(104_000))  # four bytes each
@@ -41,7 +42,7 @@ def wait_until_ready():
 def entry(n):
     turn, person = divmod(n, 500)
     return {"reference": f"{n:040}", "date": f"{YEARS[turn]}-06-01", "person": f"P{person}",
-            "phase": f"G{turn % 100}", "claim": "force", "hours": 24, "travel": True,
+            "phase": PHASES[turn % 100], "claim": "force", "hours": 24, "travel": True,
             "description": letters[n:n + 4000], "meeting": letters[n:n + 200]}
 
 
@@ -50,12 +51,12 @@ def fill(send):
     positions = [{"seniority": "partner", "since": "1800-01-01"}]
     for n in range(500):
         send("PUT", f"people/P{n}", {**named, "positions": positions})
-    for n in range(100):
-        send("PUT", f"phases/G{n}", named)
+    for code in PHASES:
+        send("PUT", f"phases/{code}", named)
     send("PUT", "claims/force", named)
     send("PUT", "rates", {"rates": [{"year": year, "seniority": "partner", "hourly": 600}
                                     for year in YEARS]})
-    send("PUT", "cuts", {"cuts": [{"type": "travel", "percent": 5}] * 20})
+    send("PUT", "cuts", {"cuts": [{"type": "travel", "percent": 5, "phases": PHASES}] * 20})
     for start in range(0, 100_000, 500):
         send("POST", "entries", {"entries": [entry(n) for n in range(start, start + 500)]})
 

@@ -1,5 +1,5 @@
 import ./amounts { CutPercent, Hours }
-import ./samples { at_meeting, overstaffing, plain_work, travel, unsuccessful, vague }
+import ./samples { Reach, at_meeting, overstaffing, plain_work, travel, unsuccessful, vague }
 
 fn hours_cut(work: Work, cuts: [Cut]) -> List<Hours> {
   lines_for([work], cuts)[0].reductions.map(reduction => reduction.hours)
@@ -80,6 +80,7 @@ data Drawn {
   is_travel: Bool,
   is_vague: Bool,
   is_lost: Bool,
+  is_trial: Bool,
 }
 
 type DrawnCut = travel(CutPercent) | crowd(Limit) | vague(CutPercent, Limit?) | lost(CutPercent)
@@ -107,6 +108,7 @@ fn work_of(drawn: Drawn) -> Work {
     is_travel: drawn.is_travel,
     is_marked_vague: drawn.is_vague,
     legal_claim: if drawn.is_lost { "lost" } else { "won" },
+    phase: if drawn.is_trial { "L400" } else { "L300" },
   }
 }
 
@@ -120,7 +122,17 @@ fn is_surplus(entry: Drawn, entries: [Drawn], limit: Limit) -> Bool {
   not people.first_items(limit).has(entry.person)
 }
 
-fn model_percent(cut: DrawnCut, entry: Drawn, entries: [Drawn]) -> CutPercent {
+fn is_within(entry: Drawn, reach: Reach) -> Bool {
+  match reach {
+    :whole_case | :trial_and_discovery => true
+    :pleadings => false
+    :discovery => not entry.is_trial
+    :trial => entry.is_trial
+  }
+}
+
+fn model_percent(cut: DrawnCut, reach: Reach, entry: Drawn, entries: [Drawn]) -> CutPercent {
+  if not is_within(entry, reach) { return 0 }
   match cut {
     :travel(percent) if entry.is_travel => percent
     :crowd(limit) if is_surplus(entry, entries, limit) => 100
@@ -130,20 +142,20 @@ fn model_percent(cut: DrawnCut, entry: Drawn, entries: [Drawn]) -> CutPercent {
   }
 }
 
-test "the lines match a plain model" (entries: List<Drawn>, drawn_cuts: List<DrawnCut>) {
-  cuts = drawn_cuts.map(cut => match cut {
-    :travel(percent) => travel(percent)
-    :crowd(limit) => overstaffing(limit)
-    :vague(percent, least) => vague(percent, least)
-    :lost(percent) => unsuccessful(percent)
+test "the lines match a plain model" (entries: List<Drawn>, drawn_cuts: List<(DrawnCut, Reach)>) {
+  cuts = drawn_cuts.map(((cut, reach)) => match cut {
+    :travel(percent) => travel(percent, reach.phases())
+    :crowd(limit) => overstaffing(limit, reach.phases())
+    :vague(percent, least) => vague(percent, least, reach.phases())
+    :lost(percent) => unsuccessful(percent, reach.phases())
   })
 
   lines = lines_for(entries.map(work_of), cuts)
 
   var left: List<Hours> = entries.map(entry => entry.hours)
-  for step, cut in drawn_cuts {
+  for step, (cut, reach) in drawn_cuts {
     for at, entry in entries {
-      taken = left[at].mul_div(model_percent(cut, entry, entries).units, 10_000, :half_up)
+      taken = left[at].mul_div(model_percent(cut, reach, entry, entries).units, 10_000, :half_up)
         else panic("a share of a day fits")
       expect lines[at].reductions[step].hours == taken
       left[at] -= taken

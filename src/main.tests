@@ -17,7 +17,7 @@ import ./amounts { CutPercent, HourlyRate, Hours }
 import ./cuts { Cut }
 import ./entries { Entry, RecordedHours }
 import ./lines
-import ./samples
+import ./samples { Reach }
 import ./seniority { Position, Seniority }
 import ./totals { Grouping }
 import ./work { Work }
@@ -1899,7 +1899,7 @@ data DrawnEntry {
 }
 
 type DrawnCut = travel(CutPercent) | crowd(Pick) | vague(CutPercent, Words?) | lost(CutPercent)
-type DrawnCuts = List<DrawnCut> where it.size <= 20
+type DrawnCuts = List<(DrawnCut, Reach)> where it.size <= 20
 type DrawnBatch = [DrawnEntry; 3]
 
 type Action =
@@ -1977,6 +1977,7 @@ fn Team.put_positions(self, code: Str, positions: List<Position>) {
 fn Model.new() -> Model {
   team = prepared_matter()
   expect team.put("claims/lost", `{"name":"Lost"}`).status() == 204
+  expect team.put("phases/L200", `{"name":"Pleadings"}`).status() == 204
   for code in person_codes { team.put_positions(code, [hired()]) }
 
   rates = [2025, 2026].flat_map(year => Seniority.all.map(seniority => people.Rate {
@@ -2125,11 +2126,11 @@ fn Model.perform(edit self, action: Action) {
       @team.put_positions(person_codes[person], [promoted(seniority), hired()])
     }
     :choose(drawn) => {
-      @cuts = drawn.map(cut => match cut {
-        :travel(percent) => samples.travel(percent)
-        :crowd(extra) => samples.overstaffing(1 + extra)
-        :vague(percent, least) => samples.vague(percent, least)
-        :lost(percent) => samples.unsuccessful(percent)
+      @cuts = drawn.map(((cut, reach)) => match cut {
+        :travel(percent) => samples.travel(percent, reach.phases())
+        :crowd(extra) => samples.overstaffing(1 + extra, reach.phases())
+        :vague(percent, least) => samples.vague(percent, least, reach.phases())
+        :lost(percent) => samples.unsuccessful(percent, reach.phases())
       })
 
       body = json.object().put("cuts", @cuts).finish()
@@ -2245,13 +2246,23 @@ fn first_entry(person: Pick) -> DrawnEntry {
   }
 }
 
+fn every_cut(staffing: DrawnCut) -> DrawnCuts {
+  [
+    (:vague(20, 2), :whole_case),
+    (staffing, :whole_case),
+    (:travel(50), :whole_case),
+    (:lost(75), :whole_case),
+    (:vague(10, 4), :discovery),
+  ]
+}
+
 test "the lines and tables are those of what was loaded" (actions: Actions) {
   set_time_limit(5m)
   with_server(() => {
     // Few inputs are tried, so each starts from a meeting that's over its limit, and from every
     // cut.
     var model = Model.new()
-    model.perform(:choose([:vague(20, 2), :crowd(1), :travel(50), :lost(75)]))
+    model.perform(:choose(every_cut(:crowd(1))))
     model.perform(:load_csv([first_entry(0), first_entry(1), first_entry(2)]))
     model.compare()
     for action in actions {
@@ -2301,7 +2312,7 @@ test "each entry is in one filing or the next request, and no filing changes" (
   set_time_limit(5m)
   with_server(() => {
     var model = Model.new()
-    model.perform(:choose([:vague(20, 2), :crowd(0), :travel(50), :lost(75)]))
+    model.perform(:choose(every_cut(:crowd(0))))
     for round in rounds {
       model.perform(:load_json([
         round.batch[0].shortened(),
@@ -2358,6 +2369,11 @@ fn set_up_team(name: Str) -> Customer {
       """,
     :text,
   )
+
+  // This puts the team's name in its cuts' rules.
+  _ = team.put("phases/L400", json.object().put("name", "{name} trial").finish())
+  in_phases = usual_cuts.map(cut => with_phases(cut, `["L400","L300"]`))
+  _ = team.choose_cuts(in_phases.map(cut => cut[..]))
 
   // These filings have just T0, so the other entries can still be changed.
   early = Entry {

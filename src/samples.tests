@@ -52,3 +52,16 @@ pub fn vague(
 ) -> Cut {
   :vague(Vagueness { percent, min_words, phases })
 }
+
+// The phases of a generated cut. No generated entry is in pleadings.
+pub type Reach = whole_case | pleadings | discovery | trial | trial_and_discovery
+
+pub fn Reach.phases(self) -> PhaseCodes? {
+  match self {
+    :whole_case => none
+    :pleadings => ["L200"]
+    :discovery => ["L300"]
+    :trial => ["L400"]
+    :trial_and_discovery => ["L400", "L300"]
+  }
+}

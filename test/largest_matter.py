@@ -30,6 +30,9 @@ cuts = [cut for n in range(5) for cut in (
     {"type": "unsuccessful_claims", "claims": tags[n::7], "percent": 33.33},
     {"type": "overstaffing", "limit": 400 - 50 * n},
 )]
+# The first of each kind lists no phases, and the others list from all 100 down to 25.
+for n, cut in enumerate(cuts[4:]):
+    cut["phases"] = draw.sample(tags, 100 - 5 * n)
 
 
 def draw_entry(n):
@@ -63,6 +66,8 @@ def rounded(number):
 
 
 def applies(cut, entry):
+    if "phases" in cut and entry["phase"] not in cut["phases"]:
+        return False
     if cut["type"] == "travel":
         return entry["travel"]
     if cut["type"] == "vague":
@@ -161,6 +166,10 @@ def check_tables(send, tables):
             expected[entry[column]] += amounts[entry["reference"]]
         rows = tables[f"by_{column}"]
         assert {row[column]["code"]: row["requested"]["amount"] for row in rows} == expected
+
+    for cut, row in zip(cuts, tables["by_cut"], strict=True):
+        names = "; ".join(code.ljust(200, "p") for code in cut.get("phases", []))
+        assert row["rule"].partition(" Applies only to: ")[2] == (f"{names}." if names else "")
 
     for unit in ["hours", "amount"]:
         assert sum(row["cut"][unit] for row in tables["by_cut"]) == total["cut"][unit]
