@@ -133,6 +133,18 @@ spec fn has_seniors_ahead(lines: [Line]) -> Bool {
   }
 }
 
+// No entry loses an hour or a cent to a cut that was chosen for other phases.
+pub proof fn cuts_stay_in_their_phases(lines: [Line], cuts: [Cut]) {
+  require are_cut_by(lines, cuts)
+  claim every line in lines {
+    every at, cut in cuts {
+      if cut.phases() is some(codes) and codes.all(code => code != line.work.phase) {
+        line.reductions[at] == Time {}
+      }
+    }
+  }
+}
+
 // What a staffing limit does at each meeting, wherever it stands among the cuts.
 pub proof fn limit_keeps_the_most_senior(
   lines: [Line],
