@@ -86,6 +86,10 @@ Each cut takes its share of the hours that the earlier ones left. Any of them ma
 | `{"type":"vague","percent":20,"min_words":3}` | That share of entries that are marked `vague`, or that are described in fewer than `min_words`, which is optional |
 | `{"type":"unsuccessful_claims","claims":["monell"],"percent":100}` | That share of the work on those claims |
 
+**Any cut may have `phases`,** as in `{"type":"overstaffing","limit":1,"phases":["L200","L300"]}`. It then applies only to work in those phases, and keeps its place in the order. The list has 1 to 100 different codes of the matter's phases. Any other list gets a 400 that says which cut it was, and the cuts stay as they were. Deleting a phase that a cut names gets 409. In `by_cut`, the cut's rule ends with those phases' names, as in "Applies only to: Pleadings; Discovery."
+
+If a meeting has entries in several phases, a staffing limit still ranks all its attendees, and those past the limit lose only their work in the listed phases. So a junior's entry in another phase is billed even where someone more senior is cut.
+
 Meetings' names are compared without their case or extra spaces. ‘ and ’ count as ', “ and ” count as ", and an en dash or an em dash counts as a hyphen. Any other difference in punctuation makes two meetings, each with its own limit, as "Prep 1.2" and "Prep 12" are. Names are shown as they were typed.
 
 A reduction is rounded to the nearest hundredth of an hour, and an entry's fee to the nearest cent, with halves going up. Tables only add those figures. So if a rate has cents, a row's amount can differ from its hours times the rate by up to half a cent for each entry.
@@ -103,7 +107,7 @@ A filing keeps its figures, names, rules and explanations for good, and has no n
 - **A meeting can't be split between requests,** since each would fill its staffing limit. A batch or a correction that would add an entry to a filed meeting gets 409, whatever the cuts are, as in "T5: is for a meeting that's in filing 1". To add it, withdraw that filing.
 - A matter's other changes wait while it's being filed, and give up after 30 s. Filing 100,000 entries takes about 10 s, or two minutes if every text is as long as it can be.
 - The next request's exhibit holds a database connection until it has been downloaded. Those downloads get a quarter of the connections, which is four by default, and any more wait.
-- Builds from before there were filings won't start on an upgraded database. Stop any that's still serving before you file, since its tables would include filed time.
+- Builds from before cuts had `phases` won't start on an upgraded database. Stop any that's still serving, since it would apply every cut to the whole case, and one from before there were filings would include filed time.
 - A CSV file's extra columns are ignored. **One such as `no_charge` or `rate` has no effect,** and its entries are billed like any others.
 - The CSV files show names without codes, so two people with the same name look alike.
 - The admin is trusted. They can reach a matter, and its notes, by issuing a member's token, which ends that member's old one.
@@ -114,12 +118,12 @@ A filing keeps its figures, names, rules and explanations for good, and has no n
 - Requested and cut time add up exactly to recorded time, in hours and in dollars, for each entry and in total.
 - No entry falls below zero, and no cut adds to one.
 - Each entry is billed once, at the rate for its year and for its person's seniority on its date. The calculation refuses exactly when an entry has no such rate.
-- The cuts apply in the order of their list. Each takes its share of what the earlier ones left, from the entries that the table above gives it and from no others. An entry to which no cut applies is requested in full.
+- The cuts apply in the order of their list. Each takes its share of what the earlier ones left, from the entries that the table above gives it and from no others. A cut that lists phases takes that share in those phases, and nothing in any other. An entry to which no cut applies is requested in full.
 - An entry is listed with its own figures, and its reductions are in order and add up to all that was cut from it. Each explanation is made from its own cut and the hours that were left, but its wording is only tested.
-- A staffing limit keeps as many of a meeting's attendees as it allows, and they are the most senior, in the order given above. Ties go to whoever reached that seniority first, and then to the earlier code. That cut takes nothing from those who are kept, so nothing from a meeting within the limit, and nothing is requested for the others.
+- A staffing limit keeps as many of a meeting's attendees as it allows, and they are the most senior, in the order given above. Ties go to whoever reached that seniority first, and then to the earlier code. That cut takes nothing from those who are kept, so nothing from a meeting within the limit, and nothing is requested for the others' work in the phases that it reaches.
 - In each table, an entry is counted in the one row for its person, phase, claim or rate, under the right name. The rows of every table add up to the same total, to the cent. Each row of `by_cut` has what its own cut took, and they add up to the total that was cut.
 
-Those proofs start once the rows have been read and the people and rates indexed, and end before the reply is written as JSON or CSV. So these are only tested: loading and saving, counting a description's words, matching meetings' names, reading the people and rates, reading the cuts in the lawyer's order, reading every entry that a table or a page needs, the order of a table's rows, and the JSON and CSV.
+Those proofs start once the rows have been read and the people and rates indexed, and end before the reply is written as JSON or CSV. So these are only tested: loading and saving, counting a description's words, matching meetings' names, reading the people and rates, reading the cuts in the lawyer's order, reading every entry that a table or a page needs, the order of a table's rows, the wording of a cut's rule with its phases' names, and the JSON and CSV.
 
 **The exhibit and a filing** come from that same calculation. It's proved that their total is the sum of their entries' lines, that each line of a batch is shown with its own figures and reductions, and that taking the notes out of the tables changes nothing else. Two things are checked on every call: that each description is paired with its own entry's line, and that an exhibit's lines add up to that total, without which the download breaks off. The exhibit's cells are only tested.
 
@@ -136,6 +140,6 @@ A proof can't see what SQL does, so these trust that sign-in finds the caller's 
 
 **Who may do what** isn't proved. `stet test` refuses a route that writes if its caller's type is one that's meant for reviewers, and a statement that doesn't take its table from src/access.stet. The caller's role and their place on the matter are checked on every request. Tests try each of a matter's routes in each role, and from another matter.
 
-**The database** itself refuses a second entry with the same reference, and one with impossible hours or an unknown person, phase or claim. It also refuses to delete a claim that a cut names, a filed entry or a filing, or to change a filing's tables or lines.
+**The database** itself refuses a second entry with the same reference, and one with impossible hours or an unknown person, phase or claim. It also refuses to delete a claim or a phase that a cut names, a filed entry or a filing, or to change a filing's tables or lines.
 
-The tests also include generated changes that are compared with a model, entries as an earlier release stored them, simultaneous writers, crashes during a load or a filing, and a matter of 100,000 entries on the built server. slow/longest_texts.py files one with the longest texts, and has to be run by hand.
+The tests also include generated changes that are compared with a model, entries and cuts as an earlier release stored them, simultaneous writers, crashes during a load or a filing, and a matter of 100,000 entries on the built server. slow/longest_texts.py files one with the longest texts, and has to be run by hand.
