@@ -114,29 +114,31 @@ A filing keeps its figures, names, rules and explanations for good, and has no n
 - Reply times don't hide that there are notes. Many long ones make the tables slightly slower.
 
 ## What's proved, and what's tested
-**The calculation.** These are proved of the lines and tables that a route returns, for any entries, people, rates and cuts that it has read:
+**The calculation.** These are proved of the next request's lines and tables, for any entries, people, rates and cuts:
 - Requested and cut time add up exactly to recorded time, in hours and in dollars, for each entry and in total.
 - No entry falls below zero, and no cut adds to one.
 - Each entry is billed once, at the rate for its year and for its person's seniority on its date. The calculation refuses exactly when an entry has no such rate.
-- The cuts apply in the order of their list. Each takes its share of what the earlier ones left, from the entries that the table above gives it and from no others. A cut that lists phases takes that share in those phases, and nothing in any other. An entry to which no cut applies is requested in full.
-- An entry is listed with its own figures, and its reductions are in order and add up to all that was cut from it. Each explanation is made from its own cut and the hours that were left, but its wording is only tested.
-- A staffing limit keeps as many of a meeting's attendees as it allows, and they are the most senior, in the order given above. Ties go to whoever reached that seniority first, and then to the earlier code. That cut takes nothing from those who are kept, so nothing from a meeting within the limit, and nothing is requested for the others' work in the phases that it reaches.
+- The cuts apply in the order of their list. Each takes its share of what the earlier ones left, from just the entries described under "Cuts". A cut that lists phases takes that share in those phases, and nothing in any other. An entry to which no cut applies is requested in full.
+- An entry is listed with its own figures, and its reductions are in order and add up to all that was cut from it. Each reduction has an explanation, whose words and numbers are only tested.
+- A staffing limit keeps as many of a meeting's attendees as it allows, and they are the most senior, in the order given above. Ties go to whoever reached that seniority first, and then to the earlier code. It takes nothing from those who are kept. The others lose all their time at that meeting, or if the cut lists phases, all of it that's in those phases.
 - In each table, an entry is counted in the one row for its person, phase, claim or rate, under the right name. The rows of every table add up to the same total, to the cent. Each row of `by_cut` has what its own cut took, and they add up to the total that was cut.
 
-Those proofs start once the rows have been read and the people and rates indexed, and end before the reply is written as JSON or CSV. So these are only tested: loading and saving, counting a description's words, matching meetings' names, reading the people and rates, reading the cuts in the lawyer's order, reading every entry that a table or a page needs, the order of a table's rows, the wording of a cut's rule with its phases' names, and the JSON and CSV.
+Those proofs cover the calculation alone. What goes into it is only tested: loading and saving, counting a description's words, matching meetings' names, and reading the right entries, people, rates and cuts, with the cuts in the lawyer's order. So is how it's shown: the order of a table's rows, the wording of a cut's rule with its phases' names, and the JSON and CSV.
 
-**The exhibit and a filing** come from that same calculation. It's proved that their total is the sum of their entries' lines, that each line of a batch is shown with its own figures and reductions, and that taking the notes out of the tables changes nothing else. Two things are checked on every call: that each description is paired with its own entry's line, and that an exhibit's lines add up to that total, without which the download breaks off. The exhibit's cells are only tested.
+**The exhibit and a filing** come from that same calculation. It's proved that taking the notes out of a filing's tables changes nothing else. Every download of an exhibit checks that its lines add up to its total, and breaks off if they don't.
 
-These are only tested too: that a filing reads back as it was previewed and never changes, that each entry is in just one request, that a filed entry or meeting can't be altered, and that simultaneous changes keep all of that true.
+These are only tested: that an exhibit or a filing shows each entry once, beside its own figures and reductions, that a filing has the total and the tables of its preview and never changes, that each entry is in just one request, that a filed entry or meeting can't be altered, and that simultaneous changes keep all of that true.
 
 **A person's day.** Given the hours before and after a change, it's proved that the check finds fault exactly when a day rises and ends above 24 hours, and that it gives the first such day, with the hours that it would have. Reading those hours, making the check for each load and correction, and having simultaneous ones take turns are only tested. The database doesn't enforce this limit.
 
 **Confidential notes.** It's proved that:
-- Adding, changing or removing a note makes no difference to the entry or the cut that a reviewer's request gets from src/notes.stet, and can't make that module refuse.
-- A reviewer's entries, cuts, lines and tables have no `note`, and nor do a filing's lines and tables, whoever reads them. For a filing, that's because each is checked as it's saved and read.
-- Of the columns that are worked out for an entry, only `note` depends on its note.
+- Adding, changing or removing a note makes no difference to the entry or the cut that a reviewer is given, and hiding it never causes a refusal.
+- In JSON, a reviewer's entries, cuts, lines and tables have no `note`.
+- An entry's note has no effect on its count of words, its meeting or anything else that's saved with it.
 
-A proof can't see what SQL does, so these trust that sign-in finds the caller's real role, and that no statement sorts or filters by a note or copies it to another column. That's tested, by comparing a reviewer's replies and refusals on every route with the notes and without them. So is the second defense, which is that a reviewer's statements don't return notes at all. Nothing checks how long a reply takes.
+A filing's lines and tables are checked for notes whenever they're saved or read. That the exhibit and the other CSV files have none is only tested.
+
+A proof can't see what SQL does, so these proofs trust that sign-in finds the caller's real role, and that no statement sorts or filters by a note or copies it to another column. That's tested, by comparing a reviewer's replies and refusals on every route with the notes and without them. So is the second defense, which is that a reviewer's statements don't return notes at all. Nothing checks how long a reply takes.
 
 **Who may do what** isn't proved. `stet test` refuses a route that writes if its caller's type is one that's meant for reviewers, and a statement that doesn't take its table from src/access.stet. The caller's role and their place on the matter are checked on every request. Tests try each of a matter's routes in each role, and from another matter.
 
