@@ -1878,6 +1878,158 @@ test "renaming a phase changes the next request's rules, and not a filing's" {
   })
 }
 
+// ## A meeting in several phases
+
+// From the top, these bill $900, $600, $300 and $100.
+const four_people: [(Str, Seniority)] = [
+  ("RM", :senior_partner),
+  ("AP", :partner),
+  ("BK", :associate),
+  ("DS", :paralegal),
+]
+
+fn matter_for_four(chosen: [Str]) -> Team {
+  team = prepared_matter()
+  for (code, seniority) in four_people {
+    team.put_positions(code, [Position { seniority, since: samples.date("2015-01-01") }])
+  }
+
+  rates = [
+    `{"year":2025,"seniority":"senior_partner","hourly":900}`,
+    `{"year":2025,"seniority":"partner","hourly":600}`,
+    `{"year":2025,"seniority":"associate","hourly":300}`,
+    `{"year":2025,"seniority":"paralegal","hourly":100}`,
+  ]
+  expect team.put("rates", listed("rates", rates)).status() == 204
+  expect team.choose_cuts(chosen).status() == 204
+  team
+}
+
+fn at_call(reference: Str, person: Str, phase: Str = "L300") -> Entry {
+  Entry { ..hour_at(reference, person, "Team call"), phase }
+}
+
+fn team_call() -> List<Entry> {
+  [at_call("T1", "RM"), at_call("T2", "AP"), at_call("T3", "BK", "L400"), at_call("T4", "DS")]
+}
+
+fn Team.requested(self) -> Text { @tables().text_at("total.requested.amount") }
+
+const limit_rule: Str = "Each meeting is billed for no more than its 1 most senior attendee."
+
+const kept_elsewhere: Str =
+  "Anyone kept in another phase is kept here too, and so is anyone more senior."
+
+test "whoever outranks someone who is kept in another phase is kept too" {
+  with_server(() => {
+    team = matter_for_four([discovery_limit])
+    if each(false, true) {
+      for entry in team_call() { team.store_old(entry, "team call") }
+    } else {
+      expect team.load_json(team_call()).status() == 201
+    }
+
+    requested = `{"hours":3.00,"amount":1800.00}`
+    expect team.tables().json_at("total.requested") == requested
+    expect team.rules() == ["{limit_rule} {kept_elsewhere} Applies only to: Discovery."]
+    expect team.get("lines/csv").body.lines().last()
+      == "Total,,,,,,,4.00,1.00,3.00,1900.00,100.00,1800.00,"
+    expect column(team.get("lines"), "items.3.reductions", "explanation") == [
+      "Overstaffed meeting (number 4 in seniority of 4 attendees, with a limit of 1): 100% of 1.00 hours is cut.",
+    ]
+
+    var after = ""
+    for at, amount in ["900.00", "600.00", "300.00", "0.00"] {
+      page = team.get("lines?limit=1&after={after}")
+      expect column(page, "items", "requested.amount") == [amount]
+      if at < 3 { after = page.text_at("next") }
+    }
+
+    expect team.file().json_at("total.requested") == requested
+  })
+}
+
+test "only an entry that every limit spares keeps anyone past a limit" {
+  with_server(() => {
+    team = matter_for_four([])
+    expect team.load_json(team_call()).status() == 201
+    seconds = [
+      (
+        `{"type":"overstaffing","limit":1,"phases":["L400"]}`,
+        "2.00 1.00",
+        "700.00 300.00",
+        "900.00",
+      ),
+      (
+        `{"type":"overstaffing","limit":3,"phases":["L400"]}`,
+        "1.00 0.00",
+        "100.00 0.00",
+        "1800.00",
+      ),
+      (`{"type":"overstaffing","limit":2}`, "2.00 1.00", "700.00 300.00", "900.00"),
+    ]
+    for (second, hours, amounts_cut, requested) in seconds {
+      expect team.choose_cuts([discovery_limit, second]).status() == 204
+      expect column(team.tables(), "by_cut", "cut.hours").join(" ") == hours
+      expect column(team.tables(), "by_cut", "cut.amount").join(" ") == amounts_cut
+      expect team.requested() == requested
+    }
+
+    expect team.rules()[1] == "Each meeting is billed for no more than its 2 most senior attendees."
+  })
+}
+
+test "a person's entries for a meeting are kept together" {
+  with_server(() => {
+    team = matter_for_four([discovery_limit])
+    batch = [
+      at_call("T1", "RM"),
+      at_call("T2", "AP"),
+      at_call("T3", "BK"),
+      at_call("T4", "AP", "L400"),
+    ]
+    expect team.load_json(batch).status() == 201
+    expect team.hours_cut() == ["0.00", "0.00", "1.00", "0.00"]
+    expect team.requested() == "2100.00"
+  })
+}
+
+test "an entry that another kind of cut takes still keeps those above it" {
+  with_server(() => {
+    team = matter_for_four([`{"type":"travel","percent":100}`, discovery_limit])
+    expect team.load_json(team_call()).status() == 201
+    expect team.correct("T3", `{"travel":true}`).status() == 204
+    expect team.hours_cut() == ["0.00", "0.00", "1.00", "1.00"]
+    expect team.requested() == "1500.00"
+  })
+}
+
+test "a filing keeps the figures and the rule that an earlier release gave it" {
+  with_server(() => {
+    team = matter_for_four([discovery_limit])
+    for entry in team_call() { team.store_old(entry, "team call") }
+
+    // That release cut Ana too. Its other tables are left out here.
+    total = `{"worked":{"hours":4.00,"amount":1900.00},"cut":{"hours":2.00,"amount":700.00},"requested":{"hours":2.00,"amount":1200.00}}`
+    tables = `{"by_person":[],"by_phase":[],"by_person_and_phase":[],"by_claim":[],"by_rate":[],"by_cut":[{"step":1,"rule":"Each meeting is billed for no more than its 1 most senior attendee. Applies only to: Discovery.","cut":{"hours":2.00,"amount":700.00}}],"total":`
+      + total
+      + "}"
+    names = `{"people":{},"phases":{},"claims":{}}`
+    with Db = test_db.of_scene() {
+      _ = db.execute("""
+        insert into filing values ({team.id}, 1, 'Fee motion', '2025-03-31', 4, {total}::text::jsonb,
+          false, {names}::text::jsonb, {tables})
+        """)
+      expect db.execute("update entry set filed_in = 1") == 4
+    }
+
+    expect team.get("filings/1/tables").body == tables
+    expect team.withdraw(1).status() == 204
+    expect team.requested() == "1800.00"
+    expect team.get("filings").text_at("filings.0.total.requested.amount") == "1200.00"
+  })
+}
+
 // ## A matter in plain lists
 // The calculation is proved, so this model calls it. What it checks is all that lies between that
 // and the caller: reading JSON and CSV, saving, choosing the rows for a page, and writing replies.
