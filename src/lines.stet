@@ -145,6 +145,25 @@ pub proof fn cuts_stay_in_their_phases(lines: [Line], cuts: [Cut]) {
   }
 }
 
+pub spec fn Line.loses_to_a_limit(self, cuts: [Cut]) -> Bool {
+  any at, taken in @reductions { cuts.get(at) is some(:overstaffing(_)) and taken != Time {} }
+}
+
+// Whatever the cuts are, if a staffing limit takes anything from an attendee, then all that's
+// requested for that meeting is for people who outrank them.
+pub proof fn nobody_is_cut_for_a_junior(lines: [Line], cuts: [Cut]) {
+  require are_cut_by(lines, cuts)
+  claim every reduced in lines {
+    every billed in lines {
+      if meetings.is_same_meeting(reduced.work, billed.work)
+          and reduced.loses_to_a_limit(cuts)
+          and billed.requested != Time {} {
+        meetings.attendee_of(billed.work).is_ahead_of(meetings.attendee_of(reduced.work))
+      }
+    }
+  }
+}
+
 // What a staffing limit does at each meeting, wherever it stands among the cuts.
 pub proof fn limit_keeps_the_most_senior(
   lines: [Line],

@@ -112,12 +112,13 @@ fn work_of(drawn: Drawn) -> Work {
   }
 }
 
+fn same_meeting(entry: Drawn, entries: [Drawn]) -> List<Drawn> {
+  entries.filter(other => other.meeting == entry.meeting or max(other.meeting, entry.meeting) < 3)
+}
+
 fn is_surplus(entry: Drawn, entries: [Drawn], limit: Limit) -> Bool {
   if entry.meeting == 5 { return false }
-  var people = entries
-    .filter(other => other.meeting == entry.meeting or max(other.meeting, entry.meeting) < 3)
-    .map(other => other.person)
-    .sorted()
+  var people = same_meeting(entry, entries).map(other => other.person).sorted()
   people.dedup()
   not people.first_items(limit).has(entry.person)
 }
@@ -131,11 +132,27 @@ fn is_within(entry: Drawn, reach: Reach) -> Bool {
   }
 }
 
-fn model_percent(cut: DrawnCut, reach: Reach, entry: Drawn, entries: [Drawn]) -> CutPercent {
+// Finds the lowest-ranked attendee with an entry that no limit would cut by itself. They and all
+// who outrank them lose nothing to any limit.
+fn is_safe(entry: Drawn, entries: [Drawn], cuts: [(DrawnCut, Reach)]) -> Bool {
+  spared = same_meeting(entry, entries).filter(other => cuts.all(((cut, reach)) => {
+    not (cut is :crowd(limit) and is_within(other, reach) and is_surplus(other, entries, limit))
+  }))
+
+  spared.map(other => other.person).max() is some(lowest) and entry.person <= lowest
+}
+
+fn model_percent(
+  step: Size,
+  cuts: [(DrawnCut, Reach)],
+  entry: Drawn,
+  entries: [Drawn],
+) -> CutPercent {
+  (cut, reach) = cuts[step]
   if not is_within(entry, reach) { return 0 }
   match cut {
     :travel(percent) if entry.is_travel => percent
-    :crowd(limit) if is_surplus(entry, entries, limit) => 100
+    :crowd(limit) if is_surplus(entry, entries, limit) and not is_safe(entry, entries, cuts) => 100
     :vague(percent, least) if entry.is_vague or entry.words < (least else 0) => percent
     :lost(percent) if entry.is_lost => percent
     else => 0
@@ -153,10 +170,13 @@ test "the lines match a plain model" (entries: List<Drawn>, drawn_cuts: List<(Dr
   lines = lines_for(entries.map(work_of), cuts)
 
   var left: List<Hours> = entries.map(entry => entry.hours)
-  for step, (cut, reach) in drawn_cuts {
+  for step in 0..cuts.size {
     for at, entry in entries {
-      taken = left[at].mul_div(model_percent(cut, reach, entry, entries).units, 10_000, :half_up)
-        else panic("a share of a day fits")
+      taken = left[at].mul_div(
+        model_percent(step, drawn_cuts, entry, entries).units,
+        10_000,
+        :half_up,
+      ) else panic("a share of a day fits")
       expect lines[at].reductions[step].hours == taken
       left[at] -= taken
     }

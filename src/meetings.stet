@@ -124,11 +124,12 @@ pub fn seat_of(meetings: Attendance, work: Work) -> Seat? {
   seat_among(attendees, attendee_of(work))
 }
 
+pub spec fn is_same_meeting(one: Work, other: Work) -> Bool {
+  one.meeting_key is not none and one.meeting_key == other.meeting_key and one.date == other.date
+}
+
 pub spec fn is_senior_at_same_meeting(senior: Work, junior: Work) -> Bool {
-  senior.meeting_key is not none
-    and senior.meeting_key == junior.meeting_key
-    and senior.date == junior.date
-    and senior.position.seniority.is_above(junior.position.seniority)
+  is_same_meeting(senior, junior) and senior.position.seniority.is_above(junior.position.seniority)
 }
 
 spec fn ahead_of(attendees: [Attendee], attendee: Attendee) -> Int {

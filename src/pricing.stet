@@ -5,7 +5,7 @@ import time { Date }
 import server/db { Tx }
 import server/http
 import ./access { Member, Scope }
-import ./amounts { HourlyRate }
+import ./amounts { HourlyRate, Time }
 import ./chosen_cuts { ChosenCut }
 import ./entries { EntryDate, RecordedHours }
 import ./lines { Line }
@@ -138,4 +138,22 @@ pub fn Terms.lines_for(self, facts: [EntryFacts]) -> List<Line> {
   }
 
   lines.lines_for(facts.map(entry => @work_of(entry)), @cuts.map(chosen => chosen.cut.value))
+}
+
+// Whatever the cuts are, the limits keep or cut a person's entries for a meeting together.
+pub proof fn attendees_are_cut_whole(terms: Terms, all_lines: [Line], facts: [EntryFacts]) {
+  require terms.are_lines_of(all_lines, facts)
+
+  spec cuts = terms.cuts.map(chosen => chosen.cut.value)
+  claim every one in all_lines {
+    every other in all_lines {
+      if meetings.is_same_meeting(one.work, other.work)
+          and one.work.person == other.work.person
+          and one.loses_to_a_limit(cuts) {
+        other.requested == Time {}
+      }
+    }
+  }
+
+  lines.nobody_is_cut_for_a_junior(all_lines, cuts)
 }
