@@ -1,13 +1,13 @@
 # Notes
 
 ## Open questions
-- What should a staffing limit that lists phases do at a meeting whose entries are in different phases? For now, seats go by the whole meeting, and those past the limit lose only their work in the listed phases. Take a limit of 1 for discovery, and a call that a partner, an associate and a paralegal attend. If the associate's entry is in discovery, it's cut, even if the partner's is in trial. If the paralegal's is in trial, it's billed, by rule 15, so a junior can be billed where someone more senior is cut. That reads rule 4 as being about the work that the limit reaches.
+None.
 
 ## Rules that must always hold
 1. The hours that we request and the hours that we cut add up exactly to the hours that we recorded.
 2. No entry falls below zero, in hours or in dollars, and no cut adds to an entry.
 3. Cuts apply in the order that the supervising lawyer chose, each to what the earlier ones left, and every reduction is explained.
-4. When a meeting exceeds the staffing limit, the most senior attendees are the ones kept. A limit that lists phases ranks the whole meeting, and cuts the others' work only in those phases.
+4. When a meeting exceeds the staffing limit, the most senior attendees are the ones kept. Whatever the cuts are, the limits never cut an attendee while sparing someone whom that attendee outranks at the same meeting, and they keep or cut a person's entries for a meeting together.
 5. A request's exhibit and all its tables reach the same total, to the cent.
 6. An outside reviewer never sees a confidential note and changes nothing, and nobody sees a matter that they aren't on.
 7. No entry is billed twice, and none is left out or priced by a guess.
@@ -18,7 +18,7 @@
 12. Every entry is in exactly one place: a filing that isn't withdrawn, or the next request. So their hours add up to those recorded, even when filings, withdrawals, loads and corrections arrive at once.
 13. While an entry is filed, it can't be deleted, and only its note can change.
 14. A meeting is never split between requests.
-15. A cut that lists phases takes nothing from an entry in any other phase.
+15. A cut that lists phases takes nothing from an entry in any other phase, and a staffing limit without phases is never exceeded.
 
 ## Other rules
 - One server serves one firm. Every lawyer on a matter counts as its supervising lawyer.
@@ -29,7 +29,7 @@
 - A batch is refused if it repeats a reference, or names a person, a phase or a claim that isn't declared. Entries with different references are never taken for duplicates.
 - No text may have a NUL character, and neither an entry's date nor a `through` may be in the year 0000. The refusal is a 400 that names the field, and in a batch the entry: by its place in JSON, counting from 0, and by its line in CSV.
 - A code or a reference has 1 to 40 letters, digits, hyphens or underscores, and its case matters, as it does in some billing systems. So T1 and t1 are two entries. A table's rows are in the order of their codes.
-- Someone with several entries for a meeting takes one seat, and all of them that are in a limit's phases are kept or cut together.
+- Someone with several entries for a meeting takes one seat.
 - A senior attendee holds a seat, however brief the visit and whatever earlier cuts took. A tie goes to whoever reached that seniority first, even if they've held another since, and then to the earlier code.
 - An entry has one claim. Split work that served two, or tag it with a claim that stands for the shared work, which a cut can reduce by its own percentage.
 - For `min_words`, a word is whatever lies between spaces, so "Trial - prep" has three and "Draft/revise/file motion" has two.

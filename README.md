@@ -88,7 +88,7 @@ Each cut takes its share of the hours that the earlier ones left. Any of them ma
 
 **Any cut may have `phases`,** as in `{"type":"overstaffing","limit":1,"phases":["L200","L300"]}`. It then applies only to work in those phases, and keeps its place in the order. The list has 1 to 100 different codes of the matter's phases. Any other list gets a 400 that says which cut it was, and the cuts stay as they were. Deleting a phase that a cut names gets 409. In `by_cut`, the cut's rule ends with those phases' names, as in "Applies only to: Pleadings; Discovery."
 
-If a meeting has entries in several phases, a staffing limit still ranks all its attendees, and those past the limit lose only their work in the listed phases. So a junior's entry in another phase is billed even where someone more senior is cut.
+**If a meeting has entries in several phases,** each staffing limit still ranks all its attendees. An entry is *spared* if its person is within every limit that reaches its phase. The lowest-ranked attendee with a spared entry is kept, and so is everyone who outranks them: they lose nothing there to any limit, whatever other kinds of cut take. Each of the others' entries is cut by the first limit that reaches it and that they're past. So a limit that lists phases can be exceeded, and its rule tells the court: "Anyone kept in another phase is kept here too, and so is anyone more senior." A limit without phases never is.
 
 Meetings' names are compared without their case or extra spaces. ‘ and ’ count as ', “ and ” count as ", and an en dash or an em dash counts as a hyphen. Any other difference in punctuation makes two meetings, each with its own limit, as "Prep 1.2" and "Prep 12" are. Names are shown as they were typed.
 

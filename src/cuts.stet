@@ -56,11 +56,16 @@ pub spec fn Cut.reaches(self, work: Work) -> Bool {
   any code in codes { code == work.phase }
 }
 
+pub fn Cut.covers(self, phase: Str) -> Bool {
+  codes = @phases() else return true
+  codes.any(code => code == phase)
+}
+
 // This, `reaches` and `chosen_percent` state README.md's table of cuts, without calling the code.
-pub spec fn Cut.applies_to(self, work: Work, seat: Seat?) -> Bool {
+pub spec fn Cut.applies_to(self, work: Work, seat: Seat?, is_kept: Bool) -> Bool {
   @reaches(work) and match self {
     :travel(_) => work.is_travel
-    :overstaffing(rule) => seat is some(held) and held.outranked_by >= rule.limit
+    :overstaffing(rule) => not is_kept and seat is some(held) and held.outranked_by >= rule.limit
     :vague(rule) =>
       work.is_marked_vague or (rule.min_words is some(least) and work.word_count < least)
     :unsuccessful_claims(rule) => any code in rule.claims { code == work.legal_claim }
@@ -76,14 +81,18 @@ pub spec fn Cut.chosen_percent(self) -> CutPercent {
   }
 }
 
-// Returns how much this cut takes of the time that the entry still has.
-pub fn Cut.percent_of(self, work: Work, seat: Seat?) -> CutPercent {
-  claim result == if @applies_to(work, seat) { @chosen_percent() } else { 0 }
+// Returns how much this cut takes of the time that the entry still has. staffing.stet decides
+// `is_kept`.
+pub fn Cut.percent_of(self, work: Work, seat: Seat?, is_kept: Bool) -> CutPercent {
+  claim result == if @applies_to(work, seat, is_kept) { @chosen_percent() } else { 0 }
 
-  if @phases() is some(codes) and not codes.any(code => code == work.phase) { return 0 }
+  if not @covers(work.phase) { return 0 }
   match self {
     :travel(rule) => if work.is_travel { rule.percent } else { 0 }
-    :overstaffing(rule) => if seat is some(held) and not held.is_kept(rule.limit) { 100 } else { 0 }
+    :overstaffing(rule) => {
+      is_past = seat is some(held) and not held.is_within(rule.limit)
+      if is_past and not is_kept { 100 } else { 0 }
+    }
     :vague(rule) => {
       is_too_short = rule.min_words is some(least) and work.word_count < least
       if work.is_marked_vague or is_too_short { rule.percent } else { 0 }

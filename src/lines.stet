@@ -2,12 +2,14 @@
 import ./amounts { EntryHours, HourlyRate, Time, fee, is_fee, share }
 import ./cuts { Cut }
 import ./meetings { Meeting, Seat }
+import ./staffing
 import ./work { Work }
 
 // One entry, with what became of its time.
 pub type Line {
   pub readonly work: Work,
   pub readonly seat: Seat?,
+  pub readonly is_kept: Bool,  // at its meeting, so that no staffing limit takes anything
   pub readonly worked: Time,
   pub readonly reductions: List<Time>,  // one for each cut, in order, even if it took nothing
   pub readonly cut: Time,
@@ -42,7 +44,7 @@ pub spec fn Line.follows(self, cuts: [Cut]) -> Bool {
 // A cut that applies takes its share of what the earlier ones left, and any other takes nothing.
 spec fn Line.gives_each_its_share(self, cuts: [Cut]) -> Bool {
   @reductions.size == cuts.size and every at, cut in cuts {
-    if cut.applies_to(@work, @seat) {
+    if cut.applies_to(@work, @seat, @is_kept) {
       is_share(
         @reductions[at].hours.units,
         @work.hours.units - @reductions[..at].sum(earlier => earlier.hours.units),
@@ -60,15 +62,16 @@ spec fn is_share(taken: Int, left: Int, percent: Int) -> Bool {
 
 // An entry to which no cut applies is requested in full.
 spec fn Line.is_whole_unless_cut(self, cuts: [Cut]) -> Bool {
-  @requested == @worked or any cut in cuts { cut.applies_to(@work, @seat) }
+  @requested == @worked or any cut in cuts { cut.applies_to(@work, @seat, @is_kept) }
 }
 
-// In the phases that a staffing limit reaches, nothing is requested for an attendee who is past it,
-// whatever the other cuts are.
+// In the phases that a staffing limit reaches, nothing is requested for an attendee who is past it
+// and isn't kept, whatever the other cuts are.
 spec fn Line.is_nothing_past_a_limit(self, cuts: [Cut]) -> Bool {
   every cut in cuts {
     if cut is :overstaffing(rule)
         and cut.reaches(@work)
+        and not @is_kept
         and @seat is some(held)
         and held.outranked_by >= rule.limit {
       @requested == Time {}
@@ -78,21 +81,36 @@ spec fn Line.is_nothing_past_a_limit(self, cuts: [Cut]) -> Bool {
 
 fn priced(hours: EntryHours, rate: HourlyRate) -> Time { Time { hours, amount: fee(hours, rate) } }
 
-fn apply_cuts(take work: Work, seat: Seat?, cuts: [Cut]) -> Line {
-  claim result.work == old work and result.seat == seat and result.follows(cuts)
+fn apply_cuts(take work: Work, seat: Seat?, is_kept: Bool, cuts: [Cut]) -> Line {
+  claim result.work == old work and result.seat == seat and result.is_kept == is_kept
+  claim result.follows(cuts)
 
   worked = priced(work.hours, work.rate)
   var left = work.hours, reductions = List<Time>()
-  for cut in cuts {
+  for step, cut in cuts {
+    invariant reductions.size == step
+    invariant left.units == work.hours.units - reductions.sum(earlier => earlier.hours.units)
+    invariant every at in 0..step {
+      if cuts[at].applies_to(work, seat, is_kept) {
+        is_share(
+          reductions[at].hours.units,
+          work.hours.units - reductions[..at].sum(earlier => earlier.hours.units),
+          cuts[at].chosen_percent().units,
+        )
+      } else {
+        reductions[at] == Time {}
+      }
+    }
+
     before = priced(left, work.rate)
-    left -= share(left, cut.percent_of(work, seat))
+    left -= share(left, cut.percent_of(work, seat, is_kept))
 
     // A reduction is worth the drop in the entry's fee. Pricing it by itself could lose a cent.
     reductions.push(before.minus(priced(left, work.rate)))
   }
 
   requested = priced(left, work.rate)
-  Line { work, seat, worked, reductions, cut: worked.minus(requested), requested }
+  Line { work, seat, is_kept, worked, reductions, cut: worked.minus(requested), requested }
 }
 
 // Pass all of a meeting's entries or none of them, since together they decide who is kept.
@@ -104,7 +122,9 @@ pub fn lines_for(entries: [Work], cuts: [Cut]) -> List<Line> {
   claim has_seniors_ahead(result)
 
   attendance = meetings.attendance(entries)
-  lines = entries.map(work => apply_cuts(work, meetings.seat_of(attendance, work), cuts))
+  seats = entries.map(work => meetings.seat_of(attendance, work))
+  kept = staffing.who_is_kept(entries, seats, cuts)
+  lines = List.filled_by(entries.size, at => apply_cuts(entries[at], seats[at], kept[at], cuts))
   prove entries_of(lines) == entries
 
   proof seniors_sit_ahead(lines, cuts)
@@ -113,8 +133,18 @@ pub fn lines_for(entries: [Work], cuts: [Cut]) -> List<Line> {
 
 // Each line follows the cuts, and its seat is its person's place among these lines' attendees.
 pub spec fn are_cut_by(lines: [Line], cuts: [Cut]) -> Bool {
-  every line in lines {
+  are_kept_by(lines, cuts) and every line in lines {
     line.follows(cuts) and meetings.is_seat_for(line.seat, line.work, entries_of(lines))
+  }
+}
+
+// Someone is kept exactly when they, or someone whom they outrank, has an entry that's spared.
+spec fn are_kept_by(lines: [Line], cuts: [Cut]) -> Bool {
+  every line in lines {
+    line.is_kept == any other in lines {
+      staffing.is_spared(other.work, other.seat, cuts)
+        and staffing.is_level_or_above(line.work, other.work)
+    }
   }
 }
 
@@ -184,15 +214,24 @@ pub proof fn limit_keeps_the_most_senior(
     every other in attendees { kept.has(other) or senior.is_ahead_of(other) }
   }
 
-  // The cut takes nothing from those who are kept, or in a phase that it doesn't reach. Nothing is
-  // requested for the meeting's other entries.
+  // The cut takes nothing from them, from anyone whom another phase keeps, or in a phase that it
+  // doesn't reach. Nothing is requested for the meeting's other entries.
   claim every line in lines {
     if meeting.has(line.work) {
-      if kept.has(meetings.attendee_of(line.work)) or not cuts[at].reaches(line.work) {
+      if kept.has(meetings.attendee_of(line.work))
+          or line.is_kept
+          or not cuts[at].reaches(line.work) {
         line.reductions[at] == Time {}
       } else {
         line.requested == Time {}
       }
+    }
+  }
+
+  // A limit without phases is never exceeded, whatever the other limits are.
+  claim every line in lines {
+    if cuts[at].phases() is none and meeting.has(line.work) and line.requested != Time {} {
+      kept.has(meetings.attendee_of(line.work))
     }
   }
 

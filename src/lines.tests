@@ -56,8 +56,9 @@ test "a limit for some phases ranks the whole meeting, and cuts only in those ph
     at_trial(at_meeting("C", :paralegal)),
   ]
   (discovery, trial) = (overstaffing(1, ["L300"]), overstaffing(1, ["L400"]))
-  expect hours_requested(entries, [discovery]) == [1, 0, 1, 1]
-  expect hours_requested(entries, [trial]) == [1, 1, 0, 0]
+  expect hours_requested(entries, [discovery]) == [1, 1, 1, 1]
+  expect hours_requested(entries, [trial]) == [1, 1, 1, 0]
+  expect hours_requested(entries[..2], [discovery]) == [1, 0]
 
   // A meeting doesn't gain seats by having entries in several phases.
   expect hours_requested(entries, [discovery, trial]) == [1, 0, 0, 0]

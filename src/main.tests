@@ -1851,11 +1851,10 @@ fn Team.rules(self, request: Str = "") -> List<Text> {
 
 test "a rule ends with the names of its cut's phases, in the order listed" {
   with_server(() => {
-    usual = "Each meeting is billed for no more than its 1 most senior attendee."
     expect matter_in_phases([one_attendee, trial_and_discovery_limit, pleadings_travel]).rules()
       == [
-        usual,
-        "{usual} Applies only to: Trial; Discovery.",
+        limit_rule,
+        "{limit_rule} {kept_elsewhere} Applies only to: Trial; Discovery.",
         "Travel time is cut by 50%. Applies only to: Pleadings.",
       ]
   })

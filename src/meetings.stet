@@ -109,7 +109,7 @@ pub fn attendance(entries: [Work]) -> Attendance {
 // Where an entry's person stands at its meeting.
 pub data Seat { attendees: Int, outranked_by: Int }
 
-pub fn Seat.is_kept(self, limit: Int) -> Bool { @outranked_by < limit }
+pub fn Seat.is_within(self, limit: Int) -> Bool { @outranked_by < limit }
 
 fn seat_among(attendees: [Attendee], attendee: Attendee) -> Seat {
   Seat {

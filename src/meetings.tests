@@ -3,7 +3,7 @@ import ./samples { at_meeting, date, plain_work }
 fn kept(entries: [Work], limit: Int) -> List<Text> {
   meetings = attendance(entries)
   entries
-    .filter(work => seat_of(meetings, work) is some(seat) and seat.is_kept(limit))
+    .filter(work => seat_of(meetings, work) is some(seat) and seat.is_within(limit))
     .map(work => work.person)
 }
 

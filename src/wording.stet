@@ -11,7 +11,13 @@ fn word_count(count: Int) -> Text { count.with_noun("word", "words") }
 pub fn rule(cut: Cut, declared_phases: [Tag]) -> Text {
   codes = cut.phases() else return effect(cut)
   names = codes.map(code => tags.tag_for(declared_phases, code).name)
-  "{effect(cut)} Applies only to: {names.join("; ")}."
+  exception = if cut is :overstaffing(_) {
+    " Anyone kept in another phase is kept here too, and so is anyone more senior."
+  } else {
+    ""
+  }
+
+  "{effect(cut)}{exception} Applies only to: {names.join("; ")}."
 }
 
 fn effect(cut: Cut) -> Text {
@@ -35,7 +41,8 @@ fn effect(cut: Cut) -> Text {
 
 // Says why a cut reduced this line, which had `left` hours after the earlier cuts.
 pub fn reduction(cut: Cut, line: Line, left: Hours) -> Text {
-  "{reason(cut, line)}: {percentage(cut.percent_of(line.work, line.seat))} of {left} hours is cut."
+  percent = cut.percent_of(line.work, line.seat, line.is_kept)
+  "{reason(cut, line)}: {percentage(percent)} of {left} hours is cut."
 }
 
 fn reason(cut: Cut, line: Line) -> Text {

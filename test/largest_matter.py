@@ -77,9 +77,17 @@ def applies(cut, entry):
     return entry["claim"] in cut["claims"]
 
 
+# The lowest-ranked attendee with an entry that's within every limit is kept, with all above them.
+limits = [cut for cut in cuts if cut["type"] == "overstaffing"]
+last_kept = max(rank[entry["person"]] for entry in entries
+                if entry["meeting"] and not any(applies(limit, entry) for limit in limits))
+
+
 def requested_amount(entry):
     left = entry["hours"]
     for cut in cuts:
+        if cut["type"] == "overstaffing" and rank[entry["person"]] <= last_kept:
+            continue
         if applies(cut, entry):
             left -= rounded(left * Decimal(str(cut.get("percent", 100))) / 100)
     return rounded(left * rates[int(entry["date"][:4]), people[entry["person"]]])
