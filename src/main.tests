@@ -940,6 +940,53 @@ test "two names are one meeting exactly when their marks are alike" (ending: Dra
   })
 }
 
+// ## Names that mean no meeting
+
+fn matter_with_limit(name: Str = "Doe") -> Team {
+  team = matter_for_two(name)
+  expect team.choose_cuts([one_attendee]).status() == 204
+  team
+}
+
+// Ana drafts for $600, and Bo reviews documents for $2,400.
+fn separate_work(meeting: Str) -> List<Entry> {
+  [hour_at("T1", "AP", meeting), Entry { ..hour_at("T2", "BK", meeting), hours: 8 }]
+}
+
+test "a placeholder is no meeting, and is still shown as it was typed" {
+  with_server(() => {
+    for at, name in ["N/A", "n/a", "None", "NULL", "No", "FALSE", "—", "TBD", "No contact order"] {
+      (in_json, in_csv) = (matter_with_limit("JSON {at}"), matter_with_limit("CSV {at}"))
+      expect in_json.load_json(separate_work(name)).status() == 201
+      expect in_csv.load_csv(separate_work(name)).status() == 201
+      requested = if name is "TBD" | "No contact order" { "600.00" } else { "3000.00" }
+      for team in [in_json, in_csv] {
+        expect (name, team.requested()) == (name, requested)
+        expect column(team.entries(), "items", "meeting") == [name, name]
+      }
+    }
+  })
+}
+
+test "a placeholder that an earlier release stored is no meeting" {
+  with_server(() => {
+    team = matter_with_limit()
+    for entry in separate_work("N/A") { team.store_old(entry, "n/a") }
+
+    expect team.requested() == "3000.00"
+  })
+}
+
+test "a placeholder in a filing doesn't shut out later entries" {
+  with_server(() => {
+    (team, batch) = (matter_with_limit(), separate_work("N/A"))
+    expect team.load_json(batch[..1]).status() == 201
+    expect team.file().status() == 201
+    expect team.load_json(batch[1..]).status() == 201
+    expect team.requested() == "2400.00"
+  })
+}
+
 // ## A person's day
 
 fn Team.correct(self, reference: Str, patch: Str) -> Reply {
