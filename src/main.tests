@@ -987,6 +987,60 @@ test "a placeholder in a filing doesn't shut out later entries" {
   })
 }
 
+// These are all that a meeting does to its entries.
+data MeetingEffects { shares_a_limit: Bool, shares_a_page: Bool, shares_a_request: Bool }
+
+fn effects_of(senior_name: Str, junior_name: Str) -> MeetingEffects {
+  team = matter_with_limit()
+  batch = [hour_at("T1", "AP", senior_name), hour_at("T2", "BK", junior_name)]
+  expect team.load_json(batch).status() == 201
+  shares_a_limit = team.requested() != "900.00"
+  expect team.hours_cut() == ["0.00", if shares_a_limit { "1.00" } else { "0.00" }]
+
+  // Bo now has no rate, which stops any page that depends on his entry.
+  team.put_positions("BK", [Position { ..hired(), seniority: :law_clerk }])
+  shares_a_page = team.get("lines?limit=1").status() != 200
+
+  expect team.lawyer.delete("{team.path}/entries/T2").status() == 204
+  expect team.file().status() == 201
+  shares_a_request = team.load_json(batch[1..]).status() != 201
+  MeetingEffects { shares_a_limit, shares_a_page, shares_a_request }
+}
+
+fn MeetingEffects.all(is_meeting: Bool) -> MeetingEffects {
+  MeetingEffects {
+    shares_a_limit: is_meeting,
+    shares_a_page: is_meeting,
+    shares_a_request: is_meeting,
+  }
+}
+
+data Typing { capitals: [Bool; 5], dash: Pick, before: Pick, after: Pick }
+
+fn Typing.of(self, name: Str) -> Text {
+  (spaces, dashes) = (["", "  ", "\u{a0}"], ["-", "–", "—"])
+  var typed = ""
+  for at, letter in name.char_list() {
+    typed.push_char(if @capitals[at % 5] { unicode.upper_char(letter) } else { letter })
+  }
+
+  "{spaces[@before]}{typed.replace("-", dashes[@dash])}{spaces[@after]}"
+}
+
+test "a name has a meeting's effects unless it's one of the six, however it's typed" (
+  typing: Typing,
+) {
+  set_time_limit(5m)
+  with_server(() => {
+    six = ["n/a", "none", "null", "no", "false", "-"]
+    others = ["na", "n / a", "n/a.", "nil", "no one", "nó", "true", "0", "--", "\u{2212}"]
+    for name in six[..] + others {
+      typed = typing.of(name)
+      expect (typed, effects_of(typed, typed)) == (typed, MeetingEffects.all(not six.has(name)))
+    }
+  })
+}
+
 // ## A person's day
 
 fn Team.correct(self, reference: Str, patch: Str) -> Reply {
