@@ -11,7 +11,7 @@ None.
 5. A request's exhibit and all its tables reach the same total, to the cent.
 6. An outside reviewer never sees a confidential note and changes nothing, and nobody sees a matter that they aren't on.
 7. No entry is billed twice, and none is left out or priced by a guess.
-8. Meetings on one date whose names differ only in case, extra spaces or the style of their quotes and dashes share one staffing limit, whenever they were loaded. README.md lists those marks.
+8. Meetings on one date whose names differ only in case, extra spaces or the style of their quotes and dashes share one staffing limit, whenever they were loaded. README.md lists those marks, and the six names that mean no meeting.
 9. No load or correction raises a person's day above 24 hours, even when several arrive at once.
 10. A refused batch, correction or filing changes nothing.
 11. A filing's tables, lines and exhibit never change, whatever later happens to the matter, and they have no notes, whoever reads them.

@@ -92,6 +92,8 @@ Each cut takes its share of the hours that the earlier ones left. Any of them ma
 
 Meetings' names are compared without their case or extra spaces. ‘ and ’ count as ', “ and ” count as ", and an en dash or an em dash counts as a hyphen. Any other difference in punctuation makes two meetings, each with its own limit, as "Prep 1.2" and "Prep 12" are. Names are shown as they were typed.
 
+**Six names mean no meeting:** "N/A", "none", "null", "no", "false" and "-". They're compared in that same way, in JSON and CSV alike, so "NULL" and "—" mean none too. Any other name is a meeting, even "TBD" or "NA".
+
 A reduction is rounded to the nearest hundredth of an hour, and an entry's fee to the nearest cent, with halves going up. Tables only add those figures. So if a rate has cents, a row's amount can differ from its hours times the rate by up to half a cent for each entry.
 
 ## Filings

@@ -85,6 +85,8 @@ fn stored(take entry: Entry) -> StoredEntry {
   StoredEntry { entry, meeting_key, word_count }
 }
 
+pub fn Entry.is_for_meeting(self) -> Bool { stored(self).meeting() is not none }
+
 // A note gets into no other column, where a reviewer could read it or see its effect on a cut.
 pub proof fn note_is_stored_apart(entry: Entry, note: Note?) {
   claim stored(Entry { ..entry, note })
@@ -212,13 +214,15 @@ fn refuse_impossible_days(preparer: Preparer, edit tx: Tx, added: [Entry], repla
 
 data FiledMeeting is Row { date: Date, meeting_key: Text, filed_in: Int }
 
-fn meeting_on(date: Date, stored_key: Str) -> Meeting {
-  Meeting { date, key: meetings.with_plain_marks(stored_key) }
+fn meeting_on(date: Date, stored_key: Text?) -> Meeting? {
+  Meeting { date, key: try meetings.key_from(stored_key) }
 }
+
+fn StoredEntry.meeting(self) -> Meeting? { meeting_on(@entry.date, @meeting_key) }
 
 // If a meeting were split between requests, each of them would fill its staffing limit.
 fn refuse_filed_meetings(preparer: Preparer, edit tx: Tx, added: [StoredEntry]) {
-  dates = added.filter_map(new => new.meeting_key.map(_ => new.entry.date))
+  dates = added.filter_map(new => new.meeting()?.date)
   if dates.is_empty() { return }
 
   filed = tx.all<FiledMeeting>("""
@@ -227,10 +231,12 @@ fn refuse_filed_meetings(preparer: Preparer, edit tx: Tx, added: [StoredEntry]) 
       and meeting_key is not null and filed_in is not null
     """)
 
-  numbers = Map.of(filed, held => (meeting_on(held.date, held.meeting_key), held.filed_in))
+  numbers = Map.of_pairs(
+    filed.filter_map(held => (try meeting_on(held.date, held.meeting_key), held.filed_in))
+  )
   for new in added {
-    key = new.meeting_key else continue
-    number = numbers.get(meeting_on(new.entry.date, key)) else continue
+    meeting = new.meeting() else continue
+    number = numbers.get(meeting) else continue
     refusal = error.conflict("is for a meeting that's in filing {number}", code: "filed_meeting")
     fail about(new.entry.reference, refusal)
   }

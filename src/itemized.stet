@@ -10,6 +10,7 @@ import ./amounts { Hours, Time, Usd }
 import ./chosen_cuts { ChosenCut }
 import ./entries { Entry }
 import ./lines { Line }
+import ./meetings
 import ./notes
 import ./pricing { EntryFacts, Preview, Terms }
 import ./report { Records }
@@ -64,12 +65,18 @@ fn list_items(
 // dates.
 fn facts_around(member: Member, edit tx: Tx, listed: [Entry]) -> List<EntryFacts> {
   references: List<Text> = listed.map(entry => entry.reference)
-  dates = listed.filter(entry => entry.meeting is not none).map(entry => entry.date)
-  tx.all<EntryFacts>("""
+  dates = listed.filter(entry => entry.is_for_meeting()).map(entry => entry.date)
+  nearby = tx.all<EntryFacts>("""
     select * from {access.entry_facts(member, :next_request(none))}
     where reference = any({references}) or (meeting_key is not null and date = any({dates}::date[]))
     order by date, reference
     """)
+
+  // SQL can't tell a placeholder from a meeting's name.
+  on_page = Set.of(references)
+  nearby.filter(
+    entry => on_page.has(entry.reference) or meetings.key_from(entry.meeting_key) is not none
+  )
 }
 
 spec fn Item.shows(self, line: Line, cuts: [ChosenCut]) -> Bool {

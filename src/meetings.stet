@@ -28,9 +28,19 @@ pub fn Attendee.outranks(self, other: Attendee) -> Bool {
   @person < other.person
 }
 
+// What a billing system or a typist puts in a column that has nothing to say.
+const placeholders: [Str] = ["n/a", "none", "null", "no", "false", "-"]
+
+// Returns what a meeting is known by, or none if its name means that there was no meeting. This is
+// done as an entry is read, and not as it's saved, so it covers what any release has stored.
+pub fn key_from(stored_key: Text?) -> Text? {
+  key = with_plain_marks(try stored_key)
+  if placeholders.has(key) { none } else { key }
+}
+
 // Word processors restyle quotes and dashes as they're typed, so their style doesn't tell two
 // meetings apart.
-pub fn with_plain_marks(name: Str) -> Text {
+fn with_plain_marks(name: Str) -> Text {
   var plain = ""
   for character in name.chars {
     plain.push_char(match character {

@@ -30,7 +30,7 @@ pub data EntryFacts is Row {
   phase: Text,
   legal_claim: Text,
   hours: RecordedHours,
-  meeting_key: Text?,  // without its case or extra spaces, but with its quotes and dashes as typed
+  meeting_key: Text?,  // as it was stored, so compare it by `meetings.key_from`
   word_count: Int,
   is_travel: Bool,
   is_vague: Bool,
@@ -69,7 +69,7 @@ spec fn Terms.is_work_of(self, work: Work, entry: EntryFacts) -> Bool {
     and work.phase == entry.phase
     and work.legal_claim == entry.legal_claim
     and work.hours == entry.hours
-    and work.meeting_key == entry.meeting_key.map(key => meetings.with_plain_marks(key))
+    and work.meeting_key == meetings.key_from(entry.meeting_key)
     and work.word_count == entry.word_count
     and work.is_travel == entry.is_travel
     and work.is_marked_vague == entry.is_vague
@@ -109,8 +109,7 @@ fn Terms.work_of(self, entry: EntryFacts) -> Work {
     legal_claim: entry.legal_claim,
     hours: entry.hours,
     rate,
-    // Doing this here, and not as an entry is saved, covers the keys that any release has stored.
-    meeting_key: entry.meeting_key.map(key => meetings.with_plain_marks(key)),
+    meeting_key: meetings.key_from(entry.meeting_key),
     word_count: entry.word_count,
     is_travel: entry.is_travel,
     is_marked_vague: entry.is_vague,

@@ -11,7 +11,7 @@ pub data Work {
   legal_claim: Text,
   hours: EntryHours,
   rate: HourlyRate,
-  meeting_key: Text?,  // the meeting's name, without its case, extra spaces or styled marks
+  meeting_key: Text?,  // the same for all the ways to type a meeting's name
   word_count: Int,     // of the description
   is_travel: Bool,
   is_marked_vague: Bool,
