@@ -1041,6 +1041,54 @@ test "a name has a meeting's effects unless it's one of the six, however it's ty
   })
 }
 
+// ## Turkish names
+
+test "a Turkish name in capitals is the same meeting, and other accents still count" {
+  with_server(() => {
+    pairs = [
+      ("Yılmaz deposition", "YILMAZ DEPOSITION", true),
+      ("Çelik deposition", "ÇELİK deposition", true),
+      ("Yılmaz", "Yilmaz", true),
+      ("Peña", "Pena", false),
+    ]
+    for (one, other, is_same) in pairs {
+      // A page depends on every meeting of its date.
+      expected = MeetingEffects { ..MeetingEffects.all(is_same), shares_a_page: true }
+      for (senior, junior) in [(one, other), (other, one)] {
+        expect (senior, effects_of(senior, junior)) == (senior, expected)
+      }
+    }
+  })
+}
+
+test "a Turkish name that an earlier release stored shares its limit" {
+  with_server(() => {
+    team = matter_with_limit()
+    team.store_old(hour_at("T1", "AP", "Yılmaz deposition"), "yılmaz deposition")
+    team.store_old(hour_at("T2", "BK", "YILMAZ DEPOSITION"), "yilmaz deposition")
+    expect team.requested() == "600.00"
+  })
+}
+
+test "a Turkish meeting that an earlier release split is still billed and corrected, but can't grow" {
+  with_server(() => {
+    team = matter_with_limit()
+    team.store_old(hour_at("T1", "AP", "Yılmaz deposition"), "yılmaz deposition")
+    expect team.file().status() == 201
+    team.store_old(hour_at("T2", "BK", "YILMAZ DEPOSITION"), "yilmaz deposition")
+    expect team.get("filings/1/tables").text_at("total.requested.amount") == "600.00"
+    expect team.requested() == "300.00"
+
+    expect team.correct("T2", `{"hours":2}`).status() == 204
+    late = hour_at("T3", "BK", "YILMAZ DEPOSITION")
+    expect_conflict(team.load_json([late]), "T3: is for a meeting that's in filing 1")
+
+    // Withdrawing the filing puts the meeting together again.
+    expect team.withdraw(1).status() == 204
+    expect team.hours_cut() == ["0.00", "2.00"]
+  })
+}
+
 // ## A person's day
 
 fn Team.correct(self, reference: Str, patch: Str) -> Reply {
