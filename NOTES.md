@@ -11,13 +11,13 @@ None.
 5. A request's exhibit and all its tables reach the same total, to the cent.
 6. An outside reviewer never sees a confidential note and changes nothing, and nobody sees a matter that they aren't on.
 7. No entry is billed twice, and none is left out or priced by a guess.
-8. Meetings on one date whose names differ only in case, extra spaces or the style of their quotes and dashes share one staffing limit, whenever they were loaded. README.md lists those marks, and the six names that mean no meeting.
+8. Meetings on one date whose names differ only in case, extra spaces, the style of their quotes and dashes, or among i, I, ı and İ share one staffing limit, whenever they were loaded. README.md lists those marks, and the six names that mean no meeting.
 9. No load or correction raises a person's day above 24 hours, even when several arrive at once.
 10. A refused batch, correction or filing changes nothing.
 11. A filing's tables, lines and exhibit never change, whatever later happens to the matter, and they have no notes, whoever reads them.
 12. Every entry is in exactly one place: a filing that isn't withdrawn, or the next request. So their hours add up to those recorded, even when filings, withdrawals, loads and corrections arrive at once.
 13. While an entry is filed, it can't be deleted, and only its note can change.
-14. A meeting is never split between requests.
+14. A meeting is never split between requests, unless an earlier release had already split it.
 15. A cut that lists phases takes nothing from an entry in any other phase, and a staffing limit without phases is never exceeded.
 
 ## Other rules
@@ -39,6 +39,7 @@ None.
 - A cut whose `phases` is null has none, and so reaches every phase.
 - A malformed cut is refused by its place in JSON, counting from 0, as in `cuts[1].phases`. One that names an undeclared phase or claim is refused by its step, counting from 1, as in "cut 2".
 - A correction may repeat a filed entry's other fields beside its note, so long as their values stay the same.
+- If an earlier release left part of a filed meeting unfiled, that part stays in the next request, and can be corrected and filed. No entry can join it while either part is filed.
 - Two filings may have the same name, and a filing's `through` may be in the future, or before an earlier filing's.
 - CSV downloads have no notes, whoever asks for them.
 - A matter holds at most 100,000 entries, 500 people, 100 phases, 100 claims, 800 rates, 20 cuts and 50 filings. Filed entries and withdrawn filings count. A batch of entries is at most 10 MiB, a name 200 characters, a description 4,000 and a note 2,000.

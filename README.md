@@ -90,7 +90,7 @@ Each cut takes its share of the hours that the earlier ones left. Any of them ma
 
 **If a meeting has entries in several phases,** each staffing limit still ranks all its attendees. An entry is *spared* if its person is within every limit that reaches its phase. The lowest-ranked attendee with a spared entry is kept, and so is everyone who outranks them: they lose nothing there to any limit, whatever other kinds of cut take. Each of the others' entries is cut by the first limit that reaches it and that they're past. So a limit that lists phases can be exceeded, and its rule tells the court: "Anyone kept in another phase is kept here too, and so is anyone more senior." A limit without phases never is.
 
-Meetings' names are compared without their case or extra spaces. ‘ and ’ count as ', “ and ” count as ", and an en dash or an em dash counts as a hyphen. Any other difference in punctuation makes two meetings, each with its own limit, as "Prep 1.2" and "Prep 12" are. Names are shown as they were typed.
+Meetings' names are compared without their case or extra spaces. ‘ and ’ count as ', “ and ” count as ", and an en dash or an em dash counts as a hyphen. For Turkish names, i, I, ı and İ count as one letter. Any other difference in accents or punctuation makes two meetings, each with its own limit, as "Peña" and "Pena" are, or "Prep 1.2" and "Prep 12". Names are shown as they were typed.
 
 **Six names mean no meeting:** "N/A", "none", "null", "no", "false" and "-". They're compared in that same way, in JSON and CSV alike, so "NULL" and "—" mean none too. Any other name is a meeting, even "TBD" or "NA".
 
@@ -106,7 +106,7 @@ A filing keeps its figures, names, rules and explanations for good, and has no n
 **To amend a filing,** withdraw it. It stays listed and readable, and its entries return to the next request, to be corrected and filed under a new number.
 
 ## Limits
-- **A meeting can't be split between requests,** since each would fill its staffing limit. A batch or a correction that would add an entry to a filed meeting gets 409, whatever the cuts are, as in "T5: is for a meeting that's in filing 1". To add it, withdraw that filing.
+- **A meeting can't be split between requests,** since each would fill its staffing limit. A batch or a correction that would add an entry to a filed meeting gets 409, whatever the cuts are, as in "T5: is for a meeting that's in filing 1". To add it, withdraw that filing. **Earlier builds could split a meeting whose name has ı or İ,** and nothing points those out. Each part is billed in its own request, under its own limit, until the filing is withdrawn.
 - A matter's other changes wait while it's being filed, and give up after 30 s. Filing 100,000 entries takes about 10 s, or two minutes if every text is as long as it can be.
 - The next request's exhibit holds a database connection until it has been downloaded. Those downloads get a quarter of the connections, which is four by default, and any more wait.
 - Builds from before cuts had `phases` won't start on an upgraded database. Stop any that's still serving, since it would apply every cut to the whole case, and one from before there were filings would include filed time.

@@ -155,7 +155,7 @@ fn load(preparer: Preparer, edit tx: Tx, entries: [Entry], replaced: [Entry] = [
   refuse_impossible_days(preparer, edit tx, entries, replaced)
 
   added = entries.map(entry => stored(entry))
-  refuse_filed_meetings(preparer, edit tx, added)
+  refuse_filed_meetings(preparer, edit tx, added, replaced)
   Loaded { loaded: tx.insert_all(rows, added) }
 }
 
@@ -221,7 +221,7 @@ fn meeting_on(date: Date, stored_key: Text?) -> Meeting? {
 fn StoredEntry.meeting(self) -> Meeting? { meeting_on(@entry.date, @meeting_key) }
 
 // If a meeting were split between requests, each of them would fill its staffing limit.
-fn refuse_filed_meetings(preparer: Preparer, edit tx: Tx, added: [StoredEntry]) {
+fn refuse_filed_meetings(preparer: Preparer, edit tx: Tx, added: [StoredEntry], replaced: [Entry]) {
   dates = added.filter_map(new => new.meeting()?.date)
   if dates.is_empty() { return }
 
@@ -237,6 +237,9 @@ fn refuse_filed_meetings(preparer: Preparer, edit tx: Tx, added: [StoredEntry]) 
   for new in added {
     meeting = new.meeting() else continue
     number = numbers.get(meeting) else continue
+
+    // An earlier release told more names apart, so a corrected entry may already be in the meeting.
+    if replaced.any(before => stored(before).meeting() == meeting) { continue }
     refusal = error.conflict("is for a meeting that's in filing {number}", code: "filed_meeting")
     fail about(new.entry.reference, refusal)
   }

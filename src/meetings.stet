@@ -1,5 +1,6 @@
 // Who attended each meeting, and where each of them stands in seniority.
 import time { Date }
+import unicode
 import ./seniority { Position }
 import ./work { Work }
 
@@ -34,7 +35,7 @@ const placeholders: [Str] = ["n/a", "none", "null", "no", "false", "-"]
 // Returns what a meeting is known by, or none if its name means that there was no meeting. This is
 // done as an entry is read, and not as it's saved, so it covers what any release has stored.
 pub fn key_from(stored_key: Text?) -> Text? {
-  key = with_plain_marks(try stored_key)
+  key = with_plain_i(with_plain_marks(try stored_key))
   if placeholders.has(key) { none } else { key }
 }
 
@@ -52,6 +53,20 @@ fn with_plain_marks(name: Str) -> Text {
   }
 
   plain
+}
+
+// Turkish pairs ı with I and i with İ, so all four count as i. A stored key has İ as an i with a
+// combining dot, which can come after another accent.
+fn with_plain_i(take key: Text) -> Text {
+  if not key.contains("ı") and not key.contains("\u{307}") { return key }
+
+  var plain = "", is_on_i = false
+  for character in unicode.nfd(key.replace("ı", "i")).chars {
+    is_on_i = character == 'i' or (is_on_i and unicode.category(character) is :nonspacing_mark)
+    if not (is_on_i and character == '\u{307}') { plain.push_char(character) }
+  }
+
+  unicode.nfc(plain)
 }
 
 // Entries are for the same meeting if they name it on the same date.
