@@ -368,6 +368,60 @@ test "a CSV file that could be read in two ways is refused" {
   })
 }
 
+const ditto_file: Str = """
+  reference,date,person,phase,claim,hours,description,meeting,travel,vague,note
+  T1,2025-03-03,AP,L300,force,1,Draft brief,,,,
+  T2,2025-03-04,AP,L300,force,2,",,,,Weak witness
+  T3,2025-03-05,AP,L300,force,5,",,,,
+  """
+
+fn Team.load_file(self, file: Str) -> Reply { @paralegal.post("{@path}/entries.csv", file, :text) }
+
+fn expect_stray_mark(reply: Reply, heading: Str) {
+  expect reply.status() == 400
+  expect reply.text_at("error")
+    == "{heading}: a cell spans lines and begins or ends with a comma, so a quotation mark may be stray, on line 3"
+}
+
+test "ditto marks refuse a CSV file, whichever column they're in" {
+  with_server(() => {
+    team = prepared_matter()
+    expect_stray_mark(team.load_file(ditto_file), "description")
+
+    rows = ditto_file.lines()
+    endings = [
+      ("meeting", `",,,Weak witness,`, `",,,,`),
+      ("note", `,,,",`, `,,,",`),
+      ("extra", `,,,Weak witness,"`, `,,,,"`),
+    ]
+    for (heading, second, third) in endings {
+      file = """
+        {rows[0]},extra
+        {rows[1]},
+        T2,2025-03-04,AP,L300,force,2,Edit brief,{second}
+        T3,2025-03-05,AP,L300,force,5,Call Smith,{third}
+        """
+      expect_stray_mark(team.load_file(file), heading)
+    }
+
+    expect saved_entries() == 0
+  })
+}
+
+test "a cell may span lines or end with a comma, and in JSON it may do both" {
+  with_server(() => {
+    team = prepared_matter()
+    file = ditto_file
+      .replace(`2,",`, "2,\"Edit brief,\nand file it\",")
+      .replace(`5,",`, `5,"Call Smith,",`)
+    expect team.load_file(file).int_at("loaded") == 3
+    both = Entry { ..plain_entry("T4", "AP", 1, "2025-03-06"), description: ",Edit\nbrief," }
+    expect team.load_json([both]).status() == 201
+    expect column(team.entries(), "items", "description")
+      == ["Draft brief", "Edit brief,\nand file it", "Call Smith,", ",Edit\nbrief,"]
+  })
+}
+
 test "each of an entry's texts can reach its limit but not pass it" {
   with_server(() => {
     team = prepared_matter()
