@@ -133,9 +133,13 @@ fn CsvEntry.entry(self) -> Entry {
   }
 }
 
-// Every column has to be there, or a misspelled heading would let all the travel escape its cut.
 fn load_csv(preparer: Preparer, edit tx: Tx, body: http.Body) -> Created<Loaded> {
   text = body.bytes.utf8() else fail error.bad_request("the file has to be in UTF-8")
+  Created(load(preparer, edit tx, read_csv(text)))
+}
+
+// Every column has to be there, or a misspelled heading would let all the travel escape its cut.
+fn read_csv(text: Str) -> List<Entry> {
   rows = csv.decode<CsvEntry>(text, ',', csv.RecordOptions { trim_cells: true }) catch failure {
     match failure {
       csv.ParseError(malformed) => fail malformed.error()
@@ -143,7 +147,7 @@ fn load_csv(preparer: Preparer, edit tx: Tx, body: http.Body) -> Created<Loaded>
     }
   }
 
-  Created(load(preparer, edit tx, rows.map(cells => cells.entry())))
+  rows.map(cells => cells.entry())
 }
 
 // Saves all the entries, or none. `replaced` is what a correction has just deleted.
