@@ -19,6 +19,7 @@ None.
 13. While an entry is filed, it can't be deleted, and only its note can change.
 14. A meeting is never split between requests, unless an earlier release had already split it.
 15. A cut that lists phases takes nothing from an entry in any other phase, and a staffing limit without phases is never exceeded.
+16. A pair of bare quotation marks in a CSV file, such as ditto marks, never loses an entry or shows a note.
 
 ## Other rules
 - One server serves one firm. Every lawyer on a matter counts as its supervising lawyer.

@@ -140,6 +140,7 @@ fn load_csv(preparer: Preparer, edit tx: Tx, body: http.Body) -> Created<Loaded>
 
 // Every column has to be there, or a misspelled heading would let all the travel escape its cut.
 fn read_csv(text: Str) -> List<Entry> {
+  refuse_stray_quotes(text)
   rows = csv.decode<CsvEntry>(text, ',', csv.RecordOptions { trim_cells: true }) catch failure {
     match failure {
       csv.ParseError(malformed) => fail malformed.error()
@@ -149,6 +150,34 @@ fn read_csv(text: Str) -> List<Entry> {
 
   rows.map(cells => cells.entry())
 }
+
+// Two bare quotation marks, such as ditto marks, are read as one cell that holds all the rows and
+// notes between them. The commas beside the marks give it away.
+fn refuse_stray_quotes(text: Str) {
+  var reader = csv.reader(text, ','), headings = List<Text>()
+
+  // Decoding the file refuses one that's malformed, and says why.
+  while reader.next() catch _ { false } {
+    var line: Int = reader.line
+    for at, cell in reader.row {
+      trimmed = cell.trim_chars(blanks)
+      spans_lines = cell.has('\n') or cell.has('\r')
+      if spans_lines and (trimmed.starts_with(",") or trimmed.ends_with(",")) {
+        refusal = error.bad_request(
+          "a cell spans lines and begins or ends with a comma, so a quotation mark may be stray, on line {line}"
+        )
+        fail error.with_field(refusal, (headings.get(at) else "").trim_chars(blanks))
+      }
+
+      line += cell.count("\n")
+    }
+
+    if headings.is_empty() { headings = reader.row }
+  }
+}
+
+// These are what `trim_cells` removes.
+const blanks = ascii_set(" \t")
 
 // Saves all the entries, or none. `replaced` is what a correction has just deleted.
 fn load(preparer: Preparer, edit tx: Tx, entries: [Entry], replaced: [Entry] = []) -> Loaded {
