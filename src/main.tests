@@ -1406,6 +1406,29 @@ test "a preview's date has to be one that an entry could have" {
   })
 }
 
+fn expect_parameter_refused(reply: Reply, name: Str) {
+  expect reply.status() == 400 and reply.text_at("error").starts_with("{name}: ")
+}
+
+test "a mistyped or empty date is refused, and doesn't give the whole case" {
+  with_server(() => {
+    team = matter_for_two()
+    batch = [plain_entry("T1", "AP", 1), plain_entry("T2", "BK", 1, "2025-06-02")]
+    expect team.load_json(batch).status() == 201
+    expect team.get("tables?through=2025-03-31").text_at("total.requested.amount") == "600.00"
+    expect team.requested() == "900.00"
+    for path in ["tables", "tables/by_person/csv", "lines", "lines/csv"] {
+      for (name, value) in [("thru", "2025-03-31"), ("Through", "2025-03-31"), ("through", "")] {
+        expect_parameter_refused(team.get("{path}?{name}={value}"), name)
+      }
+    }
+
+    first = "lines?through=2025-12-31&limit=1"
+    expect team.references(first) == ["T1"]
+    expect team.references("{first}&after={team.get(first).text_at("next")}") == ["T2"]
+  })
+}
+
 // ## The itemized exhibit
 
 const motion_exhibit: [Str] = [
