@@ -1429,6 +1429,58 @@ test "a mistyped or empty date is refused, and doesn't give the whole case" {
   })
 }
 
+// Each of these is the name that a refusal gives, and the parameter as it's sent.
+const odd_parameters: [(Str, Str)] = [
+  ("through", "through"),
+  ("through", "through=+"),
+  ("through", "%74hrough="),
+  ("through ", "through+=2025-03-31"),
+  ("through[]", "through%5B%5D=2025-03-31"),
+  ("through=2025-03-31", "through%3D2025-03-31"),
+  ("?through", "?through=2025-03-31"),
+  ("amp;through", "amp;through=2025-03-31"),
+  ("2025-03-31", "2025-03-31"),
+  ("thru", "thru="),
+]
+
+test "the next request refuses any parameter that it wouldn't act on, and other routes don't" (
+  ending: Text,
+) {
+  set_time_limit(5m)
+  with_server(() => {
+    team = filed_matter()
+    expect team.withdraw(1).status() == 204
+    drawn = "through_{ending.first_bytes(100)}"
+    unknown = "{drawn.percent_encode()}=2025-03-31"
+    for view in request_views {
+      preview = team.get("{view}?through=2025-03-31").body
+      expect team.get("{view}?&%74hrough=2025-03-31&").body == preview
+      for (name, sent) in odd_parameters {
+        expect_parameter_refused(team.get("{view}?{sent}"), name)
+      }
+
+      for query in [unknown, "through=2025-03-31&{unknown}", "{unknown}&through=2025-03-31"] {
+        refusal = team.get("{view}?{query}")
+        expect (refusal.status(), refusal.text_at("field")) == (400, drawn)
+      }
+
+      for (name, value) in [("limit", "500"), ("after", "")] {
+        reply = team.get("{view}?through=2025-03-31&{name}={value}")
+        if view == "lines" {
+          expect reply.body == preview
+        } else {
+          expect_parameter_refused(reply, name)
+        }
+      }
+    }
+
+    others = request_views.map(view => "filings/1/{view}") + ["entries", "cuts", "filings"]
+    for path in others {
+      expect team.get("{path}?through=&{unknown}").body == team.get(path).body
+    }
+  })
+}
+
 // ## The itemized exhibit
 
 const motion_exhibit: [Str] = [
