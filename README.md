@@ -97,7 +97,7 @@ Meetings' names are compared without their case or extra spaces. ‘ and ’ cou
 A reduction is rounded to the nearest hundredth of an hour, and an entry's fee to the nearest cent, with halves going up. Tables only add those figures. So if a rate has cents, a row's amount can differ from its hours times the rate by up to half a cent for each entry.
 
 ## Filings
-The matter's own lines, tables and exhibit are its *next request*, which has the entries that aren't filed. Add `?through=2025-03-31` to leave out later ones. Then `POST /filings` with `{"name":"Fee motion","through":"2025-03-31"}` files those entries, priced and cut as they are at that moment. It gets 409 if there are none, if one has no rate, or if the matter already has 50 filings, counting withdrawn ones.
+The matter's own lines, tables and exhibit are its *next request*, which has the entries that aren't filed. Add `?through=2025-03-31` to leave out later ones. An empty `through` or any other parameter gets a 400 that names it, except that `/lines` also knows `limit` and `after`. Other routes ignore parameters that they don't know. After a preview, `POST /filings` with `{"name":"Fee motion","through":"2025-03-31"}` files those entries, priced and cut as they are at that moment. It gets 409 if there are none, if one has no rate, or if the matter already has 50 filings, counting withdrawn ones.
 
 A filing keeps its figures, names, rules and explanations for good, and has no notes, whoever reads it. Its entries are still in `/entries`, keep their references and count toward a person's day. Deleting one, or changing anything but its note, gets 409, as in "T3: is in filing 1, so only its note can change".
 

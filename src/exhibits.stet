@@ -102,9 +102,10 @@ fn cuts_sheet(tables: Report) -> csv.Writer {
 // ## The itemized exhibit
 // It can be too large to hold in memory, so it's sent as it's read.
 
-fn download_lines(member: Member, edit out: http.Stream, preview: Preview) {
+fn download_lines(member: Member, edit out: http.Stream, request: http.Request, preview: Preview) {
+  scope = preview.scope(request)
   db.long_snapshot(edit out, (tx, stream) => {
-    records = report.read_records(member, edit tx, preview.scope())
+    records = report.read_records(member, edit tx, scope)
     send_lines(edit stream, records.names(), add => {
       itemized.each_batch(member, edit tx, records, (_, items) => add(items))
     })

@@ -53,8 +53,9 @@ fn list_items(
     every item in result.items { item.entry.note is none }
   }
 
+  scope = preview.scope(request, others: ["limit", "after"])
   (page, facts, terms) = db.snapshot(tx => {
-    listed = notes.read_entries(member, edit tx, preview.scope(), paging.page())
+    listed = notes.read_entries(member, edit tx, scope, paging.page())
     (listed, facts_around(member, edit tx, listed.items), pricing.read_terms(member, edit tx))
   })
 

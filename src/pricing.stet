@@ -2,6 +2,7 @@
 import error
 import sql { Row }
 import time { Date }
+import url
 import server/db { Tx }
 import server/http
 import ./access { Member, Scope }
@@ -18,9 +19,21 @@ import ./work { Work }
 pub const request_limits = http.Options { cpu: 10s, memory: 1 << 30 }
 
 // `?through=` leaves later entries out of the next request.
-pub data Preview is http.Query { through: EntryDate? }
+pub type Preview { through: EntryDate? }
+pub Preview is http.Query { null_is_none = false }
 
-pub fn Preview.scope(self) -> Scope { :next_request(@through) }
+// This refuses any parameter but `through` and the route's `others`, or a misspelled date would
+// give the whole case.
+pub fn Preview.scope(self, request: http.Request, others: [Str] = []) -> Scope {
+  (_, query) = request.target().cut('?')
+  for parameter in url.parse_query(query else "") {
+    if parameter.name != "through" and not others.has(parameter.name) {
+      fail error.with_field(error.bad_request("isn't a parameter of this route"), parameter.name)
+    }
+  }
+
+  :next_request(@through)
+}
 
 // An entry without its description or its note.
 pub data EntryFacts is Row {

@@ -90,7 +90,8 @@ pub fn report_for(member: Member, request: http.Request, preview: Preview) -> Re
     every row in result.by_cut { row.note is none }
   }
 
-  records = db.snapshot(tx => read_records(member, edit tx, preview.scope()))
+  scope = preview.scope(request)
+  records = db.snapshot(tx => read_records(member, edit tx, scope))
   request.compute(() => records.report())
 }
 
