@@ -123,10 +123,12 @@ A filing keeps its figures, names, rules and explanations for good, and has no n
 - Each entry is billed once, at the rate for its year and for its person's seniority on its date. The calculation refuses exactly when an entry has no such rate.
 - The cuts apply in the order of their list. Each takes its share of what the earlier ones left, from just the entries described under "Cuts". A cut that lists phases takes that share in those phases, and nothing in any other. An entry to which no cut applies is requested in full.
 - An entry is listed with its own figures, and its reductions are in order and add up to all that was cut from it. Each reduction has an explanation, whose words and numbers are only tested.
-- A staffing limit keeps as many of a meeting's attendees as it allows, and they are the most senior, in the order given above. Ties go to whoever reached that seniority first, and then to the earlier code. It takes nothing from those who are kept. The others lose all their time at that meeting, or if the cut lists phases, all of it that's in those phases.
+- A staffing limit keeps as many of a meeting's attendees as it allows, and they are the most senior, in the order given above. Ties go to whoever reached that seniority first, and then to the earlier code. It takes nothing from them.
+- Beyond those, the limits keep exactly the people with a spared entry and all who outrank them. Nothing is requested for anyone else at that meeting. A limit without phases is never exceeded.
+- If a limit takes anything from an attendee, nothing is requested for any of their entries for that meeting, or for anyone there whom they outrank.
 - In each table, an entry is counted in the one row for its person, phase, claim or rate, under the right name. The rows of every table add up to the same total, to the cent. Each row of `by_cut` has what its own cut took, and they add up to the total that was cut.
 
-Those proofs cover the calculation alone. What goes into it is only tested: loading and saving, counting a description's words, matching meetings' names, and reading the right entries, people, rates and cuts, with the cuts in the lawyer's order. So is how it's shown: the order of a table's rows, the wording of a cut's rule with its phases' names, and the JSON and CSV.
+Those proofs cover the calculation alone. What goes into it is only tested: loading and saving, finding stray quotation marks, counting a description's words, matching meetings' names and telling them from the six that mean none, checking a request's parameters, and reading the right entries, people, rates and cuts, with the cuts in the lawyer's order. So is how it's shown: the order of a table's rows, the wording of a cut's rule with its phases' names, and the JSON and CSV.
 
 **The exhibit and a filing** come from that same calculation. It's proved that taking the notes out of a filing's tables changes nothing else. Every download of an exhibit checks that its lines add up to its total, and breaks off if they don't.
 
@@ -139,7 +141,7 @@ These are only tested: that an exhibit or a filing shows each entry once, beside
 - In JSON, a reviewer's entries, cuts, lines and tables have no `note`.
 - An entry's note has no effect on its count of words, its meeting or anything else that's saved with it.
 
-A filing's lines and tables are checked for notes whenever they're saved or read. That the exhibit and the other CSV files have none is only tested.
+Those proofs begin once a note has been read as one. That ditto marks can't put it in another cell is only tested. A filing's lines and tables are checked for notes whenever they're saved or read. That the exhibit and the other CSV files have none is only tested.
 
 A proof can't see what SQL does, so these proofs trust that sign-in finds the caller's real role, and that no statement sorts or filters by a note or copies it to another column. That's tested, by comparing a reviewer's replies and refusals on every route with the notes and without them. So is the second defense, which is that a reviewer's statements don't return notes at all. Nothing checks how long a reply takes.
 

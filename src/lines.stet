@@ -179,6 +179,19 @@ pub spec fn Line.loses_to_a_limit(self, cuts: [Cut]) -> Bool {
   any at, taken in @reductions { cuts.get(at) is some(:overstaffing(_)) and taken != Time {} }
 }
 
+// The limits take nothing from someone who is kept at a meeting, and nothing is requested for
+// anyone else there.
+pub proof fn only_the_kept_are_billed(lines: [Line], cuts: [Cut]) {
+  require are_cut_by(lines, cuts)
+  claim every line in lines {
+    if line.is_kept { not line.loses_to_a_limit(cuts) }
+  }
+
+  claim every line in lines {
+    if line.work.meeting_key is not none and not line.is_kept { line.requested == Time {} }
+  }
+}
+
 // Whatever the cuts are, if a staffing limit takes anything from an attendee, then all that's
 // requested for that meeting is for people who outrank them.
 pub proof fn nobody_is_cut_for_a_junior(lines: [Line], cuts: [Cut]) {
