@@ -110,7 +110,7 @@ A filing keeps its figures, names, rules and explanations for good, and has no n
 - A matter's other changes wait while it's being filed, and give up after 30 s. Filing 100,000 entries takes about 10 s, or two minutes if every text is as long as it can be.
 - The next request's exhibit holds a database connection until it has been downloaded. Those downloads get a quarter of the connections, which is four by default, and any more wait.
 - Builds from before cuts had `phases` won't start on an upgraded database. Stop any that's still serving, since it would apply every cut to the whole case, and one from before there were filings would include filed time.
-- **A CSV cell can't both span lines and begin or end with a comma,** in any column, and spaces around it don't count. That's how two stray quotation marks look, such as ditto marks, which would swallow the entries and notes between them. The file gets a 400 that names the line where that cell starts, and nothing is loaded. To load such a text, send it in JSON. Files that were loaded before this limit aren't checked, and a stray mark that opens one cell's text and another that ends a later cell's still read as one quoted cell.
+- **A CSV cell can't both span lines and begin or end with a comma,** in any column, and spaces around it don't count. That's how two stray quotation marks look, such as ditto marks, which would swallow the entries and notes between them. The file gets a 400 that names the line where that cell starts, and nothing is loaded. To load such a text, send it in JSON. For the same reason, a heading can't both begin and end with a line break. Files that were loaded before this limit aren't checked, and a stray mark that opens one cell's text and another that ends a later cell's still read as one quoted cell.
 - A CSV file's extra columns are ignored. **One such as `no_charge` or `rate` has no effect,** and its entries are billed like any others.
 - The CSV files show names without codes, so two people with the same name look alike.
 - The admin is trusted. They can reach a matter, and its notes, by issuing a member's token, which ends that member's old one.

@@ -169,6 +169,14 @@ fn refuse_stray_quotes(text: Str) {
         fail error.with_field(refusal, (headings.get(at) else "").trim_chars(blanks))
       }
 
+      // Marks that end one line and begin another have no commas beside them. They make a row
+      // that's too long, which decoding refuses unless it's the headings.
+      if headings.is_empty() and trimmed.ends_with("\n") and trimmed.get(0) is some('\n' | '\r') {
+        fail error.bad_request(
+          "a heading begins and ends with a line break, so a quotation mark may be stray, on line {line}"
+        )
+      }
+
       line += cell.count("\n")
     }
 

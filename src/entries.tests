@@ -40,7 +40,7 @@ test "two ditto marks are refused by the line of the first, in any column" {
   (ending, gap) = (each("\n", "\r\n"), each("", " ", "\t"))
   for column in 0..12 {
     for other_column in 0..12 {
-      // These would quote just the rows between them, which makes a row that's too long.
+      // These quote whole lines, so they're refused in other words.
       if (column, other_column) == (11, 0) { continue }
       marks = [
         Mark { line, column, typed: "\"{gap}" },
@@ -51,6 +51,15 @@ test "two ditto marks are refused by the line of the first, in any column" {
     }
   }
 }
+
+test "ditto marks can't turn a file's rows into headings" {
+  marks = [(1, 11), (4, 0), (4, 1), (4, 2)].map(((line, column)) => Mark { line, column })
+  expect refusal_of(file_with(marks[..each(2, 4)], each("\n", "\r\n")))
+    == "a heading begins and ends with a line break, so a quotation mark may be stray, on line 1"
+}
+
+// A spreadsheet's heading can be wrapped.
+expect read_csv(file_with([], "\n").replace("extra", "\"Hourly\nrate\n\"")).size == 3
 
 test "no file with bare quotation marks loads" (
   places: List<(Line, Column)>,
