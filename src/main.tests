@@ -1069,28 +1069,14 @@ fn MeetingEffects.all(is_meeting: Bool) -> MeetingEffects {
   }
 }
 
-data Typing { capitals: [Bool; 5], dash: Pick, before: Pick, after: Pick }
-
-fn Typing.of(self, name: Str) -> Text {
-  (spaces, dashes) = (["", "  ", "\u{a0}"], ["-", "–", "—"])
-  var typed = ""
-  for at, letter in name.char_list() {
-    typed.push_char(if @capitals[at % 5] { unicode.upper_char(letter) } else { letter })
-  }
-
-  "{spaces[@before]}{typed.replace("-", dashes[@dash])}{spaces[@after]}"
-}
-
-test "a name has a meeting's effects unless it's one of the six, however it's typed" (
-  typing: Typing,
-) {
-  set_time_limit(5m)
+test "a name has all of a meeting's effects, or none if it's one of the six" {
+  set_time_limit(2m)
   with_server(() => {
-    six = ["n/a", "none", "null", "no", "false", "-"]
-    others = ["na", "n / a", "n/a.", "nil", "no one", "nó", "true", "0", "--", "\u{2212}"]
-    for name in six[..] + others {
-      typed = typing.of(name)
-      expect (typed, effects_of(typed, typed)) == (typed, MeetingEffects.all(not six.has(name)))
+    for name in samples.no_meeting_names + samples.near_misses {
+      is_meeting = not samples.no_meeting_names.has(name)
+      for typed in [copy name, " {unicode.upper(name).replace("-", "–")}\u{a0}"] {
+        expect (typed, effects_of(typed, typed)) == (typed, MeetingEffects.all(is_meeting))
+      }
     }
   })
 }

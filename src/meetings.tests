@@ -62,6 +62,25 @@ expect seat_of(attendance([plain_work()]), plain_work()) is none
 // Every release has stored a name in this way.
 fn known_as(name: Str) -> Text? { key_from(unicode.words(unicode.name_key(name)).join(" ")) }
 
+type Pick = Int where 0 <= it <= 2
+data Typing { capitals: [Bool; 5], dash: Pick, before: Pick, after: Pick }
+
+fn Typing.of(self, name: Str) -> Text {
+  (spaces, dashes) = (["", "  ", "\u{a0}"], ["-", "–", "—"])
+  var typed = ""
+  for at, letter in name.char_list() {
+    typed.push_char(if @capitals[at % 5] { unicode.upper_char(letter) } else { letter })
+  }
+
+  "{spaces[@before]}{typed.replace("-", dashes[@dash])}{spaces[@after]}"
+}
+
+test "a name is a meeting unless it's one of the six, however it's typed" (typing: Typing) {
+  for name in samples.no_meeting_names { expect known_as(typing.of(name)) is none }
+
+  for name in samples.near_misses { expect known_as(typing.of(name)) is not none }
+}
+
 test "no letter of any alphabet is another meeting in its other case" {
   // No later character has a case.
   for code in 0..0x20000 {

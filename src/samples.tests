@@ -65,3 +65,19 @@ pub fn Reach.phases(self) -> PhaseCodes? {
     :trial_and_discovery => ["L400", "L300"]
   }
 }
+
+// README.md lists these, and any other name is a meeting.
+pub const no_meeting_names: [Str] = ["n/a", "none", "null", "no", "false", "-"]
+
+pub const near_misses: [Str] = [
+  "na",
+  "n / a",
+  "n/a.",
+  "nil",
+  "no one",
+  "nó",
+  "true",
+  "0",
+  "--",
+  "\u{2212}",
+]
