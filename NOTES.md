@@ -6,20 +6,18 @@ None.
 ## Rules that must always hold
 1. The hours that we request and the hours that we cut add up exactly to the hours that we recorded.
 2. No entry falls below zero, in hours or in dollars, and no cut adds to an entry.
-3. Cuts apply in the order that the supervising lawyer chose, each to what the earlier ones left, and every reduction is explained.
-4. When a meeting exceeds the staffing limit, the most senior attendees are the ones kept. Whatever the cuts are, the limits never cut an attendee while sparing someone whom that attendee outranks at the same meeting, and they keep or cut a person's entries for a meeting together.
-5. A request's exhibit and all its tables reach the same total, to the cent.
-6. An outside reviewer never sees a confidential note and changes nothing, and nobody sees a matter that they aren't on.
-7. No entry is billed twice, and none is left out or priced by a guess.
-8. Meetings on one date whose names differ only in case, extra spaces, the style of their quotes and dashes, or among i, I, ı and İ share one staffing limit, whenever they were loaded. README.md lists those marks, and the six names that mean no meeting.
-9. No load or correction raises a person's day above 24 hours, even when several arrive at once.
-10. A refused batch, correction or filing changes nothing.
-11. A filing's tables, lines and exhibit never change, whatever later happens to the matter, and they have no notes, whoever reads them.
-12. Every entry is in exactly one place: a filing that isn't withdrawn, or the next request. So their hours add up to those recorded, even when filings, withdrawals, loads and corrections arrive at once.
-13. While an entry is filed, it can't be deleted, and only its note can change.
-14. A meeting is never split between requests, unless an earlier release had already split it.
-15. A cut that lists phases takes nothing from an entry in any other phase, and a staffing limit without phases is never exceeded.
-16. A pair of bare quotation marks in a CSV file, such as ditto marks, never loses an entry or shows a note.
+3. Cuts apply in the order that the supervising lawyer chose, each to what the earlier ones left, and every reduction is explained. A cut that lists phases takes nothing from an entry in any other phase.
+4. When a meeting exceeds a staffing limit, the most senior attendees are the ones kept. Whatever the cuts are, the limits never cut an attendee while keeping someone whom that attendee outranks at the same meeting, and they keep or cut a person's entries for a meeting together. A limit without phases is never exceeded.
+5. Meetings on one date whose names differ only in case, extra spaces, the style of their quotes and dashes, or among i, I, ı and İ are one meeting, whenever they were loaded. README.md lists those marks, and the six names that mean no meeting.
+6. A meeting is never split between requests, unless an earlier build had already split it.
+7. Every entry is in exactly one place, which is a filing that isn't withdrawn or else the next request, even when filings, withdrawals, loads and corrections arrive at once. So none is billed twice or left out, and those requests' hours add up to the hours recorded.
+8. No entry is priced by a guess.
+9. A request's exhibit and all its tables reach the same total, to the cent.
+10. A filing's tables, lines and exhibit never change, whatever later happens to the matter. While an entry is filed, it can't be deleted, and only its note can change.
+11. An outside reviewer never sees a confidential note and changes nothing, and nobody sees a matter that they aren't on. A filing and a CSV download have no notes, whoever reads them.
+12. No load or correction raises a person's day above 24 hours, even when several arrive at once.
+13. A refused batch, correction or filing changes nothing.
+14. A pair of bare quotation marks in a CSV file, such as ditto marks, never loses an entry or shows a note.
 
 ## Other rules
 - One server serves one firm. Every lawyer on a matter counts as its supervising lawyer.
@@ -27,11 +25,10 @@ None.
 - An account's role never changes. The admin's own token can't read a matter.
 - While an unfiled entry has no rate, or is dated before its person's first position, the tables, the exhibit and a filing that would cover it answer 409 and name it. So does a page of lines that has it, or that has a meeting on its date if it's for one too.
 - An entry has 0.01 to 24 hours, and a rate is $0 to $100,000. Hours, rates and percentages with more than two decimal places are refused.
-- A batch is refused if it repeats a reference, or names a person, a phase or a claim that isn't declared. Entries with different references are never taken for duplicates.
+- A code or a reference has 1 to 40 letters, digits, hyphens or underscores, and its case matters, so T1 and t1 are two entries. A table's rows are in the order of their codes.
+- A batch is refused if it repeats a reference, or names a person, a phase or a claim that isn't declared.
 - No text may have a NUL character, and neither an entry's date nor a `through` may be in the year 0000. The refusal is a 400 that names the field, and in a batch the entry: by its place in JSON, counting from 0, and by its line in CSV.
-- A code or a reference has 1 to 40 letters, digits, hyphens or underscores, and its case matters, as it does in some billing systems. So T1 and t1 are two entries. A table's rows are in the order of their codes.
-- Someone with several entries for a meeting takes one seat.
-- A senior attendee holds a seat, however brief the visit and whatever earlier cuts took. A tie goes to whoever reached that seniority first, even if they've held another since, and then to the earlier code.
+- Each attendee takes one seat at a meeting, however many entries they have for it, however brief they are and whatever earlier cuts took. A tie goes to whoever reached that seniority first, even if they've held another since, and then to the earlier code.
 - An entry has one claim. Split work that served two, or tag it with a claim that stands for the shared work, which a cut can reduce by its own percentage.
 - For `min_words`, a word is whatever lies between spaces, so "Trial - prep" has three and "Draft/revise/file motion" has two.
 - Reviewers read an entry's description. Only a `note` is confidential, so privileged detail belongs there.
@@ -40,7 +37,6 @@ None.
 - A cut whose `phases` is null has none, and so reaches every phase.
 - A malformed cut is refused by its place in JSON, counting from 0, as in `cuts[1].phases`. One that names an undeclared phase or claim is refused by its step, counting from 1, as in "cut 2".
 - A correction may repeat a filed entry's other fields beside its note, so long as their values stay the same.
-- If an earlier release left part of a filed meeting unfiled, that part stays in the next request, and can be corrected and filed. No entry can join it while either part is filed.
+- If an earlier build left part of a filed meeting unfiled, that part stays in the next request, and can be corrected and filed. No entry can join it while either part is filed.
 - Two filings may have the same name, and a filing's `through` may be in the future, or before an earlier filing's.
-- CSV downloads have no notes, whoever asks for them.
 - A matter holds at most 100,000 entries, 500 people, 100 phases, 100 claims, 800 rates, 20 cuts and 50 filings. Filed entries and withdrawn filings count. A batch of entries is at most 10 MiB, a name 200 characters, a description 4,000 and a note 2,000.
