@@ -1,5 +1,6 @@
-const headings: Str =
-  "reference,date,person,phase,claim,hours,description,meeting,travel,vague,note,extra"
+import ./samples { csv_headings }
+
+const headings: Str = "{csv_headings},extra"
 
 fn refusal_of(file: Str) -> Text? {
   _ = read_csv(file) catch failure {

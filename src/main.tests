@@ -17,7 +17,7 @@ import ./amounts { CutPercent, HourlyRate, Hours }
 import ./cuts { Cut }
 import ./entries { Entry, RecordedHours }
 import ./lines
-import ./samples { Reach }
+import ./samples { Reach, csv_headings }
 import ./seniority { Position, Seniority }
 import ./totals { Grouping }
 import ./work { Work }
@@ -265,14 +265,15 @@ const other_entries: [Str] = [
   `{"reference":"T5","date":"2026-02-02","person":"BA","phase":"L400","claim":"monell","hours":10,"description":"Trial prep"}`,
 ]
 
-fn Team.load(self, entries: [Str]) -> Reply {
+// Each entry is JSON that a test wrote by hand, so it may be wrong in any way.
+fn Team.load_raw_json(self, entries: [Str]) -> Reply {
   @paralegal.post("{@path}/entries", listed("entries", entries))
 }
 
 fn loaded_matter(name: Str = "Doe") -> Team {
   team = prepared_matter(name)
-  expect team.load([trip]).status() == 201
-  expect team.load(other_entries).int_at("loaded") == 4
+  expect team.load_raw_json([trip]).status() == 201
+  expect team.load_raw_json(other_entries).int_at("loaded") == 4
   team
 }
 
@@ -304,12 +305,12 @@ test "one bad entry refuses its whole batch" {
       ("travel", "travle"),
     ]
     for (good, bad) in slips {
-      expect team.load([other_entries[0], trip.replace(good, bad)]).status() == 400
+      expect team.load_raw_json([other_entries[0], trip.replace(good, bad)]).status() == 400
     }
 
-    expect team.load([trip.replace("L300", "L999")]).text_at("error")
+    expect team.load_raw_json([trip.replace("L300", "L999")]).text_at("error")
       == "T1: names a phase that this matter doesn't have"
-    expect team.load([trip, trip]).text_at("code") == "repeated_entry"
+    expect team.load_raw_json([trip, trip]).text_at("code") == "repeated_entry"
     expect saved_entries() == 0
   })
 }
@@ -317,17 +318,16 @@ test "one bad entry refuses its whole batch" {
 test "entries load from CSV, and a bad cell or a missing column refuses the file" {
   with_server(() => {
     team = prepared_matter()
-    path = "{team.path}/entries.csv"
     file = """
-      reference,date,person,phase,claim,hours,description,meeting,travel,vague,note
+      {csv_headings}
       T1,2025-03-03,AP,L300,force,4,"Drive to the jail, and back",,yes,,Client may recant
       T2,2025-03-04,BA,L300,force,1.5,Attend meeting,Strategy,,no,
       """
-    expect team.paralegal.post(path, file.replace("1.5", "25"), :text).text_at("error")
+    expect team.load_raw_csv(file.replace("1.5", "25")).text_at("error")
       == "hours: must be 0.01 to 24, on line 3"
-    expect team.paralegal.post(path, file.replace("travel", "trip"), :text).status() == 400
-    expect team.reviewer.post(path, file, :text).status() == 403
-    expect team.paralegal.post(path, file, :text).int_at("loaded") == 2
+    expect team.load_raw_csv(file.replace("travel", "trip")).status() == 400
+    expect team.reviewer.post("{team.path}/entries.csv", file, :text).status() == 403
+    expect team.load_raw_csv(file).int_at("loaded") == 2
     expect test_db.rows("select reference from entry where is_travel and not is_vague").size == 1
   })
 }
@@ -336,10 +336,10 @@ test "a CSV file's extra columns have no effect" {
   with_server(() => {
     team = prepared_matter()
     file = """
-      reference,date,person,phase,claim,hours,description,meeting,travel,vague,note,no_charge,rate
+      {csv_headings},no_charge,rate
       T1,2025-03-03,AP,L300,force,1,Call the client,,,,,yes,1
       """
-    expect team.paralegal.post("{team.path}/entries.csv", file, :text).status() == 201
+    expect team.load_raw_csv(file).status() == 201
     expect team.tables().text_at("total.requested.amount") == "600.00"
   })
 }
@@ -347,35 +347,35 @@ test "a CSV file's extra columns have no effect" {
 test "a CSV file that could be read in two ways is refused" {
   with_server(() => {
     team = prepared_matter()
-    path = "{team.path}/entries.csv"
-    headings = "reference,date,person,phase,claim,hours,description,meeting,travel,vague,note"
     start = "T1,2025-03-03,AP,L300,force,4,Drive"
     files = [
-      "{headings},hours\n{start},,,,,5",
-      "{headings}\n{start},Client may recant",  // This note would be taken for a meeting's name.
-      "{headings}\n{start}, and back,,,,",
-      "{headings}\n{start},,maybe,,",
-      "{headings}\n{start},,,,\"Unclosed\nT2,2025-03-03,AP,L300,force,1,Call,,,,",
+      "{csv_headings},hours\n{start},,,,,5",
+      // This note would be taken for a meeting's name.
+      "{csv_headings}\n{start},Client may recant",
+      "{csv_headings}\n{start}, and back,,,,",
+      "{csv_headings}\n{start},,maybe,,",
+      "{csv_headings}\n{start},,,,\"Unclosed\nT2,2025-03-03,AP,L300,force,1,Call,,,,",
     ]
-    for file in files {
-      expect team.paralegal.post(path, file, :text).status() == 400
-    }
+    for file in files { expect team.load_raw_csv(file).status() == 400 }
 
-    latin1 = concat(["{headings}\n{start},,,,", [0xe9]])
-    expect team.paralegal.call_with_bytes("POST", path, latin1).text_at("error")
+    latin1 = concat(["{csv_headings}\n{start},,,,", [0xe9]])
+    expect team.paralegal.call_with_bytes("POST", "{team.path}/entries.csv", latin1)
+        .text_at("error")
       == "the file has to be in UTF-8"
     expect saved_entries() == 0
   })
 }
 
 const ditto_file: Str = """
-  reference,date,person,phase,claim,hours,description,meeting,travel,vague,note
+  {csv_headings}
   T1,2025-03-03,AP,L300,force,1,Draft brief,,,,
   T2,2025-03-04,AP,L300,force,2,",,,,Weak witness
   T3,2025-03-05,AP,L300,force,5,",,,,
   """
 
-fn Team.load_file(self, file: Str) -> Reply { @paralegal.post("{@path}/entries.csv", file, :text) }
+fn Team.load_raw_csv(self, file: Str) -> Reply {
+  @paralegal.post("{@path}/entries.csv", file, :text)
+}
 
 fn expect_stray_mark(reply: Reply, heading: Str) {
   expect reply.status() == 400
@@ -386,9 +386,8 @@ fn expect_stray_mark(reply: Reply, heading: Str) {
 test "ditto marks refuse a CSV file, whichever column they're in" {
   with_server(() => {
     team = prepared_matter()
-    expect_stray_mark(team.load_file(ditto_file), "description")
+    expect_stray_mark(team.load_raw_csv(ditto_file), "description")
 
-    rows = ditto_file.lines()
     endings = [
       ("meeting", `",,,Weak witness,`, `",,,,`),
       ("note", `,,,",`, `,,,",`),
@@ -396,12 +395,12 @@ test "ditto marks refuse a CSV file, whichever column they're in" {
     ]
     for (heading, second, third) in endings {
       file = """
-        {rows[0]},extra
-        {rows[1]},
+        {csv_headings},extra
+        {ditto_file.lines()[1]},
         T2,2025-03-04,AP,L300,force,2,Edit brief,{second}
         T3,2025-03-05,AP,L300,force,5,Call Smith,{third}
         """
-      expect_stray_mark(team.load_file(file), heading)
+      expect_stray_mark(team.load_raw_csv(file), heading)
     }
 
     expect saved_entries() == 0
@@ -414,9 +413,9 @@ test "a cell may span lines or end with a comma, and in JSON it may do both" {
     file = ditto_file
       .replace(`2,",`, "2,\"Edit brief,\nand file it\",")
       .replace(`5,",`, `5,"Call Smith,",`)
-    expect team.load_file(file).int_at("loaded") == 3
+    expect team.load_raw_csv(file).int_at("loaded") == 3
     both = Entry { ..plain_entry("T4", "AP", 1, "2025-03-06"), description: ",Edit\nbrief," }
-    expect team.load_json([both]).status() == 201
+    expect team.load_as_json([both]).status() == 201
     expect column(team.entries(), "items", "description")
       == ["Draft brief", "Edit brief,\nand file it", "Call Smith,", ",Edit\nbrief,"]
   })
@@ -432,7 +431,8 @@ test "each of an entry's texts can reach its limit but not pass it" {
     ]
     for at, (text, letter, most) in limits {
       for (size, status) in [(most + 1, 400), (most, 201)] {
-        expect team.load([trip.replace(text, letter.repeat(size)).replace("T1", "L{at}")]).status()
+        expect team.load_raw_json([trip.replace(text, letter.repeat(size)).replace("T1", "L{at}")])
+            .status()
           == status
       }
     }
@@ -442,7 +442,7 @@ test "each of an entry's texts can reach its limit but not pass it" {
 test "entries that differ only in the case of their references are both billed" {
   with_server(() => {
     team = prepared_matter()
-    expect team.load([trip, trip.replace("T1", "t1")]).status() == 201
+    expect team.load_raw_json([trip, trip.replace("T1", "t1")]).status() == 201
     expect team.tables().text_at("total.requested.hours") == "8.00"
   })
 }
@@ -481,7 +481,7 @@ test "loads into different matters at once don't undo each other" {
       _ = db.execute("alter table entry add column written serial")
     }
 
-    statuses = tasks.map_index(teams.size, i => teams[i].load(other_entries).status())
+    statuses = tasks.map_index(teams.size, i => teams[i].load_raw_json(other_entries).status())
     expect statuses == [201, 201, 201] and saved_entries() == 12
     expect test_db.rows("select written from entry where written > 12") == []
   })
@@ -492,9 +492,9 @@ test "whatever fails, a batch is saved whole or not at all, and its retry succee
   with_server(() => {
     var team = prepared_matter()
     team.paralegal = team.paralegal.with_header("idempotency-key", "march")
-    _ = simulate(() => team.load(other_entries))
+    _ = simulate(() => team.load_raw_json(other_entries))
     expect saved_entries() is 0 | 4
-    expect team.load(other_entries).status() == 201
+    expect team.load_raw_json(other_entries).status() == 201
     expect saved_entries() == 4
   })
 }
@@ -867,13 +867,12 @@ fn hour_at(reference: Str, person: Str, meeting: Str) -> Entry {
   Entry { ..plain_entry(reference, person, 1), meeting }
 }
 
-fn Team.load_json(self, batch: [Entry]) -> Reply {
+fn Team.load_as_json(self, batch: [Entry]) -> Reply {
   @paralegal.post("{@path}/entries", json.object().put("entries", batch).finish())
 }
 
-fn Team.load_csv(self, batch: [Entry]) -> Reply {
-  headings = "reference,date,person,phase,claim,hours,description,meeting,travel,vague,note"
-  @paralegal.post("{@path}/entries.csv", "{headings}\n{batch.map(csv_row).join("\n")}", :text)
+fn Team.load_as_csv(self, batch: [Entry]) -> Reply {
+  @load_raw_csv("{csv_headings}\n{batch.map(csv_row).join("\n")}")
 }
 
 // Adds a row as an earlier release did, without going through today's server.
@@ -901,7 +900,8 @@ test "the style of a quote or a dash doesn't let a meeting escape its limit" {
     )
     team = matter_for_two()
     expect team.choose_cuts([one_attendee]).status() == 204
-    expect team.load_json([hour_at("T1", "AP", plain), hour_at("T2", "BK", styled)]).status() == 201
+    expect team.load_as_json([hour_at("T1", "AP", plain), hour_at("T2", "BK", styled)]).status()
+      == 201
     expect team.tables().json_at("total")
       == `{"worked":{"hours":2.00,"amount":900.00},"cut":{"hours":1.00,"amount":300.00},"requested":{"hours":1.00,"amount":600.00}}`
     expect team.reviewer.get("{team.path}/entries/T2").text_at("meeting") == styled
@@ -913,7 +913,7 @@ test "any other difference in punctuation makes two meetings" {
     team = matter_for_two()
     expect team.choose_cuts([one_attendee]).status() == 204
     batch = [hour_at("T1", "AP", "Prep 1.2"), hour_at("T2", "BK", "Prep 12")]
-    expect team.load_json(batch).status() == 201
+    expect team.load_as_json(batch).status() == 201
     expect team.tables().json_at("total.cut") == `{"hours":0.00,"amount":0.00}`
     expect team.tables().text_at("total.requested.amount") == "900.00"
   })
@@ -924,7 +924,7 @@ test "an entry that an earlier release stored shares its meeting with a new one"
     team = matter_for_two()
     expect team.choose_cuts([one_attendee]).status() == 204
     team.store_old(hour_at("T2", "BK", "client’s  call"), "client’s call")
-    expect team.load_json([hour_at("T1", "AP", "Client's call")]).status() == 201
+    expect team.load_as_json([hour_at("T1", "AP", "Client's call")]).status() == 201
     expect column(team.tables(), "by_person", "cut.hours") == ["0.00", "1.00"]
     expect team.tables().text_at("total.requested.amount") == "600.00"
   })
@@ -977,7 +977,7 @@ test "two names are one meeting exactly when their marks are alike" (ending: Dra
       batch.push(entry)
     }
 
-    expect team.load_json(batch).status() == 201
+    expect team.load_as_json(batch).status() == 201
     for row in alike_marks {
       expected = [0] + marks.flat_map(mark => List.filled(2, if row.has(mark) { 1 } else { 0 }))
       for mark in row {
@@ -1011,8 +1011,8 @@ test "a placeholder is no meeting, and is still shown as it was typed" {
   with_server(() => {
     for at, name in ["N/A", "n/a", "None", "NULL", "No", "FALSE", "—", "TBD", "No contact order"] {
       (in_json, in_csv) = (matter_with_limit("JSON {at}"), matter_with_limit("CSV {at}"))
-      expect in_json.load_json(separate_work(name)).status() == 201
-      expect in_csv.load_csv(separate_work(name)).status() == 201
+      expect in_json.load_as_json(separate_work(name)).status() == 201
+      expect in_csv.load_as_csv(separate_work(name)).status() == 201
       requested = if name is "TBD" | "No contact order" { "600.00" } else { "3000.00" }
       for team in [in_json, in_csv] {
         expect (name, team.requested()) == (name, requested)
@@ -1034,9 +1034,9 @@ test "a placeholder that an earlier release stored is no meeting" {
 test "a placeholder in a filing doesn't shut out later entries" {
   with_server(() => {
     (team, batch) = (matter_with_limit(), separate_work("N/A"))
-    expect team.load_json(batch[..1]).status() == 201
+    expect team.load_as_json(batch[..1]).status() == 201
     expect team.file().status() == 201
-    expect team.load_json(batch[1..]).status() == 201
+    expect team.load_as_json(batch[1..]).status() == 201
     expect team.requested() == "2400.00"
   })
 }
@@ -1047,7 +1047,7 @@ data MeetingEffects { shares_a_limit: Bool, shares_a_page: Bool, shares_a_reques
 fn effects_of(senior_name: Str, junior_name: Str) -> MeetingEffects {
   team = matter_with_limit()
   batch = [hour_at("T1", "AP", senior_name), hour_at("T2", "BK", junior_name)]
-  expect team.load_json(batch).status() == 201
+  expect team.load_as_json(batch).status() == 201
   shares_a_limit = team.requested() != "900.00"
   expect team.hours_cut() == ["0.00", if shares_a_limit { "1.00" } else { "0.00" }]
 
@@ -1057,7 +1057,7 @@ fn effects_of(senior_name: Str, junior_name: Str) -> MeetingEffects {
 
   expect team.lawyer.delete("{team.path}/entries/T2").status() == 204
   expect team.file().status() == 201
-  shares_a_request = team.load_json(batch[1..]).status() != 201
+  shares_a_request = team.load_as_json(batch[1..]).status() != 201
   MeetingEffects { shares_a_limit, shares_a_page, shares_a_request }
 }
 
@@ -1121,7 +1121,7 @@ test "a Turkish meeting that an earlier release split is still billed and correc
 
     expect team.correct("T2", `{"hours":2}`).status() == 204
     late = hour_at("T3", "BK", "YILMAZ DEPOSITION")
-    expect_conflict(team.load_json([late]), "T3: is for a meeting that's in filing 1")
+    expect_conflict(team.load_as_json([late]), "T3: is for a meeting that's in filing 1")
 
     // Withdrawing the filing puts the meeting together again.
     expect team.withdraw(1).status() == 204
@@ -1146,15 +1146,16 @@ fn expect_day_refused(reply: Reply, person: Str, hours: Str, date: Str = "2025-0
 test "a batch can't give a person more than 24 hours on a date" {
   with_server(() => {
     team = matter_for_two()
-    expect team.load_json([plain_entry("T1", "AP", 20)]).status() == 201
+    expect team.load_as_json([plain_entry("T1", "AP", 20)]).status() == 201
     too_long = [plain_entry("t1", "AP", 4.01), plain_entry("T2", "BK", 1)]
-    expect_day_refused(team.load_json(too_long), "AP", "24.01")
-    expect_day_refused(team.load_csv(too_long), "AP", "24.01")
+    expect_day_refused(team.load_as_json(too_long), "AP", "24.01")
+    expect_day_refused(team.load_as_csv(too_long), "AP", "24.01")
     expect column(team.entries(), "items", "reference") == ["T1"]
 
-    expect team.load_json([plain_entry("t1", "AP", 4), plain_entry("T2", "BK", 1)]).status() == 201
-    expect team.load_json([]).int_at("loaded") == 0
-    expect matter_for_two("Roe").load_csv([plain_entry("T1", "AP", 24)]).status() == 201
+    expect team.load_as_json([plain_entry("t1", "AP", 4), plain_entry("T2", "BK", 1)]).status()
+      == 201
+    expect team.load_as_json([]).int_at("loaded") == 0
+    expect matter_for_two("Roe").load_as_csv([plain_entry("T1", "AP", 24)]).status() == 201
   })
 }
 
@@ -1167,7 +1168,7 @@ test "a correction can't give a person more than 24 hours on a date" {
       plain_entry("T3", "AP", 1, "2025-03-04"),
       plain_entry("T4", "BK", 2),
     ]
-    expect team.load_json(batch).status() == 201
+    expect team.load_as_json(batch).status() == 201
     before = team.entries().body
     expect_day_refused(team.correct("T3", `{"date":"2025-03-03"}`), "AP", "25.00")
     expect_day_refused(team.correct("T4", `{"person":"AP"}`), "AP", "26.00")
@@ -1183,7 +1184,7 @@ test "of several impossible days, a refusal gives the earliest date and then the
   with_server(() => {
     days = [("AP", "2025-03-04"), ("CL", "2025-03-03"), ("BK", "2025-03-03"), ("AP", "2025-03-05")]
     batch = List.filled_by(12, at => plain_entry("T{at}", days[at % 4].0, 13, days[at % 4].1))
-    expect_day_refused(matter_for_two().load_json(batch), "BK", "39.00")
+    expect_day_refused(matter_for_two().load_as_json(batch), "BK", "39.00")
   })
 }
 
@@ -1195,10 +1196,10 @@ test "a day that's already impossible is still billed, and can be put right but 
     expect team.correct("T1", `{"description":"Draft the complaint"}`).status() == 204
     expect team.correct("t1", `{"hours":10}`).status() == 204
     expect team.correct("t1", `{"reference":"T9"}`).status() == 204
-    expect_day_refused(team.load_json([plain_entry("T2", "AP", 0.01)]), "AP", "30.01")
+    expect_day_refused(team.load_as_json([plain_entry("T2", "AP", 0.01)]), "AP", "30.01")
     expect_day_refused(team.correct("T9", `{"hours":10.01}`), "AP", "30.01")
-    expect team.load_json([plain_entry("T2", "BK", 0.01)]).status() == 201
-    expect team.load_json([plain_entry("T3", "AP", 0.01, "2025-03-04")]).status() == 201
+    expect team.load_as_json([plain_entry("T2", "BK", 0.01)]).status() == 201
+    expect team.load_as_json([plain_entry("T3", "AP", 0.01, "2025-03-04")]).status() == 201
   })
 }
 
@@ -1208,7 +1209,8 @@ test "when two batches that don't both fit in a day arrive at once, one of them 
 
     // The requests only overlap once the server has a connection open for each.
     for _ in 0..3 {
-      statuses = tasks.map_index(2, i => team.load_json([plain_entry("T{i}", "AP", 13)]).status())
+      statuses =
+        tasks.map_index(2, i => team.load_as_json([plain_entry("T{i}", "AP", 13)]).status())
       expect statuses.sorted() == [201, 409]
       expect team.tables().text_at("total.worked.hours") == "13.00"
       for i in 0..2 { _ = team.lawyer.delete("{team.path}/entries/T{i}") }
@@ -1221,11 +1223,11 @@ test "when a load and two corrections each want a day's last hours, one of them 
     team = matter_for_two()
     for date in ["2025-03-03", "2025-03-04", "2025-03-05"] {
       others = ["BK", "CL"].map(person => plain_entry("{person}-{date}", person, 13, date))
-      expect team.load_json(others).status() == 201
+      expect team.load_as_json(others).status() == 201
       statuses = tasks.map_index(3, i => if others.get(i) is some(moved) {
         team.correct(moved.reference, `{"person":"AP"}`).status()
       } else {
-        team.load_csv([plain_entry("AP-{date}", "AP", 13, date)]).status()
+        team.load_as_csv([plain_entry("AP-{date}", "AP", 13, date)]).status()
       })
 
       expect statuses.sorted() is [201 | 204, 409, 409]
@@ -1238,7 +1240,7 @@ test "when a load and two corrections each want a day's last hours, one of them 
 // ## Values that can't be stored
 
 // Loads a good entry and then one with this value, which an Entry may not be able to hold.
-fn Team.load_odd(self, field: Str, value: Str, is_csv: Bool) -> Reply {
+fn Team.load_with_odd_value(self, field: Str, value: Str, is_csv: Bool) -> Reply {
   first: Map<Text, Text> = Map.of_pairs([
     ("reference", "T1"),
     ("date", "2025-03-03"),
@@ -1254,13 +1256,13 @@ fn Team.load_odd(self, field: Str, value: Str, is_csv: Bool) -> Reply {
   second[field] = value
   if not is_csv {
     objects = [first, second].map(texts => `{"hours":1,` + json.encode(texts).trim_prefix("\{"))
-    return @load([objects[0], objects[1]])
+    return @load_raw_json([objects[0], objects[1]])
   }
 
   var file = csv.Writer.for_programs(',')
   file.write_row(first.keys() + ["hours", "travel", "vague"])
   for texts in [first, second] { file.write_row(texts.values() + ["1", "", ""]) }
-  @paralegal.post("{@path}/entries.csv", file.take_text(), :text)
+  @load_raw_csv(file.take_text())
 }
 
 test "a NUL or the year 0000 is refused by its field and its entry" {
@@ -1273,9 +1275,9 @@ test "a NUL or the year 0000 is refused by its field and its entry" {
       ("date", "0000-01-01", "can't be in the year 0000"),
     ]
     for (field, value, reason) in slips {
-      in_json = team.load_odd(field, value, is_csv: false)
+      in_json = team.load_with_odd_value(field, value, is_csv: false)
       expect (in_json.status(), in_json.text_at("error")) == (400, "entries[1].{field}: {reason}")
-      in_csv = team.load_odd(field, value, is_csv: true)
+      in_csv = team.load_with_odd_value(field, value, is_csv: true)
       expect (in_csv.status(), in_csv.text_at("error")) == (400, "{field}: {reason}, on line 3")
     }
 
@@ -1297,7 +1299,7 @@ test "any text or date in an entry is saved, or is refused by its field and its 
     for field in ["date", "description", "meeting", "note"] {
       for value in if field == "date" { dates } else { texts } {
         for is_csv in [false, true] {
-          reply = team.load_odd(field, value, is_csv)
+          reply = team.load_with_odd_value(field, value, is_csv)
           if reply.status() == 201 {
             for reference in ["T1", "T2"] {
               expect team.lawyer.delete("{team.path}/entries/{reference}").status() == 204
@@ -1358,7 +1360,7 @@ fn matter_to_file(name: Str = "Doe") -> Team {
     `{"reference":"T3","date":"2025-03-31","person":"BK","phase":"L300","claim":"force","hours":1,"description":"Confer with client","meeting":"Client's call"}`,
     `{"reference":"T4","date":"2025-04-01","person":"BK","phase":"L300","claim":"force","hours":2,"description":"Draft fee motion"}`,
   ]
-  expect team.load(batch).status() == 201
+  expect team.load_raw_json(batch).status() == 201
   team
 }
 
@@ -1371,7 +1373,7 @@ test "a preview leaves out the entries after its date, which then need no rate" 
   with_server(() => {
     team = matter_to_file()
     expect team.tables().json_at("total.requested") == `{"hours":5.00,"amount":2400.00}`
-    expect team.load_json([plain_entry("T6", "AP", 1, "2026-01-05")]).status() == 201
+    expect team.load_as_json([plain_entry("T6", "AP", 1, "2026-01-05")]).status() == 201
     expect team.get("tables?through=2025-03-31").json_at("total") == motion_total
     expect team.get("tables/by_cut/csv?through=2025-03-30").contains("Total,,2.00,1200.00")
     expect team.references("lines?through=2025-03-31") == ["T1", "T2", "T3"]
@@ -1400,7 +1402,7 @@ test "a mistyped or empty date is refused, and doesn't give the whole case" {
   with_server(() => {
     team = matter_for_two()
     batch = [plain_entry("T1", "AP", 1), plain_entry("T2", "BK", 1, "2025-06-02")]
-    expect team.load_json(batch).status() == 201
+    expect team.load_as_json(batch).status() == 201
     expect team.get("tables?through=2025-03-31").text_at("total.requested.amount") == "600.00"
     expect team.requested() == "900.00"
     for path in ["tables", "tables/by_person/csv", "lines", "lines/csv"] {
@@ -1507,7 +1509,7 @@ test "the exhibit joins a line's explanations, and no cell of it runs as a formu
 test "there's no exhibit while one of its entries has no rate" {
   with_server(() => {
     team = matter_to_file()
-    expect team.load_json([plain_entry("T6", "AP", 1, "2026-01-05")]).status() == 201
+    expect team.load_as_json([plain_entry("T6", "AP", 1, "2026-01-05")]).status() == 201
     refusal = team.get("lines/csv")
     expect (refusal.status(), refusal.text_at("error"))
       == (409, "T6: there's no 2026 rate for partner")
@@ -1591,7 +1593,7 @@ test "a filing outlasts new rates, names and cuts, and a restart" {
     expect team.tables().text_at("total.requested.amount") == "800.00"
 
     // T2 has no rate now, but it's filed, so another meeting on its date doesn't need it.
-    expect team.load_json([late_entry("Mediation")]).status() == 201
+    expect team.load_as_json([late_entry("Mediation")]).status() == 201
     expect team.references("lines") == ["T5", "T4"]
   })
 }
@@ -1599,7 +1601,7 @@ test "a filing outlasts new rates, names and cuts, and a restart" {
 test "a filing is refused, and takes no number, if it has no entries or one has no rate" {
   with_server(() => {
     team = matter_to_file()
-    expect team.load_json([plain_entry("T6", "AP", 1, "2026-01-05")]).status() == 201
+    expect team.load_as_json([plain_entry("T6", "AP", 1, "2026-01-05")]).status() == 201
     expect_conflict(team.file("2026-12-31"), "T6: there's no 2026 rate for partner")
     expect_conflict(team.file("2025-03-02"), "no unfiled entry is dated on or before that day")
     expect team.file("0000-12-31").text_at("error") == "through: can't be in the year 0000"
@@ -1703,8 +1705,8 @@ test "a filed entry can't be deleted, and only its note can change" {
 test "a filed entry keeps its reference, and counts toward its person's day" {
   with_server(() => {
     team = filed_matter()
-    expect_conflict(team.load([trip]), "T1: would be loaded twice")
-    expect_day_refused(team.load_json([plain_entry("T5", "AP", 20.01)]), "AP", "24.01")
+    expect_conflict(team.load_raw_json([trip]), "T1: would be loaded twice")
+    expect_day_refused(team.load_as_json([plain_entry("T5", "AP", 20.01)]), "AP", "24.01")
   })
 }
 
@@ -1718,7 +1720,7 @@ test "nothing can be added to a filed meeting, whatever the cuts are" {
     if each(false, true) { expect team.choose_cuts([]).status() == 204 }
     before = team.entries().body
     batch = [plain_entry("T6", "BK", 1), late_entry("client’s  call")]
-    for reply in [team.load_json(batch), team.load_csv(batch)] {
+    for reply in [team.load_as_json(batch), team.load_as_csv(batch)] {
       expect_conflict(reply, "T5: is for a meeting that's in filing 1")
     }
 
@@ -1728,7 +1730,7 @@ test "nothing can be added to a filed meeting, whatever the cuts are" {
 
     // On another date, or in another matter, it's another meeting.
     expect team.correct("T4", `{"meeting":"Client's call"}`).status() == 204
-    expect matter_to_file("Roe").load_json(batch).status() == 201
+    expect matter_to_file("Roe").load_as_json(batch).status() == 201
   })
 }
 
@@ -1738,14 +1740,14 @@ test "a filed meeting is matched however its own marks were styled" {
     team.store_old(hour_at("T1", "AP", "“Smith” prep — day 1"), "“smith” prep — day 1")
     expect team.file().status() == 201
     late = hour_at("T2", "BK", `"Smith" prep - day 1`)
-    expect_conflict(team.load_json([late]), "T2: is for a meeting that's in filing 1")
+    expect_conflict(team.load_as_json([late]), "T2: is for a meeting that's in filing 1")
   })
 }
 
 test "late time within a filed period goes into the next request" {
   with_server(() => {
     team = filed_matter()
-    expect team.load_json([late_entry(none)]).status() == 201
+    expect team.load_as_json([late_entry(none)]).status() == 201
     second = team.file("2025-04-30")
     expect (second.int_at("number"), second.int_at("entries")) == (2, 2)
     expect second.json_at("total.requested") == `{"hours":2.50,"amount":750.00}`
@@ -1784,7 +1786,7 @@ test "withdrawing an earlier filing frees just its own entries, meetings and peo
     filed = views(team.lawyer, "{team.path}/filings/1")
     expect team.file("2025-04-30").status() == 201
     expect team.withdraw(1).status() == 204
-    expect team.load_json([late_entry("Client's call")]).status() == 201
+    expect team.load_as_json([late_entry("Client's call")]).status() == 201
     for path in ["entries/T1", "entries/T2", "people/AP"] {
       expect team.lawyer.delete("{team.path}/{path}").status() == 204
     }
@@ -1872,9 +1874,9 @@ test "each entry is in one place when filings, a withdrawal, loads and correctio
           0 => team.withdraw(1)
           1 => team.correct("T1", `{"hours":3}`)
           2 => team.file("2025-04-30")
-          3 => team.load_json([late_entry("Client's call")])
+          3 => team.load_as_json([late_entry("Client's call")])
           4 => team.file()
-          5 => team.load_csv([plain_entry("T6", "BK", 1)])
+          5 => team.load_as_csv([plain_entry("T6", "BK", 1)])
           else => team.lawyer.delete("{team.path}/entries/T4")
         }
 
@@ -1936,8 +1938,8 @@ fn matter_in_phases(chosen: [Str], name: Str = "Doe") -> Team {
     Entry { ..plain_entry("T5", "AP", 8, "2025-06-02"), meeting: "Trial day 1" },
     Entry { ..plain_entry("T6", "BK", 8, "2025-06-02"), meeting: "Trial day 1" },
   ]
-  expect team.load_json(discovery).status() == 201
-  expect team.load_json(trial.map(entry => Entry { ..entry, phase: "L400" })).status() == 201
+  expect team.load_as_json(discovery).status() == 201
+  expect team.load_as_json(trial.map(entry => Entry { ..entry, phase: "L400" })).status() == 201
   expect team.choose_cuts(chosen).status() == 204
   team
 }
@@ -2189,7 +2191,7 @@ test "whoever outranks someone who is kept in another phase is kept too" {
     if each(false, true) {
       for entry in team_call() { team.store_old(entry, "team call") }
     } else {
-      expect team.load_json(team_call()).status() == 201
+      expect team.load_as_json(team_call()).status() == 201
     }
 
     requested = `{"hours":3.00,"amount":1800.00}`
@@ -2215,7 +2217,7 @@ test "whoever outranks someone who is kept in another phase is kept too" {
 test "only an entry that every limit spares keeps anyone past a limit" {
   with_server(() => {
     team = matter_for_four([])
-    expect team.load_json(team_call()).status() == 201
+    expect team.load_as_json(team_call()).status() == 201
     seconds = [
       (
         `{"type":"overstaffing","limit":1,"phases":["L400"]}`,
@@ -2251,7 +2253,7 @@ test "a person's entries for a meeting are kept together" {
       at_call("T3", "BK"),
       at_call("T4", "AP", "L400"),
     ]
-    expect team.load_json(batch).status() == 201
+    expect team.load_as_json(batch).status() == 201
     expect team.hours_cut() == ["0.00", "0.00", "1.00", "0.00"]
     expect team.requested() == "2100.00"
   })
@@ -2260,7 +2262,7 @@ test "a person's entries for a meeting are kept together" {
 test "an entry that another kind of cut takes still keeps those above it" {
   with_server(() => {
     team = matter_for_four([`{"type":"travel","percent":100}`, discovery_limit])
-    expect team.load_json(team_call()).status() == 201
+    expect team.load_as_json(team_call()).status() == 201
     expect team.correct("T3", `{"travel":true}`).status() == 204
     expect team.hours_cut() == ["0.00", "0.00", "1.00", "1.00"]
     expect team.requested() == "1500.00"
@@ -2318,8 +2320,8 @@ type DrawnCuts = List<(DrawnCut, Reach)> where it.size <= 20
 type DrawnBatch = [DrawnEntry; 3]
 
 type Action =
-  | load_json(DrawnBatch)
-  | load_csv(DrawnBatch)
+  | load_as_json(DrawnBatch)
+  | load_as_csv(DrawnBatch)
   | correct_oldest(DrawnEntry)
   | delete_oldest
   | promote(Pick, Seniority)
@@ -2460,7 +2462,7 @@ fn Model.is_accepted(self, wanted: [Entry], reply: Reply, status: Int) -> Bool {
   false
 }
 
-fn Model.load(edit self, batch: DrawnBatch, send: fn(Team, [Entry]) -> Reply) {
+fn Model.add_batch(edit self, batch: DrawnBatch, send: fn(Team, [Entry]) -> Reply) {
   references = List.filled_by(batch.size, at => "E{@loaded_count + at + 1}")
   added = List.filled_by(batch.size, at => batch[at].entry(references[at]))
   reply = send(@team, added)
@@ -2503,8 +2505,8 @@ fn Model.file(edit self, covers_next_year: Bool) {
 fn Model.perform(edit self, action: Action) {
   (client, path) = (@team.paralegal, "{@team.path}/entries")
   match action {
-    :load_json(batch) => @load(batch, (team, added) => team.load_json(added))
-    :load_csv(batch) => @load(batch, (team, added) => team.load_csv(added))
+    :load_as_json(batch) => @add_batch(batch, (team, added) => team.load_as_json(added))
+    :load_as_csv(batch) => @add_batch(batch, (team, added) => team.load_as_csv(added))
     :correct_oldest(drawn) => {
       (reference, _) = @entries.first() else return
       entry = drawn.entry(reference)
@@ -2678,7 +2680,7 @@ test "the lines and tables are those of what was loaded" (actions: Actions) {
     // cut.
     var model = Model.new()
     model.perform(:choose(every_cut(:crowd(1))))
-    model.perform(:load_csv([first_entry(0), first_entry(1), first_entry(2)]))
+    model.perform(:load_as_csv([first_entry(0), first_entry(1), first_entry(2)]))
     model.compare()
     for action in actions {
       model.perform(action)
@@ -2703,7 +2705,7 @@ test "a change is refused exactly when it raises a day above 24 hours" (
     var model = Model.new()
     for at, (shifts, corrections) in rounds {
       batch = [shifts[0].drawn(), shifts[1].drawn(), shifts[2].drawn()]
-      model.perform(if at == 1 { :load_csv(batch) } else { :load_json(batch) })
+      model.perform(if at == 1 { :load_as_csv(batch) } else { :load_as_json(batch) })
       for shift in corrections { model.perform(:correct_oldest(shift.drawn())) }
     }
 
@@ -2729,7 +2731,7 @@ test "each entry is in one filing or the next request, and no filing changes" (
     var model = Model.new()
     model.perform(:choose(every_cut(:crowd(0))))
     for round in rounds {
-      model.perform(:load_json([
+      model.perform(:load_as_json([
         round.batch[0].shortened(),
         round.batch[1].shortened(),
         round.batch[2].shortened(),
@@ -2751,7 +2753,7 @@ test "a code can be deleted exactly when nothing in its matter names it" (
     _ = finished_matter("Roe")  // This matter uses some of the same codes.
     var model = Model.new()
     model.perform(:choose(chosen))
-    if batch is some(drawn) { model.perform(:load_json(drawn)) }
+    if batch is some(drawn) { model.perform(:load_as_json(drawn)) }
 
     (client, path) = (model.team.paralegal, model.team.path)
     saved = client.get("{path}/entries").body + client.get("{path}/cuts").body
@@ -2779,7 +2781,7 @@ fn set_up_team(name: Str) -> Customer {
   _ = team.lawyer.post(
     "{team.path}/entries.csv",
     """
-      reference,date,person,phase,claim,hours,description,meeting,travel,vague,note
+      {csv_headings}
       T6,2025-03-05,AP,L300,force,1,Call {name},,,,
       """,
     :text,
@@ -2797,11 +2799,11 @@ fn set_up_team(name: Str) -> Customer {
     note: "A weak witness",
   }
 
-  _ = team.load_json([early])
+  _ = team.load_as_json([early])
   _ = team.file("2025-01-31", "{name} motion")
   _ = team.withdraw(1)
   _ = team.file("2025-01-31", "{name} motion")
-  _ = team.load_json([Entry { ..early, reference: "late" }])  // so that it can be sent again
+  _ = team.load_as_json([Entry { ..early, reference: "late" }])  // so that it can be sent again
 
   // These have no entries, so they can be deleted.
   named = json.object().put("name", "{name} unused").finish()
@@ -2861,7 +2863,7 @@ test "a reviewer can't tell that there are notes" {
     // With its note's words, this entry wouldn't be vague.
     csv_path = "{team.path}/entries.csv"
     file = """
-      reference,date,person,phase,claim,hours,description,meeting,travel,vague,note
+      {csv_headings}
       T6,2025-03-05,AP,L300,force,1,Call,,,,
       """
     _ = worlds.secretly_either(

@@ -1,4 +1,4 @@
-// Work and cuts for the tests of the calculation.
+// Values that the tests of several modules share.
 import time { Date }
 import ./amounts { CutPercent, EntryHours }
 import ./cuts { Cut, Percentage, PhaseCodes, PositiveCount, StaffingLimit, Unsuccessful, Vagueness }
@@ -81,3 +81,6 @@ pub const near_misses: [Str] = [
   "--",
   "\u{2212}",
 ]
+
+pub const csv_headings: Str =
+  "reference,date,person,phase,claim,hours,description,meeting,travel,vague,note"
