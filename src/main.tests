@@ -181,7 +181,7 @@ test "a paralegal loads people and rates, and any member reads them" {
       == `{"year":2025,"seniority":"partner","hourly":600.00}`
 
     expect team.paralegal.delete("{team.path}/people/CL").status() == 204
-    expect team.lawyer.get("{team.path}/people").int_at("people.size") == 2
+    expect team.get("people").int_at("people.size") == 2
   })
 }
 
@@ -199,7 +199,7 @@ test "a seniority or a rate that's ambiguous or out of range is refused" {
       expect team.put("rates", listed("rates", [bad])).status() == 400
     }
 
-    expect team.lawyer.get("{team.path}/rates").int_at("rates.size") == 4
+    expect team.get("rates").int_at("rates.size") == 4
   })
 }
 
@@ -340,7 +340,7 @@ test "a CSV file's extra columns have no effect" {
       T1,2025-03-03,AP,L300,force,1,Call the client,,,,,yes,1
       """
     expect team.load_raw_csv(file).status() == 201
-    expect team.tables().text_at("total.requested.amount") == "600.00"
+    expect team.requested() == "600.00"
   })
 }
 
@@ -502,13 +502,12 @@ test "whatever fails, a batch is saved whole or not at all, and its retry succee
 test "a correction is checked as a new entry is" {
   with_server(() => {
     team = loaded_matter()
-    path = "{team.path}/entries/T1"
-    expect team.paralegal.patch(path, `{"person":"ZZ"}`).status() == 400
-    expect team.paralegal.patch(path, `{"reference":"T2"}`).status() == 409
-    expect team.paralegal.patch(path, `{"hours":3}`).status() == 204
+    expect team.correct("T1", `{"person":"ZZ"}`).status() == 400
+    expect team.correct("T1", `{"reference":"T2"}`).status() == 409
+    expect team.correct("T1", `{"hours":3}`).status() == 204
     expect saved_entries() == 5
-    expect team.paralegal.delete(path).status() == 204
-    expect team.paralegal.patch(path, `{"hours":3}`).status() == 404
+    expect team.paralegal.delete("{team.path}/entries/T1").status() == 204
+    expect team.correct("T1", `{"hours":3}`).status() == 404
   })
 }
 
@@ -566,7 +565,7 @@ test "a bad cut leaves the chosen ones as they were" {
     }
 
     expect team.choose_cuts(List.filled(21, usual_cuts[0])).text_at("code") == "over_quota"
-    expect team.lawyer.get("{team.path}/cuts").int_at("cuts.size") == 4
+    expect team.get("cuts").int_at("cuts.size") == 4
   })
 }
 
@@ -574,9 +573,8 @@ test "a claim can't be deleted while a cut names it, even if no entry does" {
   with_server(() => {
     team = finished_matter()
     expect team.put("claims/Monell", `{"name":"Municipal liability"}`).status() == 204
-    expect team.paralegal.patch("{team.path}/entries/T5", `{"claim":"Monell"}`).status() == 204
-    refusal = team.paralegal.delete("{team.path}/claims/monell")
-    expect (refusal.status(), refusal.text_at("error")) == (409, "a cut names this claim")
+    expect team.correct("T5", `{"claim":"Monell"}`).status() == 204
+    expect_conflict(team.paralegal.delete("{team.path}/claims/monell"), "a cut names this claim")
 
     expect team.choose_cuts([usual_cuts[3].replace("monell", "Monell")]).status() == 204
     expect team.paralegal.delete("{team.path}/claims/monell").status() == 204
@@ -620,7 +618,7 @@ test "when two lists of cuts are saved at once, one of them is kept whole" {
     team = prepared_matter()
     statuses = tasks.map_index(2, i => team.choose_cuts(usual_cuts[i * 2..]).status())
     expect statuses == [204, 204]
-    saved = team.lawyer.get("{team.path}/cuts")
+    saved = team.get("cuts")
     expect (saved.int_at("cuts.size"), saved.text_at("cuts.0.type")) is (4, "travel") | (2, "vague")
   })
 }
@@ -667,7 +665,7 @@ test "the tables follow a correction, and taking the cuts away restores all the 
   with_server(() => {
     team = finished_matter()
     correction = `{"meeting":null,"vague":true}`
-    expect team.paralegal.patch("{team.path}/entries/T4", correction).status() == 204
+    expect team.correct("T4", correction).status() == 204
     expect column(team.tables(), "by_cut", "cut.hours") == ["2.00", "0.00", "2.30", "6.00"]
     expect team.choose_cuts([]).status() == 204
     expect team.tables().json_at("total.requested") == `{"hours":18.50,"amount":9025.03}`
@@ -677,11 +675,10 @@ test "the tables follow a correction, and taking the cuts away restores all the 
 test "there are no tables while an entry has no rate or no seniority" {
   with_server(() => {
     team = finished_matter()
-    path = "{team.path}/entries/T1"
-    expect team.paralegal.patch(path, `{"date":"2024-12-31"}`).status() == 204
+    expect team.correct("T1", `{"date":"2024-12-31"}`).status() == 204
     expect team.tables().status() == 409
     expect team.tables().text_at("error") == "T1: there's no 2024 rate for partner"
-    expect team.paralegal.patch(path, `{"date":"2014-12-31"}`).status() == 204
+    expect team.correct("T1", `{"date":"2014-12-31"}`).status() == 204
     expect team.tables().text_at("error") == "T1: is dated before its person's first position"
   })
 }
@@ -713,7 +710,7 @@ test "a matter with no entries has empty tables" {
 }
 
 fn Team.exhibit(self, name: Str) -> List<Text> {
-  reply = @lawyer.get("{@path}/tables/{name}/csv")
+  reply = @get("tables/{name}/csv")
   reply.body.trim_prefix("\u{feff}").lines().map(line => copy line)
 }
 
@@ -795,8 +792,7 @@ test "a page of lines is refused only if it depends on an entry that has no rate
 
     // This page has only T2, which is for T3's meeting.
     second = team.reviewer.get("{team.path}/lines?limit=1&after={first.text_at("next")}")
-    expect (second.status(), second.text_at("error"))
-      == (409, "T3: there's no 2025 rate for law_clerk")
+    expect_conflict(second, "T3: there's no 2025 rate for law_clerk")
   })
 }
 
@@ -898,8 +894,7 @@ test "the style of a quote or a dash doesn't let a meeting escape its limit" {
       (`"Smith" prep - day 1`, "“Smith” prep – day 1"),
       (`"Smith" prep - day 1`, "“Smith” prep — day 1"),
     )
-    team = matter_for_two()
-    expect team.choose_cuts([one_attendee]).status() == 204
+    team = matter_with_limit()
     expect team.load_as_json([hour_at("T1", "AP", plain), hour_at("T2", "BK", styled)]).status()
       == 201
     expect team.tables().json_at("total")
@@ -910,23 +905,21 @@ test "the style of a quote or a dash doesn't let a meeting escape its limit" {
 
 test "any other difference in punctuation makes two meetings" {
   with_server(() => {
-    team = matter_for_two()
-    expect team.choose_cuts([one_attendee]).status() == 204
+    team = matter_with_limit()
     batch = [hour_at("T1", "AP", "Prep 1.2"), hour_at("T2", "BK", "Prep 12")]
     expect team.load_as_json(batch).status() == 201
     expect team.tables().json_at("total.cut") == `{"hours":0.00,"amount":0.00}`
-    expect team.tables().text_at("total.requested.amount") == "900.00"
+    expect team.requested() == "900.00"
   })
 }
 
 test "an entry that an earlier release stored shares its meeting with a new one" {
   with_server(() => {
-    team = matter_for_two()
-    expect team.choose_cuts([one_attendee]).status() == 204
+    team = matter_with_limit()
     team.store_old(hour_at("T2", "BK", "client’s  call"), "client’s call")
     expect team.load_as_json([hour_at("T1", "AP", "Client's call")]).status() == 201
     expect column(team.tables(), "by_person", "cut.hours") == ["0.00", "1.00"]
-    expect team.tables().text_at("total.requested.amount") == "600.00"
+    expect team.requested() == "600.00"
   })
 }
 
@@ -948,12 +941,13 @@ const alike_marks: [[Str]] = [
 ]
 
 type MarkRow = Int where 0 <= it < alike_marks.size
+type Style = Int where 0 <= it <= 2
 
 // One mark of a name, and how each of two people types it.
-data DrawnMark { row: MarkRow, senior_style: Pick, junior_style: Pick }
+data DrawnMark { row: MarkRow, senior_style: Style, junior_style: Style }
 type DrawnName = List<DrawnMark> where it.size <= 20
 
-fn DrawnMark.typed(self, style: Pick) -> Text {
+fn DrawnMark.typed(self, style: Style) -> Text {
   marks = alike_marks[@row]
   marks[style % marks.size]
 }
@@ -961,8 +955,7 @@ fn DrawnMark.typed(self, style: Pick) -> Text {
 test "two names are one meeting exactly when their marks are alike" (ending: DrawnName) {
   set_time_limit(5m)
   with_server(() => {
-    team = matter_for_two()
-    expect team.choose_cuts([one_attendee]).status() == 204
+    team = matter_with_limit()
     senior_ending = ending.map(mark => mark.typed(mark.senior_style)).join("")
     junior_ending = ending.map(mark => mark.typed(mark.junior_style)).join("")
 
@@ -972,7 +965,7 @@ test "two names are one meeting exactly when their marks are alike" (ending: Dra
     for at, mark in marks {
       name = "a{mark}b{junior_ending}"
       entry = Entry { ..plain_entry("B{at.zero_pad(2)}", "BK", 0.1), meeting: name }
-      old_key = unicode.words(unicode.name_key(name)).join(" ")
+      old_key = samples.as_earlier_releases_stored(name)
       team.store_old(Entry { ..entry, reference: "{entry.reference}-old" }, old_key)
       batch.push(entry)
     }
@@ -982,7 +975,7 @@ test "two names are one meeting exactly when their marks are alike" (ending: Dra
       expected = [0] + marks.flat_map(mark => List.filled(2, if row.has(mark) { 1 } else { 0 }))
       for mark in row {
         correction = json.object().put("meeting", "a{mark}b{senior_ending}").finish()
-        expect team.paralegal.patch("{team.path}/entries/A", correction).status() == 204
+        expect team.correct("A", correction).status() == 204
         page = team.reviewer.get("{team.path}/lines")
         reductions = json.parse(page.body)
           .at("items")
@@ -1510,9 +1503,7 @@ test "there's no exhibit while one of its entries has no rate" {
   with_server(() => {
     team = matter_to_file()
     expect team.load_as_json([plain_entry("T6", "AP", 1, "2026-01-05")]).status() == 201
-    refusal = team.get("lines/csv")
-    expect (refusal.status(), refusal.text_at("error"))
-      == (409, "T6: there's no 2026 rate for partner")
+    expect_conflict(team.get("lines/csv"), "T6: there's no 2026 rate for partner")
   })
 }
 
@@ -1590,7 +1581,7 @@ test "a filing outlasts new rates, names and cuts, and a restart" {
     scenarios.kill()
     scenarios.start([])
     expect views(team.lawyer, "{team.path}/filings/1") == filed
-    expect team.tables().text_at("total.requested.amount") == "800.00"
+    expect team.requested() == "800.00"
 
     // T2 has no rate now, but it's filed, so another meeting on its date doesn't need it.
     expect team.load_as_json([late_entry("Mediation")]).status() == 201
@@ -1767,7 +1758,7 @@ test "a withdrawn filing stays as it was, and its entries are filed again under 
     team = filed_matter()
     filed = views(team.lawyer, "{team.path}/filings/1")
     expect [1, 1, 2].map(number => team.withdraw(number).status()) == [204, 409, 404]
-    expect team.tables().text_at("total.requested.amount") == "2400.00"
+    expect team.requested() == "2400.00"
     expect team.correct("T1", `{"hours":3}`).status() == 204
 
     amended = team.file()
@@ -2030,7 +2021,7 @@ test "a bad list of phases is refused by its cut, and leaves the cuts as they we
     }
 
     expect team.get("cuts").body == listed("cuts", [discovery_limit])
-    expect team.tables().text_at("total.requested.amount") == "11400.00"
+    expect team.requested() == "11400.00"
   })
 }
 
@@ -2058,7 +2049,7 @@ test "a phase can't be deleted while a cut of its matter names it, even if no en
   with_server(() => {
     (team, other) = (matter_in_phases([pleadings_travel]), matter_in_phases([one_attendee], "Roe"))
     expect column(team.tables(), "by_cut", "cut.hours") == ["0.00"]
-    expect team.tables().text_at("total.requested.amount") == "11700.00"
+    expect team.requested() == "11700.00"
     expect_conflict(team.paralegal.delete("{team.path}/phases/L200"), "a cut names this phase")
     expect other.paralegal.delete("{other.path}/phases/L200").status() == 204
 

@@ -59,8 +59,7 @@ expect seat_of(attendance([plain_work()]), plain_work()) is none
 
 // ## Names
 
-// Every release has stored a name in this way.
-fn known_as(name: Str) -> Text? { key_from(unicode.words(unicode.name_key(name)).join(" ")) }
+fn known_as(name: Str) -> Text? { key_from(samples.as_earlier_releases_stored(name)) }
 
 type Pick = Int where 0 <= it <= 2
 data Typing { capitals: [Bool; 5], dash: Pick, before: Pick, after: Pick }

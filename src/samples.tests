@@ -1,5 +1,6 @@
 // Values that the tests of several modules share.
 import time { Date }
+import unicode
 import ./amounts { CutPercent, EntryHours }
 import ./cuts { Cut, Percentage, PhaseCodes, PositiveCount, StaffingLimit, Unsuccessful, Vagueness }
 import ./seniority { Position, Seniority }
@@ -64,6 +65,12 @@ pub fn Reach.phases(self) -> PhaseCodes? {
     :trial => ["L400"]
     :trial_and_discovery => ["L400", "L300"]
   }
+}
+
+// What every earlier release put in the column meeting_key. Their rows stay as they are, so this
+// mustn't call the program's own code, or change with it.
+pub fn as_earlier_releases_stored(name: Str) -> Text {
+  unicode.words(unicode.name_key(name)).join(" ")
 }
 
 // README.md lists these, and any other name is a meeting.
