@@ -1,7 +1,6 @@
 // These tests run the real server beside an empty database, on a simulated network and clock.
 import csv
 import json
-import keys { FakeKeys }
 import sql
 import tasks
 import time { Date }
@@ -9,10 +8,9 @@ import unicode
 import server/access_test { Customer }
 import server/db { Schema }
 import server/request_search
-import server/scenarios { Reply, TestClient, anonymous, as_user }
+import server/scenarios { Reply, anonymous }
 import server/test_db
 import server/two_worlds
-import ./access { Role }
 import ./amounts { CutPercent, HourlyRate, Hours }
 import ./cuts { Cut }
 import ./entries { Entry, RecordedHours }
@@ -21,30 +19,14 @@ import ./samples { Reach, csv_headings }
 import ./seniority { Position, Seniority }
 import ./totals { Grouping }
 import ./work { Work }
-
-with scenarios
-
-const admin_token: Str = "the admin's token for tests"
-
-// The test database accepts any client, so its password is empty.
-with Keys, KeyChecks =
-  FakeKeys.with_keys([("DATABASE_URL", "".bytes), ("ADMIN_TOKEN", admin_token.bytes)])
-
-fn with_server(scene: fn()) { test_db.run(main, database.Migrations.steps, scene) }
-
-fn with_token(name: Str, token: Str) -> TestClient {
-  as_user(name).with_header("authorization", "Bearer {token}")
+import ./scenes/teams {
+  Team, add_user, admin, column, expect_conflict, expect_day_refused, listed, open_matter,
+  request_views, saved_entries, views, with_token,
 }
 
-fn admin() -> TestClient { with_token("admin", admin_token) }
+with main
 
-data User { id: Int, client: TestClient }
-
-fn add_user(name: Str, role: Role) -> User {
-  body = json.object().put("name", name).put("role", role).finish()
-  id = admin().post("/accounts", body).int_at("id")
-  User { id, client: with_token(name, admin().post("/accounts/{id}/token", "").text_at("token")) }
-}
+pub fn with_server(scene: fn()) { test_db.run(main, database.Migrations.steps, scene) }
 
 // ## Accounts
 
@@ -78,28 +60,6 @@ test "a token stops working once it's replaced or revoked" {
 }
 
 // ## Matters
-
-// A matter, with someone in each role.
-data Team { id: Int, path: Text, lawyer: TestClient, paralegal: TestClient, reviewer: TestClient }
-
-fn open_matter(name: Str = "Doe") -> Team {
-  lawyer = add_user("{name} lawyer", :lawyer).client
-  paralegal = add_user("{name} paralegal", :paralegal)
-  reviewer = add_user("{name} reviewer", :reviewer)
-  id = lawyer.post("/matters", json.object().put("name", "{name} v. City").finish()).int_at("id")
-  path = "/matters/{id}"
-  for user in [paralegal, reviewer] {
-    expect lawyer.put("{path}/members/{user.id}", "").status() == 204
-  }
-
-  Team { id, path, lawyer, paralegal: paralegal.client, reviewer: reviewer.client }
-}
-
-fn Team.add_member(self, name: Str, role: Role) -> User {
-  user = add_user(name, role)
-  expect @lawyer.put("{@path}/members/{user.id}", "").status() == 204
-  user
-}
 
 test "only a lawyer opens a matter, and only its members see it" {
   with_server(() => {
@@ -145,8 +105,6 @@ test "a matter keeps a lawyer, even if two remove each other at once" {
 
 // ## People and rates
 
-fn Team.put(self, path: Str, body: Str) -> Reply { @paralegal.put("{@path}/{path}", body) }
-
 // Ben is promoted in 2026.
 fn Team.add_people_and_rates(self) {
   people = [
@@ -167,9 +125,6 @@ fn Team.add_people_and_rates(self) {
   ]
   expect @put("rates", listed("rates", rates)).status() == 204
 }
-
-// Returns a JSON object with one field, which is a list.
-fn listed(name: Str, items: [Str]) -> Text { "\{\"{name}\":[{items.join(",")}]}" }
 
 test "a paralegal loads people and rates, and any member reads them" {
   with_server(() => {
@@ -265,19 +220,12 @@ const other_entries: [Str] = [
   `{"reference":"T5","date":"2026-02-02","person":"BA","phase":"L400","claim":"monell","hours":10,"description":"Trial prep"}`,
 ]
 
-// Each entry is JSON that a test wrote by hand, so it may be wrong in any way.
-fn Team.load_raw_json(self, entries: [Str]) -> Reply {
-  @paralegal.post("{@path}/entries", listed("entries", entries))
-}
-
 fn loaded_matter(name: Str = "Doe") -> Team {
   team = prepared_matter(name)
   expect team.load_raw_json([trip]).status() == 201
   expect team.load_raw_json(other_entries).int_at("loaded") == 4
   team
 }
-
-fn saved_entries() -> Int { test_db.rows("select reference from entry").size }
 
 test "a reviewer can't load entries" {
   with_server(() => {
@@ -372,10 +320,6 @@ const ditto_file: Str = """
   T2,2025-03-04,AP,L300,force,2,",,,,Weak witness
   T3,2025-03-05,AP,L300,force,5,",,,,
   """
-
-fn Team.load_raw_csv(self, file: Str) -> Reply {
-  @paralegal.post("{@path}/entries.csv", file, :text)
-}
 
 fn expect_stray_mark(reply: Reply, heading: Str) {
   expect reply.status() == 400
@@ -529,10 +473,6 @@ const usual_cuts: [Str] = [
   `{"type":"unsuccessful_claims","claims":["monell"],"percent":75}`,
 ]
 
-fn Team.choose_cuts(self, chosen: [Str]) -> Reply {
-  @lawyer.put("{@path}/cuts", listed("cuts", chosen))
-}
-
 fn finished_matter(name: Str = "Doe") -> Team {
   team = loaded_matter(name)
   expect team.choose_cuts(usual_cuts).status() == 204
@@ -631,12 +571,6 @@ test "when two lists of cuts are saved at once, one of them is kept whole" {
 //   T4  AP   1.50 h at 600.00 =  900.00                                     1.50 h =  900.00
 //   T5  BA  10.00 h at 500.00 = 5000.00  20% is vague, then 75% was lost    2.00 h = 1000.00
 
-fn Team.tables(self) -> Reply { @reviewer.get("{@path}/tables") }
-
-fn column(tables: Reply, name: Str, field: Str) -> List<Text> {
-  List.filled_by(tables.int_at("{name}.size"), at => tables.text_at("{name}.{at}.{field}"))
-}
-
 test "the tables show what was worked, cut and requested" {
   with_server(() => {
     tables = finished_matter().tables()
@@ -707,11 +641,6 @@ test "a matter with no entries has empty tables" {
     tables = open_matter().tables()
     expect tables.int_at("by_person.size") == 0 and tables.text_at("total.worked.amount") == "0.00"
   })
-}
-
-fn Team.exhibit(self, name: Str) -> List<Text> {
-  reply = @get("tables/{name}/csv")
-  reply.body.trim_prefix("\u{feff}").lines().map(line => copy line)
 }
 
 test "each table downloads as CSV, with the same total and without notes" {
@@ -861,28 +790,6 @@ fn plain_entry(
 
 fn hour_at(reference: Str, person: Str, meeting: Str) -> Entry {
   Entry { ..plain_entry(reference, person, 1), meeting }
-}
-
-fn Team.load_as_json(self, batch: [Entry]) -> Reply {
-  @paralegal.post("{@path}/entries", json.object().put("entries", batch).finish())
-}
-
-fn Team.load_as_csv(self, batch: [Entry]) -> Reply {
-  @load_raw_csv("{csv_headings}\n{batch.map(csv_row).join("\n")}")
-}
-
-// Adds a row as an earlier release did, without going through today's server.
-fn Team.store_old(self, entry: Entry, meeting_key: Str? = none) {
-  with Db = test_db.of_scene() {
-    _ = db.execute("""
-      insert into entry (matter_id, reference, date, person, phase, legal_claim, hours, description,
-        word_count, meeting, meeting_key, is_travel, is_vague, note)
-      values ({@id}, {entry.reference}, {entry.date}, {entry.person}, {entry.phase},
-        {entry.legal_claim}, {entry.hours}, {entry.description},
-        {entry.description.words().count()}, {entry.meeting}, {meeting_key}, {entry.is_travel},
-        {entry.is_vague}, {entry.note})
-      """)
-  }
 }
 
 const one_attendee: Str = `{"type":"overstaffing","limit":1}`
@@ -1124,18 +1031,6 @@ test "a Turkish meeting that an earlier release split is still billed and correc
 
 // ## A person's day
 
-fn Team.correct(self, reference: Str, patch: Str) -> Reply {
-  @paralegal.patch("{@path}/entries/{reference}", patch)
-}
-
-fn Team.entries(self) -> Reply { @paralegal.get("{@path}/entries") }
-
-fn expect_day_refused(reply: Reply, person: Str, hours: Str, date: Str = "2025-03-03") {
-  expect reply.status() == 409
-  expect reply.text_at("code") == "impossible_day"
-  expect reply.text_at("error") == "{person} on {date}: would have {hours} hours, which is over 24"
-}
-
 test "a batch can't give a person more than 24 hours on a date" {
   with_server(() => {
     team = matter_for_two()
@@ -1357,9 +1252,6 @@ fn matter_to_file(name: Str = "Doe") -> Team {
   team
 }
 
-fn Team.get(self, path: Str) -> Reply { @lawyer.get("{@path}/{path}") }
-fn Team.references(self, path: Str) -> List<Text> { column(@get(path), "items", "entry.reference") }
-
 const motion_total: Str = `{"worked":{"hours":6.00,"amount":3300.00},"cut":{"hours":3.00,"amount":1500.00},"requested":{"hours":3.00,"amount":1800.00}}`
 
 test "a preview leaves out the entries after its date, which then need no rate" {
@@ -1509,33 +1401,10 @@ test "there's no exhibit while one of its entries has no rate" {
 
 // ## Filings
 
-fn Team.file(self, through: Str = "2025-03-31", name: Str = "Fee motion") -> Reply {
-  body = json.object().put("name", name).put("through", through).finish()
-  @lawyer.post("{@path}/filings", body)
-}
-
 fn filed_matter(name: Str = "Doe") -> Team {
   team = matter_to_file(name)
   expect team.file().status() == 201
   team
-}
-
-fn expect_conflict(reply: Reply, message: Str) {
-  expect (reply.status(), reply.text_at("error")) == (409, message)
-}
-
-const request_views: [Str] = [
-  "tables", "tables/by_person/csv", "tables/by_phase/csv", "tables/by_person_and_phase/csv",
-  "tables/by_claim/csv", "tables/by_rate/csv", "tables/by_cut/csv", "lines", "lines/csv",
-]
-
-// Returns all that can be read of the request at this path.
-fn views(client: TestClient, path: Str, query: Str = "") -> List<Text> {
-  request_views.map(view => {
-    reply = client.get("{path}/{view}{query}")
-    expect reply.status() == 200
-    reply.body
-  })
 }
 
 test "a filing is its preview without the notes, and leaves later time for the next request" {
@@ -1749,10 +1618,6 @@ test "late time within a filed period goes into the next request" {
 
 // ## Withdrawing
 
-fn Team.withdraw(self, number: Int) -> Reply {
-  @lawyer.post("{@path}/filings/{number}/withdraw", "")
-}
-
 test "a withdrawn filing stays as it was, and its entries are filed again under a new number" {
   with_server(() => {
     team = filed_matter()
@@ -1943,8 +1808,6 @@ const travel_by_phase: [Str] = [
   `{"type":"travel","percent":25,"phases":["L400"]}`,
 ]
 
-fn Team.hours_cut(self) -> List<Text> { column(@get("lines"), "items", "cut.hours") }
-
 test "a staffing limit for discovery leaves trial alone" {
   with_server(() => {
     team = matter_in_phases([discovery_limit])
@@ -2098,14 +1961,6 @@ test "a cut that was stored before cuts had phases still reaches every phase" {
   })
 }
 
-// Returns a request's rules, which have to be the same in JSON and in CSV.
-fn Team.rules(self, request: Str = "") -> List<Text> {
-  rules = column(@reviewer.get("{@path}/{request}tables"), "by_cut", "rule")
-  rows = csv.rows(@get("{request}tables/by_cut/csv").body, ',')
-  expect rows[1..rows.size - 1].map(row => row[1]) == rules
-  rules
-}
-
 test "a rule ends with the names of its cut's phases, in the order listed" {
   with_server(() => {
     expect matter_in_phases([one_attendee, trial_and_discovery_limit, pleadings_travel]).rules()
@@ -2168,8 +2023,6 @@ fn at_call(reference: Str, person: Str, phase: Str = "L300") -> Entry {
 fn team_call() -> List<Entry> {
   [at_call("T1", "RM"), at_call("T2", "AP"), at_call("T3", "BK", "L400"), at_call("T4", "DS")]
 }
-
-fn Team.requested(self) -> Text { @tables().text_at("total.requested.amount") }
 
 const limit_rule: Str = "Each meeting is billed for no more than its 1 most senior attendee."
 
@@ -2348,12 +2201,6 @@ fn DrawnEntry.entry(self, reference: Str) -> Entry {
   }
 }
 
-fn csv_row(entry: Entry) -> Text {
-  what = "{entry.reference},{entry.date},{entry.person},{entry.phase},{entry.legal_claim}"
-  flags = "{entry.meeting else ""},{entry.is_travel},{entry.is_vague}"
-  "{what},{entry.hours},{entry.description},{flags},{entry.note else ""}"
-}
-
 // No two of these are the same.
 fn model_rate(year: Int, seniority: Seniority) -> HourlyRate {
   amounts.Usd.units(year * 10 + Int(seniority) * 3333)
@@ -2375,11 +2222,6 @@ fn hired() -> Position {
 
 fn promoted(seniority: Seniority) -> Position {
   Position { seniority, since: samples.date("2026-01-01") }
-}
-
-fn Team.put_positions(self, code: Str, positions: List<Position>) {
-  details = json.object().put("name", code).put("positions", positions).finish()
-  expect @put("people/{code}", details).status() == 204
 }
 
 fn Model.new() -> Model {
