@@ -19,6 +19,12 @@ import ./samples { Reach, csv_headings }
 import ./seniority { Position, Seniority }
 import ./totals { Grouping }
 import ./work { Work }
+import ./scenes/sample_matters {
+  add_people_and_rates, at_call, discovery_limit, filed_matter, finished_matter, hired, hour_at,
+  kept_elsewhere, late_entry, limit_rule, loaded_matter, matter_for_four, matter_for_two,
+  matter_to_file, matter_with_limit, motion_exhibit, motion_total, one_attendee, other_entries,
+  plain_entry, prepared_matter, team_call, trip, usual_cuts, with_phases,
+}
 import ./scenes/teams {
   Team, add_user, admin, column, expect_conflict, expect_day_refused, listed, open_matter,
   request_views, saved_entries, views, with_token,
@@ -105,31 +111,10 @@ test "a matter keeps a lawyer, even if two remove each other at once" {
 
 // ## People and rates
 
-// Ben is promoted in 2026.
-fn Team.add_people_and_rates(self) {
-  people = [
-    ("AP", `{"name":"Ana Park","positions":[{"seniority":"partner","since":"2015-01-01"}]}`),
-    (
-      "BA",
-      `{"name":"Ben Adler","positions":[{"seniority":"counsel","since":"2026-01-01"},{"seniority":"associate","since":"2020-09-01"}]}`,
-    ),
-    ("CL", `{"name":"Cy Lund","positions":[{"seniority":"paralegal","since":"2010-01-01"}]}`),
-  ]
-  for (code, details) in people { expect @put("people/{code}", details).status() == 204 }
-
-  rates = [
-    `{"year":2025,"seniority":"paralegal","hourly":150}`,
-    `{"year":2025,"seniority":"partner","hourly":600}`,
-    `{"year":2025,"seniority":"associate","hourly":333.35}`,
-    `{"year":2026,"seniority":"counsel","hourly":500}`,
-  ]
-  expect @put("rates", listed("rates", rates)).status() == 204
-}
-
 test "a paralegal loads people and rates, and any member reads them" {
   with_server(() => {
     team = open_matter()
-    team.add_people_and_rates()
+    add_people_and_rates(team)
     expect team.reviewer.get("{team.path}/people").json_at("people.1.positions.0")
       == `{"seniority":"associate","since":"2020-09-01"}`
     expect team.reviewer.get("{team.path}/rates").json_at("rates.0")
@@ -143,7 +128,7 @@ test "a paralegal loads people and rates, and any member reads them" {
 test "a seniority or a rate that's ambiguous or out of range is refused" {
   with_server(() => {
     team = open_matter()
-    team.add_people_and_rates()
+    add_people_and_rates(team)
     position = `{"seniority":"partner","since":"2015-01-01"}`
     for positions in ["", "{position},{position}"] {
       expect team.put("people/DD", `{"name":"Di","positions":[` + positions + "]}").status() == 400
@@ -159,23 +144,6 @@ test "a seniority or a rate that's ambiguous or out of range is refused" {
 }
 
 // ## Phases and claims
-
-// Returns a matter that's ready for entries.
-fn prepared_matter(name: Str = "Doe") -> Team {
-  team = open_matter(name)
-  team.add_people_and_rates()
-  tags = [
-    ("phases/L300", "Discovery"),
-    ("phases/L400", "Trial"),
-    ("claims/force", "Excessive force"),
-    ("claims/monell", "Municipal liability"),
-  ]
-  for (path, title) in tags {
-    expect team.put(path, json.object().put("name", title).finish()).status() == 204
-  }
-
-  team
-}
 
 test "phases and claims are declared, renamed and deleted by their codes" {
   with_server(() => {
@@ -210,22 +178,6 @@ test "when two people add a matter's last phase at once, one of them does" {
 }
 
 // ## Entries
-
-const trip: Str = `{"reference":"T1","date":"2025-03-03","person":"AP","phase":"L300","claim":"force","hours":4,"description":"Drive to the county jail","travel":true,"note":"Client may recant"}`
-
-const other_entries: [Str] = [
-  `{"reference":"T2","date":"2025-03-04","person":"CL","phase":"L300","claim":"force","hours":1.5,"description":"Attend deposition strategy meeting","meeting":"depo  strategy "}`,
-  `{"reference":"T3","date":"2025-03-04","person":"BA","phase":"L300","claim":"force","hours":1.5,"description":"Attend deposition strategy meeting","meeting":"Depo strategy"}`,
-  `{"reference":"T4","date":"2025-03-04","person":"AP","phase":"L300","claim":"force","hours":1.5,"description":"Lead deposition strategy meeting","meeting":"Depo Strategy"}`,
-  `{"reference":"T5","date":"2026-02-02","person":"BA","phase":"L400","claim":"monell","hours":10,"description":"Trial prep"}`,
-]
-
-fn loaded_matter(name: Str = "Doe") -> Team {
-  team = prepared_matter(name)
-  expect team.load_raw_json([trip]).status() == 201
-  expect team.load_raw_json(other_entries).int_at("loaded") == 4
-  team
-}
 
 test "a reviewer can't load entries" {
   with_server(() => {
@@ -465,19 +417,6 @@ test "a person, a phase or a claim that has entries can't be deleted" {
 }
 
 // ## Cuts
-
-const usual_cuts: [Str] = [
-  `{"type":"travel","percent":50}`,
-  `{"type":"overstaffing","limit":2}`,
-  `{"type":"vague","percent":20,"min_words":3,"note":"The judge cut us for this before"}`,
-  `{"type":"unsuccessful_claims","claims":["monell"],"percent":75}`,
-]
-
-fn finished_matter(name: Str = "Doe") -> Team {
-  team = loaded_matter(name)
-  expect team.choose_cuts(usual_cuts).status() == 204
-  team
-}
 
 test "only a lawyer chooses the cuts, and only the firm sees their notes" {
   with_server(() => {
@@ -759,41 +698,6 @@ test "a reviewer's request doesn't even read a note" {
 
 // ## Meetings' names
 
-// Ana is a partner at $600, and Bo is an associate at $300.
-fn matter_for_two(name: Str = "Doe") -> Team {
-  team = prepared_matter(name)
-  team.put_positions("BK", [hired()])
-  rates = [
-    `{"year":2025,"seniority":"partner","hourly":600}`,
-    `{"year":2025,"seniority":"associate","hourly":300}`,
-  ]
-  expect team.put("rates", listed("rates", rates)).status() == 204
-  team
-}
-
-fn plain_entry(
-  reference: Str,
-  person: Str,
-  hours: RecordedHours,
-  date: Str = "2025-03-03",
-) -> Entry {
-  Entry {
-    reference,
-    date: samples.date(date),
-    person,
-    phase: "L300",
-    legal_claim: "force",
-    hours,
-    description: "Prepare for the deposition",
-  }
-}
-
-fn hour_at(reference: Str, person: Str, meeting: Str) -> Entry {
-  Entry { ..plain_entry(reference, person, 1), meeting }
-}
-
-const one_attendee: Str = `{"type":"overstaffing","limit":1}`
-
 test "the style of a quote or a dash doesn't let a meeting escape its limit" {
   with_server(() => {
     (plain, styled) = each(
@@ -895,12 +799,6 @@ test "two names are one meeting exactly when their marks are alike" (ending: Dra
 }
 
 // ## Names that mean no meeting
-
-fn matter_with_limit(name: Str = "Doe") -> Team {
-  team = matter_for_two(name)
-  expect team.choose_cuts([one_attendee]).status() == 204
-  team
-}
 
 // Ana drafts for $600, and Bo reviews documents for $2,400.
 fn separate_work(meeting: Str) -> List<Entry> {
@@ -1234,26 +1132,6 @@ test "any other name or note is saved, or is refused by its field" (text: Text) 
 
 // ## Previews
 
-const motion_cuts: [Str] = [`{"type":"travel","percent":50,"note":"SECRET"}`, one_attendee]
-
-// A motion through March covers T1, T2 and T3, and leaves T4.
-fn matter_to_file(name: Str = "Doe") -> Team {
-  team = matter_for_two(name)
-  ben = `{"name":"Ben Kim","positions":[{"seniority":"associate","since":"2020-01-01"}]}`
-  expect team.put("people/BK", ben).status() == 204
-  expect team.choose_cuts(motion_cuts).status() == 204
-  batch = [
-    `{"reference":"T1","date":"2025-03-03","person":"AP","phase":"L300","claim":"force","hours":4,"description":"Drive to the county jail","travel":true,"note":"SECRET"}`,
-    `{"reference":"T2","date":"2025-03-31","person":"AP","phase":"L300","claim":"force","hours":1,"description":"Confer with client","meeting":"Client's call"}`,
-    `{"reference":"T3","date":"2025-03-31","person":"BK","phase":"L300","claim":"force","hours":1,"description":"Confer with client","meeting":"Client's call"}`,
-    `{"reference":"T4","date":"2025-04-01","person":"BK","phase":"L300","claim":"force","hours":2,"description":"Draft fee motion"}`,
-  ]
-  expect team.load_raw_json(batch).status() == 201
-  team
-}
-
-const motion_total: Str = `{"worked":{"hours":6.00,"amount":3300.00},"cut":{"hours":3.00,"amount":1500.00},"requested":{"hours":3.00,"amount":1800.00}}`
-
 test "a preview leaves out the entries after its date, which then need no rate" {
   with_server(() => {
     team = matter_to_file()
@@ -1356,14 +1234,6 @@ test "the next request refuses any parameter that it wouldn't act on, and other 
 
 // ## The itemized exhibit
 
-const motion_exhibit: [Str] = [
-  "Reference,Date,Person,Phase,Claim,Description,Rate,Hours worked,Hours cut,Hours requested,Amount worked,Amount cut,Amount requested,Reductions",
-  "T1,2025-03-03,Ana Park,Discovery,Excessive force,Drive to the county jail,600.00,4.00,2.00,2.00,2400.00,1200.00,1200.00,Travel: 50% of 4.00 hours is cut.",
-  "T2,2025-03-31,Ana Park,Discovery,Excessive force,Confer with client,600.00,1.00,0.00,1.00,600.00,0.00,600.00,",
-  `T3,2025-03-31,Ben Kim,Discovery,Excessive force,Confer with client,300.00,1.00,1.00,0.00,300.00,300.00,0.00,"Overstaffed meeting (number 2 in seniority of 2 attendees, with a limit of 1): 100% of 1.00 hours is cut."`,
-  "Total,,,,,,,6.00,3.00,3.00,3300.00,1500.00,1800.00,",
-]
-
 test "the exhibit has each line and the total, for everyone on the matter" {
   with_server(() => {
     team = matter_to_file()
@@ -1400,12 +1270,6 @@ test "there's no exhibit while one of its entries has no rate" {
 }
 
 // ## Filings
-
-fn filed_matter(name: Str = "Doe") -> Team {
-  team = matter_to_file(name)
-  expect team.file().status() == 201
-  team
-}
 
 test "a filing is its preview without the notes, and leaves later time for the next request" {
   with_server(() => {
@@ -1568,10 +1432,6 @@ test "a filed entry keeps its reference, and counts toward its person's day" {
     expect_conflict(team.load_raw_json([trip]), "T1: would be loaded twice")
     expect_day_refused(team.load_as_json([plain_entry("T5", "AP", 20.01)]), "AP", "24.01")
   })
-}
-
-fn late_entry(meeting: Text?) -> Entry {
-  Entry { ..plain_entry("T5", "BK", 0.5, "2025-03-31"), meeting }
 }
 
 test "nothing can be added to a filed meeting, whatever the cuts are" {
@@ -1800,7 +1660,6 @@ fn matter_in_phases(chosen: [Str], name: Str = "Doe") -> Team {
   team
 }
 
-const discovery_limit: Str = `{"type":"overstaffing","limit":1,"phases":["L300"]}`
 const trial_and_discovery_limit: Str = `{"type":"overstaffing","limit":1,"phases":["L400","L300"]}`
 
 const travel_by_phase: [Str] = [
@@ -1887,8 +1746,6 @@ test "a bad list of phases is refused by its cut, and leaves the cuts as they we
     expect team.requested() == "11400.00"
   })
 }
-
-fn with_phases(cut: Str, phases: Str) -> Text { cut.replace("}", `,"phases":` + phases + "}") }
 
 test "a cut may list 100 phases but no more, and a null lists none" {
   with_server(() => {
@@ -1990,44 +1847,6 @@ test "renaming a phase changes the next request's rules, and not a filing's" {
 }
 
 // ## A meeting in several phases
-
-// From the top, these bill $900, $600, $300 and $100.
-const four_people: [(Str, Seniority)] = [
-  ("RM", :senior_partner),
-  ("AP", :partner),
-  ("BK", :associate),
-  ("DS", :paralegal),
-]
-
-fn matter_for_four(chosen: [Str]) -> Team {
-  team = prepared_matter()
-  for (code, seniority) in four_people {
-    team.put_positions(code, [Position { seniority, since: samples.date("2015-01-01") }])
-  }
-
-  rates = [
-    `{"year":2025,"seniority":"senior_partner","hourly":900}`,
-    `{"year":2025,"seniority":"partner","hourly":600}`,
-    `{"year":2025,"seniority":"associate","hourly":300}`,
-    `{"year":2025,"seniority":"paralegal","hourly":100}`,
-  ]
-  expect team.put("rates", listed("rates", rates)).status() == 204
-  expect team.choose_cuts(chosen).status() == 204
-  team
-}
-
-fn at_call(reference: Str, person: Str, phase: Str = "L300") -> Entry {
-  Entry { ..hour_at(reference, person, "Team call"), phase }
-}
-
-fn team_call() -> List<Entry> {
-  [at_call("T1", "RM"), at_call("T2", "AP"), at_call("T3", "BK", "L400"), at_call("T4", "DS")]
-}
-
-const limit_rule: Str = "Each meeting is billed for no more than its 1 most senior attendee."
-
-const kept_elsewhere: Str =
-  "Anyone kept in another phase is kept here too, and so is anyone more senior."
 
 test "whoever outranks someone who is kept in another phase is kept too" {
   with_server(() => {
@@ -2214,10 +2033,6 @@ data Model {
   cuts: List<Cut> = [],
   filed_in: Map<Text, Int> = Map(),  // by reference
   filings: List<List<Text>> = [],    // each one's views, as it was filed
-}
-
-fn hired() -> Position {
-  Position { seniority: :associate, since: samples.date("2020-01-01") }
 }
 
 fn promoted(seniority: Seniority) -> Position {
