@@ -8,7 +8,7 @@ import unicode
 import server/access_test { Customer }
 import server/db { Schema }
 import server/request_search
-import server/scenarios { Reply, anonymous }
+import server/scenarios { Reply }
 import server/test_db
 import server/two_worlds
 import ./amounts { Hours }
@@ -16,16 +16,16 @@ import ./entries { Entry }
 import ./samples { csv_headings }
 import ./seniority { Position }
 import ./totals
-import ./scenes/model { DrawnBatch, DrawnCuts, DrawnEntry, Model, Pick, every_cut, first_entry }
+import ./scenes/model { DrawnBatch, DrawnEntry, Model, Pick, every_cut, first_entry }
 import ./scenes/sample_matters {
-  add_people_and_rates, at_call, discovery_limit, filed_matter, finished_matter, hired, hour_at,
-  kept_elsewhere, late_entry, limit_rule, loaded_matter, matter_for_four, matter_for_two,
+  at_call, discovery_limit, filed_matter, finished_matter, hired, hour_at, kept_elsewhere,
+  late_entry, limit_rule, loaded_matter, matter_for_four, matter_for_two, matter_in_phases,
   matter_to_file, matter_with_limit, motion_exhibit, motion_total, one_attendee, other_entries,
-  plain_entry, prepared_matter, team_call, trip, usual_cuts, with_phases,
+  plain_entry, pleadings_travel, prepared_matter, team_call, trip, usual_cuts, with_phases,
 }
 import ./scenes/teams {
-  Team, add_user, admin, column, expect_conflict, expect_day_refused, listed, open_matter,
-  request_views, saved_entries, views, with_token,
+  Team, admin, column, expect_conflict, expect_day_refused, listed, open_matter, request_views,
+  saved_entries, views, with_token,
 }
 
 with main
@@ -39,139 +39,6 @@ test "the server doesn't start with an admin token that could be guessed" {
   test_db.run(main, database.Migrations.steps, autostart: false, () => {
     stopped = scenarios.run_command("")
     expect stopped.exit_code == 2 and stopped.stderr.contains("it's under 16 bytes")
-  })
-}
-
-test "only the admin manages accounts" {
-  with_server(() => {
-    ann = add_user("ann", :lawyer)
-    expect admin().get("/accounts").json_at("items") == `[{"id":1,"name":"ann","role":"lawyer"}]`
-    expect anonymous().get("/accounts").status() == 401
-    expect ann.client.get("/accounts").status() == 403
-    expect ann.client.post("/accounts", `{"name":"bo","role":"lawyer"}`).status() == 403
-    expect ann.client.post("/accounts/{ann.id}/token", "").status() == 403
-    expect ann.client.delete("/accounts/{ann.id}/token").status() == 403
-  })
-}
-
-test "a token stops working once it's replaced or revoked" {
-  with_server(() => {
-    (ann, bo) = (add_user("ann", :lawyer), add_user("bo", :reviewer))
-    expect admin().post("/accounts/{ann.id}/token", "").status() == 201
-    expect admin().delete("/accounts/{bo.id}/token").status() == 204
-    for user in [ann, bo] { expect user.client.get("/accounts").status() == 401 }
-  })
-}
-
-// ## Matters
-
-test "only a lawyer opens a matter, and only its members see it" {
-  with_server(() => {
-    (team, other) = (open_matter(), open_matter("Roe"))
-    for client in [team.paralegal, team.reviewer, admin()] {
-      expect client.post("/matters", `{"name":"Poe v. City"}`).status() == 403
-    }
-
-    expect team.reviewer.get("/matters").json_at("items") == `[{"id":1,"name":"Doe v. City"}]`
-    expect team.reviewer.get(team.path).text_at("name") == "Doe v. City"
-    expect other.lawyer.get(team.path).status() == 404
-    expect admin().get(team.path).status() == 403
-  })
-}
-
-test "a matter's lawyer adds and removes its members" {
-  with_server(() => {
-    team = open_matter()
-    expert = team.add_member("expert", :reviewer)
-    expect team.paralegal.get("{team.path}/members").int_at("items.size") == 4
-    expect team.lawyer.put("{team.path}/members/999", "").status() == 404
-    expect team.paralegal.delete("{team.path}/members/{expert.id}").status() == 403
-    expect team.lawyer.delete("{team.path}/members/{expert.id}").status() == 204
-    expect expert.client.get(team.path).status() == 404
-  })
-}
-
-test "a matter keeps a lawyer, even if two remove each other at once" {
-  with_server(() => {
-    team = open_matter()
-    second = team.add_member("second", :lawyer)
-    expect team.lawyer.delete("{team.path}/members/1").status() == 409
-
-    removals = [(team.lawyer, second.id), (second.client, 1)]
-    statuses = tasks.map_index(2, i => {
-      (client, removed) = removals[i]
-      client.delete("{team.path}/members/{removed}").status()
-    })
-
-    expect statuses.sorted() == [204, 404]
-  })
-}
-
-// ## People and rates
-
-test "a paralegal loads people and rates, and any member reads them" {
-  with_server(() => {
-    team = open_matter()
-    add_people_and_rates(team)
-    expect team.reviewer.get("{team.path}/people").json_at("people.1.positions.0")
-      == `{"seniority":"associate","since":"2020-09-01"}`
-    expect team.reviewer.get("{team.path}/rates").json_at("rates.0")
-      == `{"year":2025,"seniority":"partner","hourly":600.00}`
-
-    expect team.paralegal.delete("{team.path}/people/CL").status() == 204
-    expect team.get("people").int_at("people.size") == 2
-  })
-}
-
-test "a seniority or a rate that's ambiguous or out of range is refused" {
-  with_server(() => {
-    team = open_matter()
-    add_people_and_rates(team)
-    position = `{"seniority":"partner","since":"2015-01-01"}`
-    for positions in ["", "{position},{position}"] {
-      expect team.put("people/DD", `{"name":"Di","positions":[` + positions + "]}").status() == 400
-    }
-
-    rate = `{"year":2025,"seniority":"partner","hourly":600}`
-    for bad in ["{rate},{rate}", rate.replace("600", "-1"), rate.replace("600", "600.001")] {
-      expect team.put("rates", listed("rates", [bad])).status() == 400
-    }
-
-    expect team.get("rates").int_at("rates.size") == 4
-  })
-}
-
-// ## Phases and claims
-
-test "phases and claims are declared, renamed and deleted by their codes" {
-  with_server(() => {
-    team = prepared_matter()
-    expect team.put("phases/L300", `{"name":"Fact discovery"}`).status() == 204
-    expect team.put("phases/L500", `{"name":" "}`).status() == 400
-    expect team.paralegal.delete("{team.path}/phases/L400").status() == 204
-    expect team.paralegal.delete("{team.path}/claims/monell").status() == 204
-    expect team.reviewer.get("{team.path}/phases").json_at("phases")
-      == `[{"code":"L300","name":"Fact discovery"}]`
-    expect team.reviewer.get("{team.path}/claims").json_at("claims")
-      == `[{"code":"force","name":"Excessive force"}]`
-  })
-}
-
-test "when two people add a matter's last phase at once, one of them does" {
-  with_server(() => {
-    team = prepared_matter()
-    for at in 2..99 {
-      expect team.put("phases/P{at}", `{"name":"Phase"}`).status() == 204
-    }
-
-    (clients, named) = ([team.paralegal, team.lawyer], `{"name":"Last"}`)
-
-    // The requests only overlap once the server has a connection open for each.
-    for _ in 0..3 {
-      statuses = tasks.map_index(2, i => clients[i].put("{team.path}/phases/Z{i}", named).status())
-      expect statuses.sorted() == [204, 409]
-      for i in 0..2 { _ = team.lawyer.delete("{team.path}/phases/Z{i}") }
-    }
   })
 }
 
@@ -405,15 +272,6 @@ test "a correction is checked as a new entry is" {
   })
 }
 
-test "a person, a phase or a claim that has entries can't be deleted" {
-  with_server(() => {
-    team = loaded_matter()
-    for path in ["people/AP", "phases/L300", "claims/force"] {
-      expect team.paralegal.delete("{team.path}/{path}").status() == 409
-    }
-  })
-}
-
 // ## Cuts
 
 test "only a lawyer chooses the cuts, and only the firm sees their notes" {
@@ -443,32 +301,6 @@ test "a bad cut leaves the chosen ones as they were" {
 
     expect team.choose_cuts(List.filled(21, usual_cuts[0])).text_at("code") == "over_quota"
     expect team.get("cuts").int_at("cuts.size") == 4
-  })
-}
-
-test "a claim can't be deleted while a cut names it, even if no entry does" {
-  with_server(() => {
-    team = finished_matter()
-    expect team.put("claims/Monell", `{"name":"Municipal liability"}`).status() == 204
-    expect team.correct("T5", `{"claim":"Monell"}`).status() == 204
-    expect_conflict(team.paralegal.delete("{team.path}/claims/monell"), "a cut names this claim")
-
-    expect team.choose_cuts([usual_cuts[3].replace("monell", "Monell")]).status() == 204
-    expect team.paralegal.delete("{team.path}/claims/monell").status() == 204
-  })
-}
-
-test "if a claim is deleted while a cut for it is chosen, just one of those succeeds" {
-  with_server(() => {
-    team = prepared_matter()
-    deleter = each(0, 1)
-    statuses = tasks.map_index(2, i => if i == deleter {
-      team.paralegal.delete("{team.path}/claims/monell").status()
-    } else {
-      team.choose_cuts(usual_cuts).status()
-    })
-
-    expect (statuses[deleter], statuses[1 - deleter]) is (204, 400) | (409, 204)
   })
 }
 
@@ -1637,27 +1469,6 @@ test "entries that were stored before there were filings can be filed" {
 
 // ## Cuts for some phases
 
-// Discovery and trial each have a vague trip and a meeting of two, and pleadings has no entries.
-// They come to 24.00 hours and $11,700.00.
-fn matter_in_phases(chosen: [Str], name: Str = "Doe") -> Team {
-  team = matter_for_two(name)
-  expect team.put("phases/L200", `{"name":"Pleadings"}`).status() == 204
-  discovery = [
-    Entry { ..plain_entry("T1", "AP", 4), is_travel: true, is_vague: true },
-    Entry { ..plain_entry("T2", "AP", 1, "2025-03-04"), meeting: "Team call" },
-    Entry { ..plain_entry("T3", "BK", 1, "2025-03-04"), meeting: "Team call" },
-  ]
-  trial = [
-    Entry { ..plain_entry("T4", "AP", 2, "2025-06-02"), is_travel: true, is_vague: true },
-    Entry { ..plain_entry("T5", "AP", 8, "2025-06-02"), meeting: "Trial day 1" },
-    Entry { ..plain_entry("T6", "BK", 8, "2025-06-02"), meeting: "Trial day 1" },
-  ]
-  expect team.load_as_json(discovery).status() == 201
-  expect team.load_as_json(trial.map(entry => Entry { ..entry, phase: "L400" })).status() == 201
-  expect team.choose_cuts(chosen).status() == 204
-  team
-}
-
 const trial_and_discovery_limit: Str = `{"type":"overstaffing","limit":1,"phases":["L400","L300"]}`
 
 const travel_by_phase: [Str] = [
@@ -1758,39 +1569,6 @@ test "a cut may list 100 phases but no more, and a null lists none" {
       == "cuts[0].phases: must have 1 to 100 different codes"
     expect team.choose_cuts([with_phases(one_attendee, "null")]).status() == 204
     expect team.get("cuts").body == listed("cuts", [one_attendee])
-  })
-}
-
-const pleadings_travel: Str = `{"type":"travel","percent":50,"phases":["L200"]}`
-
-test "a phase can't be deleted while a cut of its matter names it, even if no entry does" {
-  with_server(() => {
-    (team, other) = (matter_in_phases([pleadings_travel]), matter_in_phases([one_attendee], "Roe"))
-    expect column(team.tables(), "by_cut", "cut.hours") == ["0.00"]
-    expect team.requested() == "11700.00"
-    expect_conflict(team.paralegal.delete("{team.path}/phases/L200"), "a cut names this phase")
-    expect other.paralegal.delete("{other.path}/phases/L200").status() == 204
-
-    expect team.choose_cuts([]).status() == 204
-    expect team.paralegal.delete("{team.path}/phases/L200").status() == 204
-  })
-}
-
-test "if a phase is deleted while a cut for it is chosen, just one of those succeeds" {
-  with_server(() => {
-    deleter = each(0, 1)
-
-    // The requests only overlap once the server has a connection open for each.
-    for name in ["Doe", "Roe", "Poe"] {
-      team = matter_in_phases([], name)
-      statuses = tasks.map_index(2, i => if i == deleter {
-        team.paralegal.delete("{team.path}/phases/L200").status()
-      } else {
-        team.choose_cuts([pleadings_travel]).status()
-      })
-
-      expect (statuses[deleter], statuses[1 - deleter]) is (204, 400) | (409, 204)
-    }
   })
 }
 
@@ -2011,28 +1789,6 @@ test "each entry is in one filing or the next request, and no filing changes" (
       model.perform(:withdraw(round.withdrawn))
       model.perform(:correct_oldest(round.correction.shortened()))
       model.compare()
-    }
-  })
-}
-
-test "a code can be deleted exactly when nothing in its matter names it" (
-  batch: DrawnBatch?,
-  chosen: DrawnCuts,
-) {
-  set_time_limit(5m)
-  with_server(() => {
-    _ = finished_matter("Roe")  // This matter uses some of the same codes.
-    var model = Model.new()
-    model.perform(:choose(chosen))
-    if batch is some(drawn) { model.perform(:load_as_json(drawn)) }
-
-    (client, path) = (model.team.paralegal, model.team.path)
-    saved = client.get("{path}/entries").body + client.get("{path}/cuts").body
-    for kind in ["people", "phases", "claims"] {
-      for code in column(client.get("{path}/{kind}"), kind, "code") {
-        status = if saved.contains(json.quote(code)) { 409 } else { 204 }
-        expect (code, client.delete("{path}/{kind}/{code}").status()) == (code, status)
-      }
     }
   })
 }

@@ -173,6 +173,31 @@ pub fn late_entry(meeting: Text?) -> Entry {
   Entry { ..plain_entry("T5", "BK", 0.5, "2025-03-31"), meeting }
 }
 
+// ## A matter with entries in two phases
+
+// Discovery and trial each have a vague trip and a meeting of two, and pleadings has no entries.
+// They come to 24.00 hours and $11,700.00.
+pub fn matter_in_phases(chosen: [Str], name: Str = "Doe") -> Team {
+  team = matter_for_two(name)
+  expect team.put("phases/L200", `{"name":"Pleadings"}`).status() == 204
+  discovery = [
+    Entry { ..plain_entry("T1", "AP", 4), is_travel: true, is_vague: true },
+    Entry { ..plain_entry("T2", "AP", 1, "2025-03-04"), meeting: "Team call" },
+    Entry { ..plain_entry("T3", "BK", 1, "2025-03-04"), meeting: "Team call" },
+  ]
+  trial = [
+    Entry { ..plain_entry("T4", "AP", 2, "2025-06-02"), is_travel: true, is_vague: true },
+    Entry { ..plain_entry("T5", "AP", 8, "2025-06-02"), meeting: "Trial day 1" },
+    Entry { ..plain_entry("T6", "BK", 8, "2025-06-02"), meeting: "Trial day 1" },
+  ]
+  expect team.load_as_json(discovery).status() == 201
+  expect team.load_as_json(trial.map(entry => Entry { ..entry, phase: "L400" })).status() == 201
+  expect team.choose_cuts(chosen).status() == 204
+  team
+}
+
+pub const pleadings_travel: Str = `{"type":"travel","percent":50,"phases":["L200"]}`
+
 // ## A matter for four people, and a call that's in two phases
 
 // From the top, these bill $900, $600, $300 and $100.
