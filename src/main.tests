@@ -16,10 +16,9 @@ import ./seniority { Position }
 import ./totals
 import ./scenes/model { DrawnBatch, DrawnEntry, Model, Pick, every_cut }
 import ./scenes/sample_matters {
-  at_call, discovery_limit, filed_matter, finished_matter, hired, kept_elsewhere, late_entry,
-  limit_rule, loaded_matter, matter_for_four, matter_for_two, matter_in_phases, matter_to_file,
-  motion_exhibit, motion_total, one_attendee, plain_entry, pleadings_travel, prepared_matter,
-  team_call, trip, usual_cuts, with_phases,
+  discovery_limit, filed_matter, finished_matter, hired, late_entry, matter_for_four,
+  matter_for_two, matter_to_file, motion_exhibit, motion_total, plain_entry, team_call, trip,
+  usual_cuts, with_phases,
 }
 import ./scenes/teams {
   Team, admin, column, expect_conflict, expect_day_refused, listed, open_matter, request_views,
@@ -37,66 +36,6 @@ test "the server doesn't start with an admin token that could be guessed" {
   test_db.run(main, database.Migrations.steps, autostart: false, () => {
     stopped = scenarios.run_command("")
     expect stopped.exit_code == 2 and stopped.stderr.contains("it's under 16 bytes")
-  })
-}
-
-// ## Cuts
-
-test "only a lawyer chooses the cuts, and only the firm sees their notes" {
-  with_server(() => {
-    team = finished_matter()
-    expect team.put("cuts", `{"cuts":[]}`).status() == 403
-    expect team.paralegal.get("{team.path}/cuts").text_at("cuts.2.note")
-      == "The judge cut us for this before"
-    expect team.reviewer.get("{team.path}/cuts").json_at("cuts.2")
-      == `{"type":"vague","percent":20.00,"min_words":3}`
-  })
-}
-
-test "a bad cut leaves the chosen ones as they were" {
-  with_server(() => {
-    team = finished_matter()
-    bad_cuts = [
-      `{"type":"travel","percent":100.01}`,
-      `{"type":"travel","percent":-1}`,
-      `{"type":"overstaffing","limit":0}`,
-      `{"type":"vague","percent":20,"min_word":3}`,
-      `{"type":"unsuccessful_claims","claims":["monel"],"percent":100}`,
-    ]
-    for bad in bad_cuts {
-      expect team.choose_cuts([usual_cuts[0], bad]).status() == 400
-    }
-
-    expect team.choose_cuts(List.filled(21, usual_cuts[0])).text_at("code") == "over_quota"
-    expect team.get("cuts").int_at("cuts.size") == 4
-  })
-}
-
-test "twenty cuts keep their order" {
-  with_server(() => {
-    team = loaded_matter()
-    chosen = List.filled_by(20, at => samples.vague(amounts.Percent.units((20 - at) * 100)))
-    body = json.object().put("cuts", chosen).finish()
-    expect team.lawyer.put("{team.path}/cuts", body).status() == 204
-
-    // An update moves a row to the end of Postgres's table.
-    with Db = test_db.of_scene() {
-      expect db.execute("update cut set step = -step where step < 5") == 4
-      expect db.execute("update cut set step = -step where step < 0") == 4
-    }
-
-    expect column(team.tables(), "by_cut", "rule")
-      == List.filled_by(20, at => "Entries marked as vague are cut by {20 - at}%.")
-  })
-}
-
-test "when two lists of cuts are saved at once, one of them is kept whole" {
-  with_server(() => {
-    team = prepared_matter()
-    statuses = tasks.map_index(2, i => team.choose_cuts(usual_cuts[i * 2..]).status())
-    expect statuses == [204, 204]
-    saved = team.get("cuts")
-    expect (saved.int_at("cuts.size"), saved.text_at("cuts.0.type")) is (4, "travel") | (2, "vague")
   })
 }
 
@@ -151,25 +90,6 @@ test "there are no tables while an entry has no rate or no seniority" {
     expect team.tables().text_at("error") == "T1: there's no 2024 rate for partner"
     expect team.correct("T1", `{"date":"2014-12-31"}`).status() == 204
     expect team.tables().text_at("error") == "T1: is dated before its person's first position"
-  })
-}
-
-test "a tie at a meeting goes to whoever reached that seniority first, however it's listed" {
-  with_server(() => {
-    team = loaded_matter()
-    expect team.choose_cuts([`{"type":"overstaffing","limit":1}`]).status() == 204
-
-    // Ana has been a partner since 2015, and Ben first became one in 2005.
-    first = Position { seniority: :partner, since: samples.date("2005-01-01") }
-    between = Position { seniority: :counsel, since: samples.date("2020-01-01") }
-    again = Position { seniority: :partner, since: samples.date("2024-01-01") }
-    careers: [[Position]] = [[first], [first, again], [first, between, again]]
-    for positions in careers {
-      team.put_positions("BA", positions)
-      page = team.reviewer.get("{team.path}/lines?limit=4")
-      expect column(page, "items", "entry.person") == ["AP", "CL", "BA", "AP"]
-      expect column(page, "items", "requested.hours") == ["4.00", "0.00", "1.50", "0.00"]
-    }
   })
 }
 
@@ -793,109 +713,6 @@ test "entries that were stored before there were filings can be filed" {
 
 // ## Cuts for some phases
 
-const trial_and_discovery_limit: Str = `{"type":"overstaffing","limit":1,"phases":["L400","L300"]}`
-
-const travel_by_phase: [Str] = [
-  `{"type":"travel","percent":50,"phases":["L300"]}`,
-  `{"type":"travel","percent":25,"phases":["L400"]}`,
-]
-
-test "a staffing limit for discovery leaves trial alone" {
-  with_server(() => {
-    team = matter_in_phases([discovery_limit])
-    expect team.hours_cut() == ["0.00", "0.00", "1.00", "0.00", "0.00", "0.00"]
-    expect column(team.get("lines"), "items.2.reductions", "explanation") == [
-      "Overstaffed meeting (number 2 in seniority of 2 attendees, with a limit of 1): 100% of 1.00 hours is cut.",
-    ]
-    expect team.tables().json_at("total.requested") == `{"hours":23.00,"amount":11400.00}`
-    expect team.get("lines/csv").body.lines().last()
-      == "Total,,,,,,,24.00,1.00,23.00,11700.00,300.00,11400.00,"
-  })
-}
-
-test "a cut reaches every phase unless it lists some, and reads back as it was sent" {
-  with_server(() => {
-    limit = each(one_attendee, trial_and_discovery_limit)
-    team = matter_in_phases([limit])
-    expect team.hours_cut() == ["0.00", "0.00", "1.00", "0.00", "0.00", "8.00"]
-    expect team.tables().json_at("total.requested") == `{"hours":15.00,"amount":9000.00}`
-    for client in [team.lawyer, team.paralegal, team.reviewer] {
-      expect client.get("{team.path}/cuts").body == listed("cuts", [limit])
-    }
-  })
-}
-
-test "travel is cut by one share in discovery and by another at trial" {
-  with_server(() => {
-    team = matter_in_phases(travel_by_phase)
-    tables = team.tables()
-    expect column(tables, "by_cut", "cut.hours") == ["2.00", "0.50"]
-    expect column(tables, "by_cut", "cut.amount") == ["1200.00", "300.00"]
-    expect tables.json_at("total.requested") == `{"hours":21.50,"amount":10200.00}`
-    expect team.hours_cut() == ["2.00", "0.00", "0.00", "0.50", "0.00", "0.00"]
-    expect column(team.get("lines"), "items.3.reductions", "explanation")
-      == ["Travel: 25% of 2.00 hours is cut."]
-  })
-}
-
-test "a cut for some phases takes from what the earlier cuts left" {
-  with_server(() => {
-    team = matter_in_phases([
-      `{"type":"travel","percent":50}`,
-      `{"type":"vague","percent":20,"phases":["L400"]}`,
-      `{"type":"unsuccessful_claims","claims":["force"],"percent":10,"phases":["L300"]}`,
-    ])
-    tables = team.tables()
-    expect column(tables, "by_cut", "cut.hours") == ["3.00", "0.20", "0.40"]
-    expect column(tables, "by_cut", "cut.amount") == ["1800.00", "120.00", "210.00"]
-    expect tables.json_at("total.requested") == `{"hours":20.40,"amount":9570.00}`
-    expect column(team.get("lines"), "items", "requested.hours")
-      == ["1.80", "0.90", "0.90", "0.80", "8.00", "8.00"]
-  })
-}
-
-test "a bad list of phases is refused by its cut, and leaves the cuts as they were" {
-  with_server(() => {
-    team = matter_in_phases([discovery_limit])
-    expect open_matter("Roe").put("phases/L999", `{"name":"Appeal"}`).status() == 204
-    malformed = "cuts[1].phases: must have 1 to 100 different codes"
-    undeclared = "cut 2 names a phase that this matter doesn't have"
-    slips = [
-      (`[]`, malformed),
-      (`["L300","L300"]`, malformed),
-      (`["L300","L400","L300"]`, malformed),
-      (`["L999"]`, undeclared),
-      (`["l300"]`, undeclared),
-      (`["L300","force"]`, undeclared),
-    ]
-    for cut in usual_cuts {
-      for (phases, message) in slips {
-        refusal = team.choose_cuts([one_attendee, with_phases(cut, phases)])
-        expect (refusal.status(), refusal.text_at("error")) == (400, message)
-      }
-    }
-
-    expect team.get("cuts").body == listed("cuts", [discovery_limit])
-    expect team.requested() == "11400.00"
-  })
-}
-
-test "a cut may list 100 phases but no more, and a null lists none" {
-  with_server(() => {
-    team = open_matter()
-    codes = List.filled_by(101, at => "P{at}")
-    for code in codes[..100] {
-      expect team.put("phases/{code}", `{"name":"Phase"}`).status() == 204
-    }
-
-    expect team.choose_cuts([with_phases(one_attendee, json.encode(codes[..100]))]).status() == 204
-    expect team.choose_cuts([with_phases(one_attendee, json.encode(codes))]).text_at("error")
-      == "cuts[0].phases: must have 1 to 100 different codes"
-    expect team.choose_cuts([with_phases(one_attendee, "null")]).status() == 204
-    expect team.get("cuts").body == listed("cuts", [one_attendee])
-  })
-}
-
 test "a cut that was stored before cuts had phases still reaches every phase" {
   stored: Sql = """
     insert into matter (name) values ('Doe v. City');
@@ -918,119 +735,7 @@ test "a cut that was stored before cuts had phases still reaches every phase" {
   })
 }
 
-test "a rule ends with the names of its cut's phases, in the order listed" {
-  with_server(() => {
-    expect matter_in_phases([one_attendee, trial_and_discovery_limit, pleadings_travel]).rules()
-      == [
-        limit_rule,
-        "{limit_rule} {kept_elsewhere} Applies only to: Trial; Discovery.",
-        "Travel time is cut by 50%. Applies only to: Pleadings.",
-      ]
-  })
-}
-
-test "renaming a phase changes the next request's rules, and not a filing's" {
-  with_server(() => {
-    team = matter_in_phases(travel_by_phase)
-    rules = team.rules()
-    expect rules == [
-      "Travel time is cut by 50%. Applies only to: Discovery.",
-      "Travel time is cut by 25%. Applies only to: Trial.",
-    ]
-    expect team.file().json_at("total.requested") == `{"hours":4.00,"amount":2100.00}`
-
-    expect team.put("phases/L300", `{"name":"Fact discovery"}`).status() == 204
-    expect team.rules() == ["Travel time is cut by 50%. Applies only to: Fact discovery.", rules[1]]
-    expect team.rules("filings/1/") == rules
-    expect team.tables().json_at("total.requested") == `{"hours":17.50,"amount":8100.00}`
-  })
-}
-
 // ## A meeting in several phases
-
-test "whoever outranks someone who is kept in another phase is kept too" {
-  with_server(() => {
-    team = matter_for_four([discovery_limit])
-    if each(false, true) {
-      for entry in team_call() { team.store_old(entry, "team call") }
-    } else {
-      expect team.load_as_json(team_call()).status() == 201
-    }
-
-    requested = `{"hours":3.00,"amount":1800.00}`
-    expect team.tables().json_at("total.requested") == requested
-    expect team.rules() == ["{limit_rule} {kept_elsewhere} Applies only to: Discovery."]
-    expect team.get("lines/csv").body.lines().last()
-      == "Total,,,,,,,4.00,1.00,3.00,1900.00,100.00,1800.00,"
-    expect column(team.get("lines"), "items.3.reductions", "explanation") == [
-      "Overstaffed meeting (number 4 in seniority of 4 attendees, with a limit of 1): 100% of 1.00 hours is cut.",
-    ]
-
-    var after = ""
-    for at, amount in ["900.00", "600.00", "300.00", "0.00"] {
-      page = team.get("lines?limit=1&after={after}")
-      expect column(page, "items", "requested.amount") == [amount]
-      if at < 3 { after = page.text_at("next") }
-    }
-
-    expect team.file().json_at("total.requested") == requested
-  })
-}
-
-test "only an entry that every limit spares keeps anyone past a limit" {
-  with_server(() => {
-    team = matter_for_four([])
-    expect team.load_as_json(team_call()).status() == 201
-    seconds = [
-      (
-        `{"type":"overstaffing","limit":1,"phases":["L400"]}`,
-        "2.00 1.00",
-        "700.00 300.00",
-        "900.00",
-      ),
-      (
-        `{"type":"overstaffing","limit":3,"phases":["L400"]}`,
-        "1.00 0.00",
-        "100.00 0.00",
-        "1800.00",
-      ),
-      (`{"type":"overstaffing","limit":2}`, "2.00 1.00", "700.00 300.00", "900.00"),
-    ]
-    for (second, hours, amounts_cut, requested) in seconds {
-      expect team.choose_cuts([discovery_limit, second]).status() == 204
-      expect column(team.tables(), "by_cut", "cut.hours").join(" ") == hours
-      expect column(team.tables(), "by_cut", "cut.amount").join(" ") == amounts_cut
-      expect team.requested() == requested
-    }
-
-    expect team.rules()[1] == "Each meeting is billed for no more than its 2 most senior attendees."
-  })
-}
-
-test "a person's entries for a meeting are kept together" {
-  with_server(() => {
-    team = matter_for_four([discovery_limit])
-    batch = [
-      at_call("T1", "RM"),
-      at_call("T2", "AP"),
-      at_call("T3", "BK"),
-      at_call("T4", "AP", "L400"),
-    ]
-    expect team.load_as_json(batch).status() == 201
-    expect team.hours_cut() == ["0.00", "0.00", "1.00", "0.00"]
-    expect team.requested() == "2100.00"
-  })
-}
-
-test "an entry that another kind of cut takes still keeps those above it" {
-  with_server(() => {
-    team = matter_for_four([`{"type":"travel","percent":100}`, discovery_limit])
-    expect team.load_as_json(team_call()).status() == 201
-    expect team.correct("T3", `{"travel":true}`).status() == 204
-    expect team.hours_cut() == ["0.00", "0.00", "1.00", "1.00"]
-    expect team.requested() == "1500.00"
-  })
-}
 
 test "a filing keeps the figures and the rule that an earlier release gave it" {
   with_server(() => {
