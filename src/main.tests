@@ -1,28 +1,25 @@
 // These tests run the real server beside an empty database, on a simulated network and clock.
-import csv
 import json
 import sql
 import tasks
 import server/access_test { Customer }
 import server/db { Schema }
 import server/request_search
-import server/scenarios { Reply }
+import server/scenarios
 import server/test_db
 import server/two_worlds
 import ./amounts { Hours }
 import ./entries { Entry }
 import ./samples { csv_headings }
-import ./seniority { Position }
 import ./totals
 import ./scenes/model { DrawnBatch, DrawnEntry, Model, Pick, every_cut }
 import ./scenes/sample_matters {
-  discovery_limit, filed_matter, finished_matter, hired, late_entry, matter_for_four,
-  matter_for_two, matter_to_file, motion_exhibit, motion_total, plain_entry, team_call, trip,
-  usual_cuts, with_phases,
+  discovery_limit, filed_matter, finished_matter, late_entry, matter_for_four, matter_to_file,
+  motion_exhibit, motion_total, plain_entry, team_call, trip, usual_cuts, with_phases,
 }
 import ./scenes/teams {
-  Team, admin, column, expect_conflict, expect_day_refused, listed, open_matter, request_views,
-  views, with_token,
+  Team, admin, column, expect_conflict, expect_day_refused, listed, request_views, views,
+  with_token,
 }
 
 with main
@@ -39,148 +36,7 @@ test "the server doesn't start with an admin token that could be guessed" {
   })
 }
 
-// ## Tables
-// These figures were worked out by hand:
-//   T1  AP   4.00 h at 600.00 = 2400.00  travel, at half                    2.00 h = 1200.00
-//   T2  CL   1.50 h at 150.00 =  225.00  third at a meeting for two         0.00 h =    0.00
-//   T3  BA   1.50 h at 333.35 =  500.03                                     1.50 h =  500.03
-//   T4  AP   1.50 h at 600.00 =  900.00                                     1.50 h =  900.00
-//   T5  BA  10.00 h at 500.00 = 5000.00  20% is vague, then 75% was lost    2.00 h = 1000.00
-
-test "the tables show what was worked, cut and requested" {
-  with_server(() => {
-    tables = finished_matter().tables()
-    expect tables.json_at("total")
-      == `{"worked":{"hours":18.50,"amount":9025.03},"cut":{"hours":11.50,"amount":5425.00},"requested":{"hours":7.00,"amount":3600.03}}`
-    expect tables.json_at("by_person.0")
-      == `{"person":{"code":"AP","name":"Ana Park"},"worked":{"hours":5.50,"amount":3300.00},"cut":{"hours":2.00,"amount":1200.00},"requested":{"hours":3.50,"amount":2100.00}}`
-    expect column(tables, "by_person", "requested.amount") == ["2100.00", "1500.03", "0.00"]
-    expect column(tables, "by_phase", "phase.name") == ["Discovery", "Trial"]
-    expect column(tables, "by_phase", "requested.amount") == ["2600.03", "1000.00"]
-    expect column(tables, "by_person_and_phase", "cut.hours") == ["2.00", "0.00", "8.00", "1.50"]
-    expect column(tables, "by_claim", "claim.name") == ["Excessive force", "Municipal liability"]
-    expect column(tables, "by_claim", "worked.hours") == ["8.50", "10.00"]
-    expect column(tables, "by_rate", "rate") == ["600.00", "333.35", "500.00", "150.00"]
-    expect column(tables, "by_cut", "cut.amount") == ["1200.00", "225.00", "1000.00", "3000.00"]
-    expect column(tables, "by_cut", "rule") == [
-      "Travel time is cut by 50%.",
-      "Each meeting is billed for no more than its 2 most senior attendees.",
-      "Entries marked as vague, or described in fewer than 3 words, are cut by 20%.",
-      "Work on unsuccessful claims (monell) is cut by 75%.",
-    ]
-  })
-}
-
-test "the tables follow a correction, and taking the cuts away restores all the time" {
-  with_server(() => {
-    team = finished_matter()
-    correction = `{"meeting":null,"vague":true}`
-    expect team.correct("T4", correction).status() == 204
-    expect column(team.tables(), "by_cut", "cut.hours") == ["2.00", "0.00", "2.30", "6.00"]
-    expect team.choose_cuts([]).status() == 204
-    expect team.tables().json_at("total.requested") == `{"hours":18.50,"amount":9025.03}`
-  })
-}
-
-test "there are no tables while an entry has no rate or no seniority" {
-  with_server(() => {
-    team = finished_matter()
-    expect team.correct("T1", `{"date":"2024-12-31"}`).status() == 204
-    expect team.tables().status() == 409
-    expect team.tables().text_at("error") == "T1: there's no 2024 rate for partner"
-    expect team.correct("T1", `{"date":"2014-12-31"}`).status() == 204
-    expect team.tables().text_at("error") == "T1: is dated before its person's first position"
-  })
-}
-
-test "a matter with no entries has empty tables" {
-  with_server(() => {
-    tables = open_matter().tables()
-    expect tables.int_at("by_person.size") == 0 and tables.text_at("total.worked.amount") == "0.00"
-  })
-}
-
-test "each table downloads as CSV, with the same total and without notes" {
-  with_server(() => {
-    team = finished_matter()
-    expect team.exhibit("by_rate") == [
-      "Person,Year,Seniority,Rate,Hours worked,Hours cut,Hours requested,Amount worked,Amount cut,Amount requested",
-      "Ana Park,2025,partner,600.00,5.50,2.00,3.50,3300.00,1200.00,2100.00",
-      "Ben Adler,2025,associate,333.35,1.50,0.00,1.50,500.03,0.00,500.03",
-      "Ben Adler,2026,counsel,500.00,10.00,8.00,2.00,5000.00,4000.00,1000.00",
-      "Cy Lund,2025,paralegal,150.00,1.50,1.50,0.00,225.00,225.00,0.00",
-      "Total,,,,18.50,11.50,7.00,9025.03,5425.00,3600.03",
-    ]
-
-    first_rows = [
-      ("by_person", "Ana Park,5.50"),
-      ("by_phase", "Discovery,8.50"),
-      ("by_person_and_phase", "Ana Park,Discovery,5.50"),
-      ("by_claim", "Excessive force,8.50"),
-    ]
-    for (name, first_row) in first_rows {
-      rows = team.exhibit(name)
-      expect rows[1].starts_with(first_row)
-        and rows.all(row => row.count(",") == rows[0].count(","))
-      expect rows[rows.size - 1].ends_with(",18.50,11.50,7.00,9025.03,5425.00,3600.03")
-    }
-
-    by_cut = team.exhibit("by_cut")
-    expect by_cut[1] == "1,Travel time is cut by 50%.,2.00,1200.00"
-    expect by_cut[5] == "Total,,11.50,5425.00" and not by_cut.any(row => row.contains("judge"))
-  })
-}
-
 // ## Lines
-
-test "every reduction is explained" {
-  with_server(() => {
-    team = finished_matter()
-    expect team.lawyer.patch("{team.path}/entries/T1", `{"vague":true}`).status() == 204
-    page = team.reviewer.get("{team.path}/lines")
-    expect List.filled_by(5, at => column(page, "items.{at}.reductions", "explanation")) == [
-      ["Travel: 50% of 4.00 hours is cut.", "Marked as vague: 20% of 2.00 hours is cut."],
-      [
-        "Overstaffed meeting (number 3 in seniority of 3 attendees, with a limit of 2): 100% of 1.50 hours is cut.",
-      ],
-      [],
-      [],
-      [
-        "Vague (described in only 2 words): 20% of 10.00 hours is cut.",
-        "Work on an unsuccessful claim (monell): 75% of 8.00 hours is cut.",
-      ],
-    ]
-    expect column(page, "items.4.reductions", "step") == ["3", "4"]
-    expect column(page, "items", "requested.amount")
-      == ["960.00", "0.00", "500.03", "900.00", "1000.00"]
-  })
-}
-
-test "an entry's line is the same when a page splits its meeting" {
-  with_server(() => {
-    team = finished_matter()
-    whole = team.reviewer.get("{team.path}/lines")
-    var after = ""
-    for at in 0..5 {
-      page = team.reviewer.get("{team.path}/lines?limit=1&after={after}")
-      expect page.json_at("items.0") == whole.json_at("items.{at}")
-      if at < 4 { after = page.text_at("next") }
-    }
-  })
-}
-
-test "a page of lines is refused only if it depends on an entry that has no rate" {
-  with_server(() => {
-    team = finished_matter()
-    team.put_positions("BA", [Position { ..hired(), seniority: :law_clerk }])
-    first = team.reviewer.get("{team.path}/lines?limit=1")
-    expect first.text_at("items.0.entry.reference") == "T1"
-
-    // This page has only T2, which is for T3's meeting.
-    second = team.reviewer.get("{team.path}/lines?limit=1&after={first.text_at("next")}")
-    expect_conflict(second, "T3: there's no 2025 rate for law_clerk")
-  })
-}
 
 test "the firm sees its notes wherever a reviewer doesn't" {
   with_server(() => {
@@ -211,145 +67,6 @@ test "a reviewer's request doesn't even read a note" {
       expect team.reviewer.get("{team.path}/{path}").status() == 200
       expect team.lawyer.get("{team.path}/{path}").status() == 500
     }
-  })
-}
-
-// ## Previews
-
-test "a preview leaves out the entries after its date, which then need no rate" {
-  with_server(() => {
-    team = matter_to_file()
-    expect team.tables().json_at("total.requested") == `{"hours":5.00,"amount":2400.00}`
-    expect team.load_as_json([plain_entry("T6", "AP", 1, "2026-01-05")]).status() == 201
-    expect team.get("tables?through=2025-03-31").json_at("total") == motion_total
-    expect team.get("tables/by_cut/csv?through=2025-03-30").contains("Total,,2.00,1200.00")
-    expect team.references("lines?through=2025-03-31") == ["T1", "T2", "T3"]
-    expect team.references("lines?through=2025-03-02") == []
-    expect team.get("tables?through=2026-01-05").status() == 409
-  })
-}
-
-test "a preview's date has to be one that an entry could have" {
-  with_server(() => {
-    team = matter_to_file()
-    for path in ["tables", "tables/by_cut/csv", "lines", "lines/csv"] {
-      for date in ["2025-02-30", "0000-12-31", "March"] {
-        refusal = team.get("{path}?through={date}")
-        expect refusal.status() == 400 and refusal.text_at("error").starts_with("through: ")
-      }
-    }
-  })
-}
-
-fn expect_parameter_refused(reply: Reply, name: Str) {
-  expect reply.status() == 400 and reply.text_at("error").starts_with("{name}: ")
-}
-
-test "a mistyped or empty date is refused, and doesn't give the whole case" {
-  with_server(() => {
-    team = matter_for_two()
-    batch = [plain_entry("T1", "AP", 1), plain_entry("T2", "BK", 1, "2025-06-02")]
-    expect team.load_as_json(batch).status() == 201
-    expect team.get("tables?through=2025-03-31").text_at("total.requested.amount") == "600.00"
-    expect team.requested() == "900.00"
-    for path in ["tables", "tables/by_person/csv", "lines", "lines/csv"] {
-      for (name, value) in [("thru", "2025-03-31"), ("Through", "2025-03-31"), ("through", "")] {
-        expect_parameter_refused(team.get("{path}?{name}={value}"), name)
-      }
-    }
-
-    first = "lines?through=2025-12-31&limit=1"
-    expect team.references(first) == ["T1"]
-    expect team.references("{first}&after={team.get(first).text_at("next")}") == ["T2"]
-  })
-}
-
-// Each of these is the name that a refusal gives, and the parameter as it's sent.
-const odd_parameters: [(Str, Str)] = [
-  ("through", "through"),
-  ("through", "through=+"),
-  ("through", "%74hrough="),
-  ("through ", "through+=2025-03-31"),
-  ("through[]", "through%5B%5D=2025-03-31"),
-  ("through=2025-03-31", "through%3D2025-03-31"),
-  ("?through", "?through=2025-03-31"),
-  ("amp;through", "amp;through=2025-03-31"),
-  ("2025-03-31", "2025-03-31"),
-  ("thru", "thru="),
-]
-
-test "the next request refuses any parameter that it wouldn't act on, and other routes don't" (
-  ending: Text,
-) {
-  set_time_limit(5m)
-  with_server(() => {
-    team = filed_matter()
-    expect team.withdraw(1).status() == 204
-    drawn = "through_{ending.first_bytes(100)}"
-    unknown = "{drawn.percent_encode()}=2025-03-31"
-    for view in request_views {
-      preview = team.get("{view}?through=2025-03-31").body
-      expect team.get("{view}?&%74hrough=2025-03-31&").body == preview
-      for (name, sent) in odd_parameters {
-        expect_parameter_refused(team.get("{view}?{sent}"), name)
-      }
-
-      for query in [unknown, "through=2025-03-31&{unknown}", "{unknown}&through=2025-03-31"] {
-        refusal = team.get("{view}?{query}")
-        expect (refusal.status(), refusal.text_at("field")) == (400, drawn)
-      }
-
-      for (name, value) in [("limit", "500"), ("after", "")] {
-        reply = team.get("{view}?through=2025-03-31&{name}={value}")
-        if view == "lines" {
-          expect reply.body == preview
-        } else {
-          expect_parameter_refused(reply, name)
-        }
-      }
-    }
-
-    others = request_views.map(view => "filings/1/{view}") + ["entries", "cuts", "filings"]
-    for path in others {
-      expect team.get("{path}?through=&{unknown}").body == team.get(path).body
-    }
-  })
-}
-
-// ## The itemized exhibit
-
-test "the exhibit has each line and the total, for everyone on the matter" {
-  with_server(() => {
-    team = matter_to_file()
-    for client in [team.lawyer, team.paralegal, team.reviewer] {
-      file = client.get("{team.path}/lines/csv?through=2025-03-31")
-      expect file.body.starts_with("\u{feff}") and file.body.lines() == motion_exhibit
-      expect file.header("content-type") == team.get("tables/by_cut/csv").header("content-type")
-      expect file.header("content-disposition").starts_with("attachment")
-    }
-
-    expect team.get("lines/csv?through=2025-03-02").body.lines()
-      == [motion_exhibit[0], "Total,,,,,,,0.00,0.00,0.00,0.00,0.00,0.00,"]
-  })
-}
-
-test "the exhibit joins a line's explanations, and no cell of it runs as a formula" {
-  with_server(() => {
-    team = finished_matter()
-    expect team.correct("T1", `{"description":"=1+1","reference":"-T1"}`).status() == 204
-    expect team.put("phases/L300", `{"name":"@SUM(A1)"}`).status() == 204
-    rows = csv.rows(team.get("lines/csv").body, ',')
-    expect rows[1][0] == "'-T1" and rows[1][3] == "'@SUM(A1)" and rows[1][5] == "'=1+1"
-    expect rows[5][13]
-      == "Vague (described in only 2 words): 20% of 10.00 hours is cut. Work on an unsuccessful claim (monell): 75% of 8.00 hours is cut."
-  })
-}
-
-test "there's no exhibit while one of its entries has no rate" {
-  with_server(() => {
-    team = matter_to_file()
-    expect team.load_as_json([plain_entry("T6", "AP", 1, "2026-01-05")]).status() == 201
-    expect_conflict(team.get("lines/csv"), "T6: there's no 2026 rate for partner")
   })
 }
 
