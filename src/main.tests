@@ -9,15 +9,18 @@ import server/test_db
 import server/two_worlds
 import ./entries { Entry }
 import ./samples { csv_headings }
-import ./scenes/sample_matters {
-  discovery_limit, finished_matter, matter_for_four, plain_entry, team_call, usual_cuts,
-  with_phases,
-}
-import ./scenes/teams { admin, listed, with_token }
+import ./scenes/sample_matters { finished_matter, plain_entry, usual_cuts, with_phases }
+import ./scenes/teams { listed }
 
 with main
 
 pub fn with_server(scene: fn()) { test_db.run(main, database.Migrations.steps, scene) }
+
+// The database has had only the first `step_count` migrations when the rows are stored, and the
+// server runs the rest as it starts.
+pub fn with_upgraded_server(step_count: Size, stored: [Sql], scene: fn()) {
+  test_db.run(main, database.Migrations.steps[..step_count], inserts: stored, scene)
+}
 
 // ## Accounts
 
@@ -60,80 +63,6 @@ test "a reviewer's request doesn't even read a note" {
       expect team.reviewer.get("{team.path}/{path}").status() == 200
       expect team.lawyer.get("{team.path}/{path}").status() == 500
     }
-  })
-}
-
-// ## Filings beside other writes
-// The requests only overlap once the server has a connection open for each, so these repeat them.
-
-test "entries that were stored before there were filings can be filed" {
-  stored: Sql = """
-    insert into matter (name) values ('Doe v. City');
-    insert into account (name, role) values ('Ana', 'lawyer');
-    insert into membership values (1, 1);
-    insert into person values (1, 'AP', 'Ana Park', '[\{"seniority":"partner","since":"2015-01-01"}]');
-    insert into rate values (1, 2025, 'partner', 600);
-    insert into phase values (1, 'L300', 'Discovery');
-    insert into legal_claim values (1, 'force', 'Excessive force');
-    insert into entry
-      values (1, 'T1', '2025-03-03', 'AP', 'L300', 'force', 4, 'Drive', 1, null, null, true, false, null)
-    """
-  test_db.run(main, database.Migrations.steps[..9], inserts: [stored], () => {
-    ana = with_token("Ana", admin().post("/accounts/1/token", "").text_at("token"))
-    motion = ana.post("/matters/1/filings", `{"name":"Fee motion","through":"2025-03-31"}`)
-    expect motion.text_at("total.requested.amount") == "2400.00"
-  })
-}
-
-// ## Cuts for some phases
-
-test "a cut that was stored before cuts had phases still reaches every phase" {
-  stored: Sql = """
-    insert into matter (name) values ('Doe v. City');
-    insert into account (name, role) values ('Ana', 'lawyer');
-    insert into membership values (1, 1);
-    insert into person values (1, 'AP', 'Ana Park', '[\{"seniority":"partner","since":"2015-01-01"}]');
-    insert into rate values (1, 2025, 'partner', 600);
-    insert into phase values (1, 'L300', 'Discovery'), (1, 'L400', 'Trial');
-    insert into legal_claim values (1, 'force', 'Excessive force');
-    insert into entry values
-      (1, 'T1', '2025-03-03', 'AP', 'L300', 'force', 4, 'Drive', 1, null, null, true, false, null),
-      (1, 'T4', '2025-06-02', 'AP', 'L400', 'force', 2, 'Drive', 1, null, null, true, false, null);
-    insert into cut values (1, 1, '\{"type":"travel","percent":50.00}', null)
-    """
-  test_db.run(main, database.Migrations.steps[..17], inserts: [stored], () => {
-    ana = with_token("Ana", admin().post("/accounts/1/token", "").text_at("token"))
-    expect ana.get("/matters/1/cuts").body == `{"cuts":[{"type":"travel","percent":50.00}]}`
-    expect ana.get("/matters/1/tables").json_at("by_cut")
-      == `[{"step":1,"rule":"Travel time is cut by 50%.","cut":{"hours":3.00,"amount":1800.00}}]`
-  })
-}
-
-// ## A meeting in several phases
-
-test "a filing keeps the figures and the rule that an earlier release gave it" {
-  with_server(() => {
-    team = matter_for_four([discovery_limit])
-    for entry in team_call() { team.store_old(entry, "team call") }
-
-    // That release cut Ana too. Its other tables are left out here.
-    total = `{"worked":{"hours":4.00,"amount":1900.00},"cut":{"hours":2.00,"amount":700.00},"requested":{"hours":2.00,"amount":1200.00}}`
-    tables = `{"by_person":[],"by_phase":[],"by_person_and_phase":[],"by_claim":[],"by_rate":[],"by_cut":[{"step":1,"rule":"Each meeting is billed for no more than its 1 most senior attendee. Applies only to: Discovery.","cut":{"hours":2.00,"amount":700.00}}],"total":`
-      + total
-      + "}"
-    names = `{"people":{},"phases":{},"claims":{}}`
-    with Db = test_db.of_scene() {
-      _ = db.execute("""
-        insert into filing values ({team.id}, 1, 'Fee motion', '2025-03-31', 4, {total}::text::jsonb,
-          false, {names}::text::jsonb, {tables})
-        """)
-      expect db.execute("update entry set filed_in = 1") == 4
-    }
-
-    expect team.get("filings/1/tables").body == tables
-    expect team.withdraw(1).status() == 204
-    expect team.requested() == "1800.00"
-    expect team.get("filings").text_at("filings.0.total.requested.amount") == "1200.00"
   })
 }
 

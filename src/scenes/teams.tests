@@ -12,18 +12,22 @@ import /src/seniority { Position }
 
 // ## Accounts and matters
 
-pub fn with_token(name: Str, token: Str) -> TestClient {
+fn with_token(name: Str, token: Str) -> TestClient {
   as_user(name).with_header("authorization", "Bearer {token}")
 }
 
 pub fn admin() -> TestClient { with_token("admin", admin_token) }
+
+pub fn with_new_token(name: Str, account: Int) -> TestClient {
+  with_token(name, admin().post("/accounts/{account}/token", "").text_at("token"))
+}
 
 pub data User { id: Int, client: TestClient }
 
 pub fn add_user(name: Str, role: Role) -> User {
   body = json.object().put("name", name).put("role", role).finish()
   id = admin().post("/accounts", body).int_at("id")
-  User { id, client: with_token(name, admin().post("/accounts/{id}/token", "").text_at("token")) }
+  User { id, client: with_new_token(name, id) }
 }
 
 // A matter, with someone in each role.
