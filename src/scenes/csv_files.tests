@@ -4,7 +4,7 @@ import server/test_db
 import /src/entries { Entry }
 import /src/main { with_server }
 import /src/samples { csv_headings }
-import ./sample_matters { plain_entry, prepared_matter }
+import ./sample_matters { matter_for_four, plain_entry, prepared_matter }
 import ./teams { column, saved_entries }
 
 with main
@@ -25,6 +25,17 @@ test "entries load from CSV, and a bad cell or a missing column refuses the file
     expect team.reviewer.post("{team.path}/entries.csv", file, :text).status() == 403
     expect team.load_raw_csv(file).int_at("loaded") == 2
     expect test_db.rows("select reference from entry where is_travel and not is_vague").size == 1
+  })
+}
+
+test "a CSV file may have a byte order mark, CR LF, spaces around cells and columns in any order" {
+  with_server(() => {
+    team = matter_for_four([`{"type":"travel","percent":50}`])
+    headings = csv_headings.split(',').list().reversed().join(",")
+    row = ",,TRUE,, Drive to jail , 4 ,force,L300,AP,2025-03-03,T1"
+    expect team.load_raw_csv("\u{feff}{headings}\r\n{row}\r\n").int_at("loaded") == 1
+    expect column(team.entries(), "items", "description") == ["Drive to jail"]
+    expect team.requested() == "1200.00"
   })
 }
 

@@ -6,9 +6,13 @@ import time { Date }
 import server/db { Db }
 import server/scenarios { Reply }
 import server/test_db
+import /src/entries { Entry }
 import /src/main { with_server }
-import ./sample_matters { loaded_matter, other_entries, prepared_matter, trip }
-import ./teams { Team, admin, listed, saved_entries }
+import ./sample_matters {
+  at_call, hour_at, loaded_matter, matter_for_four, other_entries, plain_entry, prepared_matter,
+  trip,
+}
+import ./teams { Team, admin, expect_conflict, expect_day_refused, listed, saved_entries }
 
 with main
 
@@ -47,6 +51,27 @@ test "one bad entry refuses its whole batch" {
       == "T1: names a phase that this matter doesn't have"
     expect team.load_raw_json([trip, trip]).text_at("code") == "repeated_entry"
     expect saved_entries() == 0
+  })
+}
+
+test "a batch is refused for a repeat, then an unknown code, then a day, and then a filed meeting" {
+  with_server(() => {
+    team = matter_for_four([])
+    expect team.load_as_json([at_call("T1", "AP")]).status() == 201
+    expect team.file().status() == 201
+    batch = [
+      hour_at("T2", "BK", "TEAM CALL"),
+      plain_entry("T3", "AP", 24),
+      Entry { ..plain_entry("T4", "AP", 1, "2025-03-04"), phase: "L999" },
+      plain_entry("T1", "AP", 1, "2025-03-05"),
+    ]
+    expect_conflict(team.load_as_json(batch), "T1: would be loaded twice")
+    unknown = team.load_as_json(batch[..3])
+    expect (unknown.status(), unknown.text_at("error"))
+      == (400, "T4: names a phase that this matter doesn't have")
+    expect_day_refused(team.load_as_json(batch[..2]), "AP", "25.00")
+    expect_conflict(team.load_as_json(batch[..1]), "T2: is for a meeting that's in filing 1")
+    expect saved_entries() == 1
   })
 }
 

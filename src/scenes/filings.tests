@@ -11,7 +11,8 @@ import /src/main { with_server }
 import /src/totals
 import ./model { DrawnBatch, DrawnEntry, Model, Pick, every_cut }
 import ./sample_matters {
-  filed_matter, late_entry, matter_to_file, motion_exhibit, motion_total, plain_entry, trip,
+  filed_matter, late_entry, matter_for_four, matter_to_file, motion_exhibit, motion_total,
+  plain_entry, trip,
 }
 import ./teams { Team, column, expect_conflict, expect_day_refused, listed, request_views, views }
 
@@ -99,6 +100,22 @@ test "only a matter's lawyer makes or withdraws a filing, and only its members r
         expect team.get("filings/{unknown}/{view}").status() == 404
       }
     }
+  })
+}
+
+test "a filing may be through a future date, and the next through an earlier one with the same name" {
+  with_server(() => {
+    team = matter_for_four([])
+    expect team.load_as_json([plain_entry("T1", "AP", 1)]).status() == 201
+    first = team.file("2099-12-31")
+    expect (first.int_at("number"), first.text_at("total.requested.amount")) == (1, "600.00")
+
+    later = [plain_entry("T2", "BK", 1), plain_entry("T3", "BK", 1, "2025-06-02")]
+    expect team.load_as_json(later).status() == 201
+    second = team.file("2025-03-31")
+    expect (second.int_at("number"), second.int_at("entries")) == (2, 1)
+    expect second.text_at("total.requested.amount") == "300.00"
+    expect team.references("lines") == ["T3"]
   })
 }
 

@@ -1,9 +1,12 @@
 // The next request entry by entry.
 import csv
+import /src/entries { Entry }
 import /src/main { with_server }
 import /src/seniority { Position }
 import /src/work { Work }
-import ./sample_matters { finished_matter, hired, matter_to_file, motion_exhibit, plain_entry }
+import ./sample_matters {
+  finished_matter, hired, matter_for_four, matter_to_file, motion_exhibit, plain_entry,
+}
 import ./teams { column, expect_conflict }
 
 with main
@@ -30,6 +33,37 @@ test "every reduction is explained" {
     expect column(page, "items.4.reductions", "step") == ["3", "4"]
     expect column(page, "items", "requested.amount")
       == ["960.00", "0.00", "500.03", "900.00", "1000.00"]
+  })
+}
+
+test "a description's words are whatever lies between its spaces" {
+  with_server(() => {
+    team = matter_for_four([`{"type":"vague","percent":12.5,"min_words":3}`])
+    descriptions = ["Research", "Draft/revise/file motion", "Trial - prep"]
+    batch = List.filled_by(3, at => {
+      Entry { ..plain_entry("T{at + 1}", "AP", 1), description: descriptions[at] }
+    })
+
+    expect team.load_as_json(batch).status() == 201
+    page = team.get("lines")
+    expect List.filled_by(3, at => column(page, "items.{at}.reductions", "explanation")) == [
+      ["Vague (described in only 1 word): 12.5% of 1.00 hours is cut."],
+      ["Vague (described in only 2 words): 12.5% of 1.00 hours is cut."],
+      [],
+    ]
+    expect team.requested() == "1644.00"
+  })
+}
+
+test "a reduction that rounds to nothing isn't shown, and the next keeps its step" {
+  with_server(() => {
+    team = matter_for_four([`{"type":"travel","percent":4}`, `{"type":"travel","percent":25}`])
+    drive = Entry { ..plain_entry("T1", "AP", 0.1), is_travel: true }
+    expect team.load_as_json([drive]).status() == 201
+    expect team.get("lines").json_at("items.0.reductions")
+      == `[{"step":2,"hours":0.03,"amount":18.00,"explanation":"Travel: 25% of 0.10 hours is cut."}]`
+    expect column(team.tables(), "by_cut", "cut.amount") == ["0.00", "18.00"]
+    expect team.requested() == "42.00"
   })
 }
 

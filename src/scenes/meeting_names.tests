@@ -5,7 +5,10 @@ import /src/entries { Entry }
 import /src/main { with_server }
 import /src/samples
 import /src/seniority { Position }
-import ./sample_matters { hired, hour_at, matter_for_two, matter_with_limit, plain_entry }
+import ./sample_matters {
+  at_call, hired, hour_at, matter_for_four, matter_for_two, matter_with_limit, one_attendee,
+  plain_entry,
+}
 import ./teams { column, expect_conflict }
 
 with main
@@ -171,6 +174,18 @@ test "a placeholder is no meeting, and is still shown as it was typed" {
         expect column(team.entries(), "items", "meeting") == [name, name]
       }
     }
+  })
+}
+
+test "a correction to a placeholder takes an entry out of its meeting, and another puts it back" {
+  with_server(() => {
+    team = matter_for_four([one_attendee])
+    expect team.load_as_json([at_call("T1", "AP"), at_call("T2", "BK")]).status() == 201
+    expect team.requested() == "600.00"
+    expect team.correct("T1", `{"meeting":"n/a"}`).status() == 204
+    expect (team.get("entries/T1").text_at("meeting"), team.requested()) == ("n/a", "900.00")
+    expect team.correct("T1", `{"meeting":"TEAM  CALL"}`).status() == 204
+    expect team.requested() == "600.00"
   })
 }
 

@@ -1,8 +1,10 @@
 // The six tables of the next request, in JSON and as files.
 import /src/main { with_server }
+import /src/samples
+import /src/seniority { Position }
 import /src/work { Work }
-import ./sample_matters { finished_matter }
-import ./teams { column, open_matter }
+import ./sample_matters { filed_matter, finished_matter, matter_for_four, plain_entry }
+import ./teams { column, listed, open_matter }
 
 with main
 
@@ -93,5 +95,46 @@ test "each table downloads as CSV, with the same total and without notes" {
     by_cut = team.exhibit("by_cut")
     expect by_cut[1] == "1,Travel time is cut by 50%.,2.00,1200.00"
     expect by_cut[5] == "Total,,11.50,5425.00" and not by_cut.any(row => row.contains("judge"))
+  })
+}
+
+test "a promotion within a year has two rows by rate, in the next request and in its filing" {
+  with_server(() => {
+    team = matter_for_four([])
+    team.put_positions("BK", [
+      Position { seniority: :associate, since: samples.date("2015-01-01") },
+      Position { seniority: :senior_associate, since: samples.date("2025-07-01") },
+    ])
+    rates = [
+      `{"year":2025,"seniority":"associate","hourly":300}`,
+      `{"year":2025,"seniority":"senior_associate","hourly":412.50}`,
+    ]
+    expect team.put("rates", listed("rates", rates)).status() == 204
+    batch = [plain_entry("T1", "BK", 2, "2025-06-30"), plain_entry("T2", "BK", 1, "2025-07-01")]
+    expect team.load_as_json(batch).status() == 201
+
+    rows: [Str] = [
+      "BK,2025,associate,300.00,2.00,0.00,2.00,600.00,0.00,600.00",
+      "BK,2025,senior associate,412.50,1.00,0.00,1.00,412.50,0.00,412.50",
+      "Total,,,,3.00,0.00,3.00,1012.50,0.00,1012.50",
+    ]
+    expect team.get("tables/by_rate/csv").body.lines()[1..] == rows
+    expect team.file("2025-07-01").status() == 201
+    expect team.get("filings/1/tables/by_rate/csv").body.lines()[1..] == rows
+  })
+}
+
+test "a download is named for what it has, and there's none for an unknown table" {
+  with_server(() => {
+    team = filed_matter()
+    for request in ["", "filings/1/"] {
+      for (path, name) in [("tables/by_rate/csv", "by_rate.csv"), ("lines/csv", "lines.csv")] {
+        expect team.get("{request}{path}").header("content-disposition")
+          == "attachment; filename=\"{name}\"; filename*=UTF-8''{name}"
+      }
+
+      unknown = team.get("{request}tables/by_year/csv")
+      expect (unknown.status(), unknown.text_at("error")) == (404, "exhibit: it wasn't found")
+    }
   })
 }
