@@ -13,6 +13,7 @@ import server/verbs { Verbs }
 import ./access { Member, Preparer }
 import ./amounts { Hours }
 import ./days { Day, DayHours }
+import ./meeting_names { StoredName }
 import ./meetings { Meeting }
 import ./notes
 import ./pricing
@@ -77,15 +78,15 @@ fn show_entry(member: Member, edit tx: Tx, reference: Code) -> Entry {
 
 // What the cuts need to know about an entry's text is saved beside it, so that the tables can be
 // made without reading that text.
-data StoredEntry is Row { entry: Entry, meeting_key: Text?, word_count: Int }
+data StoredEntry is Row { entry: Entry, meeting_name: StoredName, word_count: Int }
 
 fn stored(take entry: Entry) -> StoredEntry {
-  meeting_key = entry.meeting.map(name => unicode.words(unicode.name_key(name)).join(" "))
+  meeting_name = StoredName(entry.meeting)
   word_count = unicode.words(entry.description).size
-  StoredEntry { entry, meeting_key, word_count }
+  StoredEntry { entry, meeting_name, word_count }
 }
 
-pub fn Entry.is_for_meeting(self) -> Bool { stored(self).meeting() is not none }
+pub fn Entry.is_for_meeting(self) -> Bool { StoredName(@meeting).key() is not none }
 
 // A note gets into no other column, where a reviewer could read it or see its effect on a cut.
 pub proof fn note_is_stored_apart(entry: Entry, note: Note?) {
@@ -253,13 +254,11 @@ fn refuse_impossible_days(preparer: Preparer, edit tx: Tx, added: [Entry], repla
   fail error.with_field(refusal, "{day.person} on {day.date}")
 }
 
-data FiledMeeting is Row { date: Date, meeting_key: Text, filed_in: Int }
+data FiledMeeting is Row { date: Date, name: StoredName, filed_in: Int }
 
-fn meeting_on(date: Date, stored_key: Text?) -> Meeting? {
-  Meeting { date, key: try meetings.key_from(stored_key) }
-}
+fn meeting_on(date: Date, name: StoredName) -> Meeting? { Meeting { date, key: try name.key() } }
 
-fn StoredEntry.meeting(self) -> Meeting? { meeting_on(@entry.date, @meeting_key) }
+fn StoredEntry.meeting(self) -> Meeting? { meeting_on(@entry.date, @meeting_name) }
 
 // If a meeting were split between requests, each of them would fill its staffing limit.
 fn refuse_filed_meetings(preparer: Preparer, edit tx: Tx, added: [StoredEntry], replaced: [Entry]) {
@@ -272,9 +271,8 @@ fn refuse_filed_meetings(preparer: Preparer, edit tx: Tx, added: [StoredEntry], 
       and meeting_key is not null and filed_in is not null
     """)
 
-  numbers = Map.of_pairs(
-    filed.filter_map(held => (try meeting_on(held.date, held.meeting_key), held.filed_in))
-  )
+  numbers =
+    Map.of_pairs(filed.filter_map(held => (try meeting_on(held.date, held.name), held.filed_in)))
   for new in added {
     meeting = new.meeting() else continue
     number = numbers.get(meeting) else continue

@@ -10,7 +10,6 @@ import ./amounts { Hours, Time, Usd }
 import ./chosen_cuts { ChosenCut }
 import ./entries { Entry }
 import ./lines { Line }
-import ./meetings
 import ./notes
 import ./pricing { EntryFacts, Preview, Terms }
 import ./report { Records }
@@ -75,9 +74,7 @@ fn facts_around(member: Member, edit tx: Tx, listed: [Entry]) -> List<EntryFacts
 
   // SQL can't tell a placeholder from a meeting's name.
   on_page = Set.of(references)
-  nearby.filter(
-    entry => on_page.has(entry.reference) or meetings.key_from(entry.meeting_key) is not none
-  )
+  nearby.filter(entry => on_page.has(entry.reference) or entry.meeting_name.key() is not none)
 }
 
 spec fn Item.shows(self, line: Line, cuts: [ChosenCut]) -> Bool {

@@ -1,6 +1,6 @@
 // Who attended each meeting, and where each of them stands in seniority.
 import time { Date }
-import unicode
+import ./meeting_names { MeetingKey }
 import ./seniority { Position }
 import ./work { Work }
 
@@ -29,48 +29,8 @@ pub fn Attendee.outranks(self, other: Attendee) -> Bool {
   @person < other.person
 }
 
-// What a billing system or a typist puts in a column that has nothing to say.
-const placeholders: [Str] = ["n/a", "none", "null", "no", "false", "-"]
-
-// Returns what a meeting is known by, or none if its name means that there was no meeting. This is
-// done as an entry is read, and not as it's saved, so it covers what any release has stored.
-pub fn key_from(stored_key: Text?) -> Text? {
-  key = with_plain_i(with_plain_marks(try stored_key))
-  if placeholders.has(key) { none } else { key }
-}
-
-// Word processors restyle quotes and dashes as they're typed, so their style doesn't tell two
-// meetings apart.
-fn with_plain_marks(name: Str) -> Text {
-  var plain = ""
-  for character in name.chars {
-    plain.push_char(match character {
-      '‘' | '’' => '\''
-      '“' | '”' => '"'
-      '–' | '—' => '-'
-      else => character
-    })
-  }
-
-  plain
-}
-
-// Turkish pairs ı with I and i with İ, so all four count as i. A stored key has İ as an i with a
-// combining dot, which can come after another accent.
-fn with_plain_i(take key: Text) -> Text {
-  if not key.contains("ı") and not key.contains("\u{307}") { return key }
-
-  var plain = "", is_on_i = false
-  for character in unicode.nfd(key.replace("ı", "i")).chars {
-    is_on_i = character == 'i' or (is_on_i and unicode.category(character) is :nonspacing_mark)
-    if not (is_on_i and character == '\u{307}') { plain.push_char(character) }
-  }
-
-  unicode.nfc(plain)
-}
-
 // Entries are for the same meeting if they name it on the same date.
-pub data Meeting { date: Date, key: Text }
+pub data Meeting { date: Date, key: MeetingKey }
 
 pub fn meeting_of(work: Work) -> Meeting? { Meeting { date: work.date, key: try work.meeting_key } }
 

@@ -10,6 +10,7 @@ import ./amounts { HourlyRate, Time }
 import ./chosen_cuts { ChosenCut }
 import ./entries { EntryDate, RecordedHours }
 import ./lines { Line }
+import ./meeting_names { StoredName }
 import ./meetings
 import ./people { Person }
 import ./seniority { Position, Seniority }
@@ -43,7 +44,7 @@ pub data EntryFacts is Row {
   phase: Text,
   legal_claim: Text,
   hours: RecordedHours,
-  meeting_key: Text?,  // as it was stored, so compare it by `meetings.key_from`
+  meeting_name: StoredName,
   word_count: Int,
   is_travel: Bool,
   is_vague: Bool,
@@ -82,7 +83,7 @@ spec fn Terms.is_work_of(self, work: Work, entry: EntryFacts) -> Bool {
     and work.phase == entry.phase
     and work.legal_claim == entry.legal_claim
     and work.hours == entry.hours
-    and work.meeting_key == meetings.key_from(entry.meeting_key)
+    and work.meeting_key == entry.meeting_name.key()
     and work.word_count == entry.word_count
     and work.is_travel == entry.is_travel
     and work.is_marked_vague == entry.is_vague
@@ -122,7 +123,7 @@ fn Terms.work_of(self, entry: EntryFacts) -> Work {
     legal_claim: entry.legal_claim,
     hours: entry.hours,
     rate,
-    meeting_key: meetings.key_from(entry.meeting_key),
+    meeting_key: entry.meeting_name.key(),
     word_count: entry.word_count,
     is_travel: entry.is_travel,
     is_marked_vague: entry.is_vague,

@@ -1,6 +1,7 @@
 // What the cuts and the tables know about a time entry. It has no note, so they can't leak one.
 import time { Date }
 import ./amounts { EntryHours, HourlyRate }
+import ./meeting_names { MeetingKey }
 import ./seniority { Position }
 
 pub data Work {
@@ -11,8 +12,8 @@ pub data Work {
   legal_claim: Text,
   hours: EntryHours,
   rate: HourlyRate,
-  meeting_key: Text?,  // the same for all the ways to type a meeting's name
-  word_count: Int,     // of the description
+  meeting_key: MeetingKey?,
+  word_count: Int,  // of the description
   is_travel: Bool,
   is_marked_vague: Bool,
 }

@@ -10,6 +10,7 @@ import /src/cuts { Cut }
 import /src/entries { Entry, RecordedHours }
 import /src/lines
 import /src/main { with_server }
+import /src/meeting_names { MeetingKey }
 import /src/people
 import /src/samples { Reach }
 import /src/seniority { Position, Seniority }
@@ -57,7 +58,7 @@ type Actions = List<Action> where it.size <= 8
 const person_codes: [Str] = ["B", "C", "a"]
 
 // Each meeting's name, with the key that it should be known by.
-const meeting_names: [(Str, Str)] = [
+const spellings: [(Str, Str)] = [
   ("Café talk", "café talk"),
   ("CAFÉ  Talk", "café talk"),
   ("cafe\u{301}\u{a0}talk", "café talk"),
@@ -73,7 +74,7 @@ fn DrawnEntry.entry(self, reference: Str) -> Entry {
     legal_claim: if @is_lost { "lost" } else { "force" },
     hours: @hours,
     description: List.filled(@words, "work").join("  "),
-    meeting: meeting_names.get(@meeting).map(((name, _)) => copy name),
+    meeting: spellings.get(@meeting).map(((name, _)) => copy name),
     is_travel: @is_travel,
     is_vague: @is_vague,
     note: "Note on {reference}",
@@ -151,7 +152,7 @@ fn hours_that_day(all: [Entry], entry: Entry) -> Hours {
 }
 
 fn model_meeting(entry: Entry) -> (Date, Text)? {
-  (_, key) = try meeting_names.first_where(((name, _)) => entry.meeting == name)
+  (_, key) = try spellings.first_where(((name, _)) => entry.meeting == name)
   (entry.date, key)
 }
 
@@ -208,7 +209,7 @@ fn Model.add_batch(edit self, batch: DrawnBatch, send: fn(Team, [Entry]) -> Repl
   } else {
     // An earlier release took any batch, so the later actions meet days that are already too long.
     for at, entry in added {
-      @team.store_old(entry, meeting_names.get(batch[at].meeting).map(((_, key)) => key))
+      @team.store_old(entry, spellings.get(batch[at].meeting).map(((_, key)) => key))
     }
   }
 
@@ -311,7 +312,7 @@ fn Model.work(self, reference: Str, drawn: DrawnEntry) -> Work {
     legal_claim: entry.legal_claim,
     hours: drawn.hours,
     rate: model_rate(entry.date.year, position.seniority),
-    meeting_key: meeting_names.get(drawn.meeting).map(((_, key)) => copy key),
+    meeting_key: spellings.get(drawn.meeting).map(((_, key)) => MeetingKey(key)),
     word_count: drawn.words,
     is_travel: drawn.is_travel,
     is_marked_vague: drawn.is_vague,
