@@ -150,7 +150,7 @@ spec fn are_kept_by(lines: [Line], cuts: [Cut]) -> Bool {
 
 spec fn entries_of(lines: [Line]) -> [Work] { lines.map(line => line.work) }
 
-// Whoever is more senior than someone who is kept at their meeting is kept too.
+// At each meeting, a more senior attendee is seated ahead of a less senior one.
 spec fn has_seniors_ahead(lines: [Line]) -> Bool {
   every senior in lines {
     every junior in lines {
@@ -208,7 +208,7 @@ pub proof fn nobody_is_cut_for_a_junior(lines: [Line], cuts: [Cut]) {
 }
 
 // What a staffing limit does at each meeting, wherever it stands among the cuts.
-pub proof fn limit_keeps_the_most_senior(
+pub proof fn the_most_senior_are_within_a_limit(
   lines: [Line],
   cuts: [Cut],
   at: Size,
@@ -219,19 +219,19 @@ pub proof fn limit_keeps_the_most_senior(
   require cuts.get(at) is some(:overstaffing(rule)) and rule.limit == limit
 
   spec attendees = meeting.attendees(entries_of(lines))
-  spec kept = meetings.most_senior(attendees, limit)
+  spec within = meetings.within_limit(attendees, limit)
 
-  // As many are kept as the limit allows, and each of them is ahead of everyone who isn't.
-  claim kept.size == min(limit, attendees.size)
-  claim every senior in kept {
-    every other in attendees { kept.has(other) or senior.is_ahead_of(other) }
+  // As many are within the limit as it allows, and each of them is ahead of everyone who isn't.
+  claim within.size == min(limit, attendees.size)
+  claim every senior in within {
+    every other in attendees { within.has(other) or senior.is_ahead_of(other) }
   }
 
-  // The cut takes nothing from them, from anyone whom another phase keeps, or in a phase that it
+  // The cut takes nothing from them, from anyone who is kept, or in a phase that it
   // doesn't reach. Nothing is requested for the meeting's other entries.
   claim every line in lines {
     if meeting.has(line.work) {
-      if kept.has(meetings.attendee_of(line.work))
+      if within.has(meetings.attendee_of(line.work))
           or line.is_kept
           or not cuts[at].reaches(line.work) {
         line.reductions[at] == Time {}
@@ -244,7 +244,7 @@ pub proof fn limit_keeps_the_most_senior(
   // A limit without phases is never exceeded, whatever the other limits are.
   claim every line in lines {
     if cuts[at].phases() is none and meeting.has(line.work) and line.requested != Time {} {
-      kept.has(meetings.attendee_of(line.work))
+      within.has(meetings.attendee_of(line.work))
     }
   }
 

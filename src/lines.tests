@@ -117,14 +117,14 @@ fn same_meeting(entry: Drawn, entries: [Drawn]) -> List<Drawn> {
   entries.filter(other => other.meeting == entry.meeting or max(other.meeting, entry.meeting) < 3)
 }
 
-fn is_surplus(entry: Drawn, entries: [Drawn], limit: Limit) -> Bool {
+fn is_past(entry: Drawn, entries: [Drawn], limit: Limit) -> Bool {
   if entry.meeting == 5 { return false }
   var people = same_meeting(entry, entries).map(other => other.person).sorted()
   people.dedup()
   not people.first_items(limit).has(entry.person)
 }
 
-fn is_within(entry: Drawn, reach: Reach) -> Bool {
+fn is_reached(entry: Drawn, reach: Reach) -> Bool {
   match reach {
     :whole_case | :trial_and_discovery => true
     :pleadings => false
@@ -135,9 +135,9 @@ fn is_within(entry: Drawn, reach: Reach) -> Bool {
 
 // Finds the lowest-ranked attendee with an entry that no limit would cut by itself. They and all
 // who outrank them lose nothing to any limit.
-fn is_safe(entry: Drawn, entries: [Drawn], cuts: [(DrawnCut, Reach)]) -> Bool {
+fn is_kept(entry: Drawn, entries: [Drawn], cuts: [(DrawnCut, Reach)]) -> Bool {
   spared = same_meeting(entry, entries).filter(other => cuts.all(((cut, reach)) => {
-    not (cut is :crowd(limit) and is_within(other, reach) and is_surplus(other, entries, limit))
+    not (cut is :crowd(limit) and is_reached(other, reach) and is_past(other, entries, limit))
   }))
 
   spared.map(other => other.person).max() is some(lowest) and entry.person <= lowest
@@ -150,10 +150,10 @@ fn model_percent(
   entries: [Drawn],
 ) -> CutPercent {
   (cut, reach) = cuts[step]
-  if not is_within(entry, reach) { return 0 }
+  if not is_reached(entry, reach) { return 0 }
   match cut {
     :travel(percent) if entry.is_travel => percent
-    :crowd(limit) if is_surplus(entry, entries, limit) and not is_safe(entry, entries, cuts) => 100
+    :crowd(limit) if is_past(entry, entries, limit) and not is_kept(entry, entries, cuts) => 100
     :vague(percent, least) if entry.is_vague or entry.words < (least else 0) => percent
     :lost(percent) if entry.is_lost => percent
     else => 0

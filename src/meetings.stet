@@ -130,21 +130,21 @@ pub spec fn is_seat_for(seat: Seat?, work: Work, entries: [Work]) -> Bool {
     and held.outranked_by == ahead_of(attendees, attendee_of(work))
 }
 
-// The attendees who are kept under a staffing limit.
-pub spec fn most_senior(attendees: [Attendee], limit: Int) -> [Attendee] {
+// The attendees who are within one staffing limit. That alone doesn't say who is kept.
+pub spec fn within_limit(attendees: [Attendee], limit: Int) -> [Attendee] {
   attendees.filter(attendee => ahead_of(attendees, attendee) < limit)
 }
 
 // No two attendees share a rank, so exactly `limit` of them rank within it.
 pub proof fn ranks_fill_the_limit(attendees: [Attendee], limit: Int) {
   require attendees.all_distinct(attendee => attendee), limit >= 0
-  claim most_senior(attendees, limit).size == min(limit, attendees.size)
+  claim within_limit(attendees, limit).size == min(limit, attendees.size)
 
   prove every attendee in attendees { 0 <= ahead_of(attendees, attendee) < attendees.size }
   prove attendees.all_distinct(attendee => ahead_of(attendees, attendee))
 
   pigeonhole_in_range(
-    most_senior(attendees, limit),
+    within_limit(attendees, limit),
     attendee => ahead_of(attendees, attendee),
     0,
     limit,
@@ -158,7 +158,7 @@ pub proof fn ranks_fill_the_limit(attendees: [Attendee], limit: Int) {
   )
 
   // Neither group has more people than ranks, and together they're everyone, so both are full.
-  prove most_senior(attendees, limit).size + others.size == attendees.size
+  prove within_limit(attendees, limit).size + others.size == attendees.size
 }
 
 pub spec fn are_ranked_in_order(attendees: [Attendee]) -> Bool {

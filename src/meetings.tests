@@ -1,20 +1,20 @@
 import ./samples { at_meeting, date, plain_work }
 
-fn kept(entries: [Work], limit: Int) -> List<Text> {
+fn within(entries: [Work], limit: Int) -> List<Text> {
   meetings = attendance(entries)
   entries
     .filter(work => seat_of(meetings, work) is some(seat) and seat.is_within(limit))
     .map(work => work.person)
 }
 
-test "the most senior attendees are kept" {
+test "the most senior attendees are within a limit" {
   entries = [at_meeting("A", :paralegal), at_meeting("B", :partner), at_meeting("C", :associate)]
-  expect kept(entries, 1) == ["B"]
-  expect kept(entries, 2) == ["B", "C"]
-  expect kept(entries, 3) == ["A", "B", "C"]
+  expect within(entries, 1) == ["B"]
+  expect within(entries, 2) == ["B", "C"]
+  expect within(entries, 3) == ["A", "B", "C"]
 }
 
-test "each of the eight seniorities is kept ahead of those below it" {
+test "each of the eight seniorities is seated ahead of those below it" {
   // Both ways of breaking a tie favor the junior, so two equal levels would show too.
   from_the_top = [
     at_meeting("H", :senior_partner, "2020-01-08"),
@@ -27,7 +27,7 @@ test "each of the eight seniorities is kept ahead of those below it" {
     at_meeting("A", :paralegal, "2020-01-01"),
   ]
   limit = each(1..=9)
-  expect kept(from_the_top, limit) == from_the_top.first_items(limit).map(work => work.person)
+  expect within(from_the_top, limit) == from_the_top.first_items(limit).map(work => work.person)
 }
 
 test "a tie goes to the longer serving, and then to the earlier code" {
@@ -36,13 +36,13 @@ test "a tie goes to the longer serving, and then to the earlier code" {
     at_meeting("A", :partner),
     at_meeting("C", :partner, "2001-01-01"),
   ]
-  expect kept(entries, 1) == ["C"]
-  expect kept(entries, 2) == ["A", "C"]
+  expect within(entries, 1) == ["C"]
+  expect within(entries, 2) == ["A", "C"]
 }
 
 test "someone with two entries takes one seat" {
   entries = [at_meeting("A", :partner), at_meeting("A", :partner), at_meeting("B", :associate)]
-  expect kept(entries, 2) == ["A", "A", "B"]
+  expect within(entries, 2) == ["A", "A", "B"]
 }
 
 test "another date or another name is another meeting" {
@@ -51,7 +51,7 @@ test "another date or another name is another meeting" {
     Work { ..at_meeting("B", :associate), date: date("2025-03-04") },
     Work { ..at_meeting("C", :associate), meeting_key: "mediation" },
   ]
-  expect kept(entries, 1) == ["A", "B", "C"]
+  expect within(entries, 1) == ["A", "B", "C"]
 }
 
 expect seat_of(attendance([plain_work()]), plain_work()) is none

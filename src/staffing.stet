@@ -1,16 +1,20 @@
-// Who is kept at each meeting, under all of a matter's staffing limits together.
+// Who is kept at each meeting, under all of a matter's staffing limits together. Three words build
+// on each other:
+// - An attendee is *within* one limit if fewer than that many outrank them, and otherwise *past*
+//   it.
+// - An entry is *spared* if its person is within every limit that reaches its phase.
+// - An attendee is *kept* if they have a spared entry, or outrank someone who does.
 import ./cuts { Cut }
 import ./meetings { Attendee, Meeting, Seat, attendee_of, meeting_of }
 import ./work { Work }
 
-// An entry at a meeting is spared if its person is within every limit that reaches its phase.
 pub spec fn is_spared(work: Work, seat: Seat?, cuts: [Cut]) -> Bool {
   seat is some(held) and every cut in cuts {
     if cut is :overstaffing(rule) and cut.reaches(work) { held.outranked_by < rule.limit }
   }
 }
 
-fn passes_every_limit(work: Work, seat: Seat?, cuts: [Cut]) -> Bool {
+fn is_within_every_limit(work: Work, seat: Seat?, cuts: [Cut]) -> Bool {
   claim result == is_spared(work, seat, cuts)
 
   held = seat else return false
@@ -34,7 +38,7 @@ fn last_kept(entries: [Work], seats: [Seat?], cuts: [Cut]) -> Map<Meeting, Atten
     invariant are_last_kept(lowest, entries, seats, cuts, at)
 
     meeting = meeting_of(work) else continue
-    if not passes_every_limit(work, seats[at], cuts) { continue }
+    if not is_within_every_limit(work, seats[at], cuts) { continue }
     attendee = attendee_of(work)
     if lowest.get(meeting) is some(known) and not known.outranks(attendee) { continue }
     lowest[meeting] = attendee
@@ -69,7 +73,7 @@ spec fn are_last_kept(
 }
 
 // Says of each entry whether its person is kept at its meeting, and so loses nothing there to any
-// limit. Whoever has an entry that's spared is kept, and so is everyone who outranks them.
+// limit.
 pub fn who_is_kept(entries: [Work], seats: [Seat?], cuts: [Cut]) -> List<Bool> {
   require seats.size == entries.size
   claim result.size == entries.size and every at, work in entries {

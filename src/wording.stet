@@ -24,8 +24,8 @@ fn effect(cut: Cut) -> Text {
   match cut {
     :travel(travel) => "Travel time is cut by {percentage(travel.percent)}."
     :overstaffing(staffing) => {
-      kept = staffing.limit.with_noun("most senior attendee", "most senior attendees")
-      "Each meeting is billed for no more than its {kept}."
+      allowed = staffing.limit.with_noun("most senior attendee", "most senior attendees")
+      "Each meeting is billed for no more than its {allowed}."
     }
     :vague(vague) => {
       or_short =
