@@ -1,7 +1,7 @@
 // Applies the cuts to the entries. Every figure in every table is a sum of these lines' figures.
 import ./amounts { EntryHours, HourlyRate, Time, fee, is_fee, share }
 import ./cuts { Cut }
-import ./meetings { Meeting, Seat }
+import ./meetings { Seat }
 import ./staffing
 import ./work { Work }
 
@@ -119,7 +119,6 @@ pub fn lines_for(entries: [Work], cuts: [Cut]) -> List<Line> {
   claim result.size == entries.size
   claim every at, line in result { line.work == entries[at] }
   claim are_cut_by(result, cuts)
-  claim has_seniors_ahead(result)
 
   attendance = meetings.attendance(entries)
   seats = entries.map(work => meetings.seat_of(attendance, work))
@@ -127,11 +126,11 @@ pub fn lines_for(entries: [Work], cuts: [Cut]) -> List<Line> {
   lines = List.filled_by(entries.size, at => apply_cuts(entries[at], seats[at], kept[at], cuts))
   prove entries_of(lines) == entries
 
-  proof seniors_sit_ahead(lines, cuts)
   lines
 }
 
 // Each line follows the cuts, and its seat is its person's place among these lines' attendees.
+// staffing_promises.stet says what that means for a meeting.
 pub spec fn are_cut_by(lines: [Line], cuts: [Cut]) -> Bool {
   are_kept_by(lines, cuts) and every line in lines {
     line.follows(cuts) and meetings.is_seat_for(line.seat, line.work, entries_of(lines))
@@ -148,20 +147,7 @@ spec fn are_kept_by(lines: [Line], cuts: [Cut]) -> Bool {
   }
 }
 
-spec fn entries_of(lines: [Line]) -> [Work] { lines.map(line => line.work) }
-
-// At each meeting, a more senior attendee is seated ahead of a less senior one.
-spec fn has_seniors_ahead(lines: [Line]) -> Bool {
-  every senior in lines {
-    every junior in lines {
-      if meetings.is_senior_at_same_meeting(senior.work, junior.work) {
-        senior.seat is some(higher)
-          and junior.seat is some(lower)
-          and higher.outranked_by < lower.outranked_by
-      }
-    }
-  }
-}
+pub spec fn entries_of(lines: [Line]) -> [Work] { lines.map(line => line.work) }
 
 // No entry loses an hour or a cent to a cut that was chosen for other phases.
 pub proof fn cuts_stay_in_their_phases(lines: [Line], cuts: [Cut]) {
@@ -172,99 +158,5 @@ pub proof fn cuts_stay_in_their_phases(lines: [Line], cuts: [Cut]) {
         line.reductions[at] == Time {}
       }
     }
-  }
-}
-
-pub spec fn Line.loses_to_a_limit(self, cuts: [Cut]) -> Bool {
-  any at, taken in @reductions { cuts.get(at) is some(:overstaffing(_)) and taken != Time {} }
-}
-
-// The limits take nothing from someone who is kept at a meeting, and nothing is requested for
-// anyone else there.
-pub proof fn only_the_kept_are_billed(lines: [Line], cuts: [Cut]) {
-  require are_cut_by(lines, cuts)
-  claim every line in lines {
-    if line.is_kept { not line.loses_to_a_limit(cuts) }
-  }
-
-  claim every line in lines {
-    if line.work.meeting_key is not none and not line.is_kept { line.requested == Time {} }
-  }
-}
-
-// Whatever the cuts are, if a staffing limit takes anything from an attendee, then all that's
-// requested for that meeting is for people who outrank them.
-pub proof fn nobody_is_cut_for_a_junior(lines: [Line], cuts: [Cut]) {
-  require are_cut_by(lines, cuts)
-  claim every reduced in lines {
-    every billed in lines {
-      if meetings.is_same_meeting(reduced.work, billed.work)
-          and reduced.loses_to_a_limit(cuts)
-          and billed.requested != Time {} {
-        meetings.attendee_of(billed.work).is_ahead_of(meetings.attendee_of(reduced.work))
-      }
-    }
-  }
-}
-
-// What a staffing limit does at each meeting, wherever it stands among the cuts.
-pub proof fn the_most_senior_are_within_a_limit(
-  lines: [Line],
-  cuts: [Cut],
-  at: Size,
-  limit: Int,
-  meeting: Meeting,
-) {
-  require are_cut_by(lines, cuts)
-  require cuts.get(at) is some(:overstaffing(rule)) and rule.limit == limit
-
-  spec attendees = meeting.attendees(entries_of(lines))
-  spec within = meetings.within_limit(attendees, limit)
-
-  // As many are within the limit as it allows, and each of them is ahead of everyone who isn't.
-  claim within.size == min(limit, attendees.size)
-  claim every senior in within {
-    every other in attendees { within.has(other) or senior.is_ahead_of(other) }
-  }
-
-  // The cut takes nothing from them, from anyone who is kept, or in a phase that it
-  // doesn't reach. Nothing is requested for the meeting's other entries.
-  claim every line in lines {
-    if meeting.has(line.work) {
-      if within.has(meetings.attendee_of(line.work))
-          or line.is_kept
-          or not cuts[at].reaches(line.work) {
-        line.reductions[at] == Time {}
-      } else {
-        line.requested == Time {}
-      }
-    }
-  }
-
-  // A limit without phases is never exceeded, whatever the other limits are.
-  claim every line in lines {
-    if cuts[at].phases() is none and meeting.has(line.work) and line.requested != Time {} {
-      within.has(meetings.attendee_of(line.work))
-    }
-  }
-
-  // A meeting within its limit loses nothing to it, and nor does work that isn't a meeting.
-  claim every line in lines {
-    if line.work.meeting_key is none or (meeting.has(line.work) and attendees.size <= limit) {
-      line.reductions[at] == Time {}
-    }
-  }
-
-  meetings.ranks_fill_the_limit(attendees, limit)
-  meetings.ranks_follow_seniority(attendees)
-}
-
-proof fn seniors_sit_ahead(lines: [Line], cuts: [Cut]) {
-  require are_cut_by(lines, cuts)
-  claim has_seniors_ahead(lines)
-
-  entries = entries_of(lines)
-  prove every meeting: Meeting { meetings.are_ranked_in_order(meeting.attendees(entries)) } by {
-    meetings.ranks_follow_seniority(meeting.attendees(entries))
   }
 }

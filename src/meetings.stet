@@ -113,10 +113,6 @@ pub spec fn is_same_meeting(one: Work, other: Work) -> Bool {
   one.meeting_key is not none and one.meeting_key == other.meeting_key and one.date == other.date
 }
 
-pub spec fn is_senior_at_same_meeting(senior: Work, junior: Work) -> Bool {
-  is_same_meeting(senior, junior) and senior.position.seniority.is_above(junior.position.seniority)
-}
-
 spec fn ahead_of(attendees: [Attendee], attendee: Attendee) -> Int {
   attendees.count(other => other.is_ahead_of(attendee))
 }
@@ -134,6 +130,8 @@ pub spec fn is_seat_for(seat: Seat?, work: Work, entries: [Work]) -> Bool {
 pub spec fn within_limit(attendees: [Attendee], limit: Int) -> [Attendee] {
   attendees.filter(attendee => ahead_of(attendees, attendee) < limit)
 }
+
+// ## Steps for the proofs in staffing_promises.stet
 
 // No two attendees share a rank, so exactly `limit` of them rank within it.
 pub proof fn ranks_fill_the_limit(attendees: [Attendee], limit: Int) {

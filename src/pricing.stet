@@ -11,7 +11,6 @@ import ./chosen_cuts { ChosenCut }
 import ./entries { EntryDate, RecordedHours }
 import ./lines { Line }
 import ./meeting_names { StoredName }
-import ./meetings
 import ./people { Person }
 import ./seniority { Position, Seniority }
 import ./work { Work }
@@ -139,34 +138,5 @@ pub fn Terms.lines_for(self, facts: [EntryFacts]) -> List<Line> {
     }
   }
 
-  // A person has one position on a date, so they take one seat at a meeting.
-  claim if succeeds {
-    every one in result {
-      every other in result {
-        if one.work.person == other.work.person and one.work.date == other.work.date {
-          one.work.position == other.work.position
-        }
-      }
-    }
-  }
-
   lines.lines_for(facts.map(entry => @work_of(entry)), @cuts.map(chosen => chosen.cut.value))
-}
-
-// Whatever the cuts are, the limits keep or cut a person's entries for a meeting together.
-pub proof fn attendees_are_cut_whole(terms: Terms, all_lines: [Line], facts: [EntryFacts]) {
-  require terms.are_lines_of(all_lines, facts)
-
-  spec cuts = terms.cuts.map(chosen => chosen.cut.value)
-  claim every one in all_lines {
-    every other in all_lines {
-      if meetings.is_same_meeting(one.work, other.work)
-          and one.work.person == other.work.person
-          and one.loses_to_a_limit(cuts) {
-        other.requested == Time {}
-      }
-    }
-  }
-
-  lines.nobody_is_cut_for_a_junior(all_lines, cuts)
 }

@@ -4,6 +4,8 @@
 //   it.
 // - An entry is *spared* if its person is within every limit that reaches its phase.
 // - An attendee is *kept* if they have a spared entry, or outrank someone who does.
+//
+// The claims here are steps toward those in staffing_promises.stet.
 import ./cuts { Cut }
 import ./meetings { Attendee, Meeting, Seat, attendee_of, meeting_of }
 import ./work { Work }
