@@ -1,5 +1,4 @@
 // Time entries, as they were recorded. A cut never changes one.
-import csv
 import error
 import json { Json }
 import sql { Row }
@@ -13,6 +12,7 @@ import server/verbs { Verbs }
 import ./access { Member, Preparer }
 import ./amounts { Hours }
 import ./days { Day, DayHours }
+import ./entry_csv
 import ./meeting_names { StoredName }
 import ./meetings { Meeting }
 import ./notes
@@ -101,92 +101,10 @@ fn load_json(preparer: Preparer, edit tx: Tx, batch: Batch) -> Created<Loaded> {
   Created(load(preparer, edit tx, batch.entries))
 }
 
-// An Entry as a spreadsheet has it, where a blank flag means no.
-data CsvEntry {
-  reference: Code,
-  date: EntryDate,
-  person: Code,
-  phase: Code,
-  legal_claim: Code,
-  hours: RecordedHours,
-  description: Description,
-  meeting: Name?,
-  travel: Bool?,
-  vague: Bool?,
-  note: Note?,
-}
-
-CsvEntry is csv.Csv { legal_claim as "claim" }
-
-fn CsvEntry.entry(self) -> Entry {
-  Entry {
-    reference: @reference,
-    date: @date,
-    person: @person,
-    phase: @phase,
-    legal_claim: @legal_claim,
-    hours: @hours,
-    description: @description,
-    meeting: @meeting,
-    is_travel: @travel else false,
-    is_vague: @vague else false,
-    note: @note,
-  }
-}
-
 fn load_csv(preparer: Preparer, edit tx: Tx, body: http.Body) -> Created<Loaded> {
   text = body.bytes.utf8() else fail error.bad_request("the file has to be in UTF-8")
-  Created(load(preparer, edit tx, read_csv(text)))
+  Created(load(preparer, edit tx, entry_csv.read_entries(text)))
 }
-
-// Every column has to be there, or a misspelled heading would let all the travel escape its cut.
-fn read_csv(text: Str) -> List<Entry> {
-  refuse_stray_quotes(text)
-  rows = csv.decode<CsvEntry>(text, ',', csv.RecordOptions { trim_cells: true }) catch failure {
-    match failure {
-      csv.ParseError(malformed) => fail malformed.error()
-      csv.RecordError(unfit) => fail unfit.error()
-    }
-  }
-
-  rows.map(cells => cells.entry())
-}
-
-// Two bare quotation marks, such as ditto marks, are read as one cell that holds all the rows and
-// notes between them. The commas beside the marks give it away.
-fn refuse_stray_quotes(text: Str) {
-  var reader = csv.reader(text, ','), headings = List<Text>()
-
-  // Decoding the file refuses one that's malformed, and says why.
-  while reader.next() catch _ { false } {
-    var line: Int = reader.line
-    for at, cell in reader.row {
-      trimmed = cell.trim_chars(blanks)
-      spans_lines = cell.has('\n') or cell.has('\r')
-      if spans_lines and (trimmed.starts_with(",") or trimmed.ends_with(",")) {
-        refusal = error.bad_request(
-          "a cell spans lines and begins or ends with a comma, so a quotation mark may be stray, on line {line}"
-        )
-        fail error.with_field(refusal, (headings.get(at) else "").trim_chars(blanks))
-      }
-
-      // Marks that end one line and begin another have no commas beside them. They make a row
-      // that's too long, which decoding refuses unless it's the headings.
-      if headings.is_empty() and trimmed.ends_with("\n") and trimmed.get(0) is some('\n' | '\r') {
-        fail error.bad_request(
-          "a heading begins and ends with a line break, so a quotation mark may be stray, on line {line}"
-        )
-      }
-
-      line += cell.count("\n")
-    }
-
-    if headings.is_empty() { headings = reader.row }
-  }
-}
-
-// These are what `trim_cells` removes.
-const blanks = ascii_set(" \t")
 
 // Saves all the entries, or none. `replaced` is what a correction has just deleted.
 fn load(preparer: Preparer, edit tx: Tx, entries: [Entry], replaced: [Entry] = []) -> Loaded {

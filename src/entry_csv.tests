@@ -3,7 +3,7 @@ import ./samples { csv_headings }
 const headings: Str = "{csv_headings},extra"
 
 fn refusal_of(file: Str) -> Text? {
-  _ = read_csv(file) catch failure {
+  _ = read_entries(file) catch failure {
     expect failure.status == 400
     return failure.public_message()
   }
@@ -34,7 +34,7 @@ fn file_with(marks: [Mark], ending: Str) -> Text {
   rows.map(cells => cells.join(",")).join(ending)
 }
 
-expect read_csv(file_with([], each("\n", "\r\n"))).size == 3
+expect read_entries(file_with([], each("\n", "\r\n"))).size == 3
 
 test "two ditto marks are refused by the line of the first, in any column" {
   (line, other_line) = each((1, 2), (1, 4), (2, 3), (2, 4), (3, 4))
@@ -60,7 +60,7 @@ test "ditto marks can't turn a file's rows into headings" {
 }
 
 // A spreadsheet's heading can be wrapped.
-expect read_csv(file_with([], "\n").replace("extra", "\"Hourly\nrate\n\"")).size == 3
+expect read_entries(file_with([], "\n").replace("extra", "\"Hourly\nrate\n\"")).size == 3
 
 test "no file with bare quotation marks loads" (
   places: List<(Line, Column)>,
@@ -115,7 +115,7 @@ test "a quoted cell is refused exactly when it spans lines and has a comma at an
 
   expect refusal_of(file) == expected
   if expected is not none { return }
-  entry = read_csv(file)[0]
+  entry = read_entries(file)[0]
   read: List<Text> = [entry.description, entry.meeting else "", entry.note else ""]
   expect read == cells[..3].map(cell => copy cell.typed().trim_chars(" "))
 }
