@@ -13,7 +13,7 @@ limits src/main.stet
   only src/notes may use src/access.visible_entries, src/access.visible_cuts
 
   // An entry is only saved where its person's day is checked.
-  only src/entries may use src/access.editable_entries
+  only src/entry_changes may use src/access.editable_entries
 
   // An entry only joins or leaves a filing as that filing is saved or withdrawn.
   only src/filings may use src/access.mark_filed, src/access.mark_unfiled

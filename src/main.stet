@@ -17,7 +17,7 @@ import ./filings
 import ./itemized
 import ./report
 import ./chosen_cuts
-import ./entries
+import ./entry_routes
 import ./tags
 import ./people
 import ./matters
@@ -27,7 +27,7 @@ fn add_routes(edit router: http.Router<Text>) {
   matters.add_routes(edit router)
   people.add_routes(edit router)
   tags.add_routes(edit router)
-  entries.add_routes(edit router)
+  entry_routes.add_routes(edit router)
   chosen_cuts.add_routes(edit router)
   report.add_routes(edit router)
   itemized.add_routes(edit router)
