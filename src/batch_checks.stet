@@ -20,10 +20,8 @@ pub fn refuse_repeats(edit tx: Tx, saved: SavedEntries, batch: [Entry]) {
     Set.of(tx.all<Text>("select reference from {saved} where reference = any({references})"))
   for entry in batch {
     if not seen.add(entry.reference) {
-      fail entries.about(
-        entry.reference,
-        error.conflict("would be loaded twice", code: "repeated_entry"),
-      )
+      refusal = error.conflict("would be loaded twice", code: "repeated_entry")
+      fail entries.with_reference(refusal, entry.reference)
     }
   }
 }
@@ -40,10 +38,8 @@ pub fn refuse_unknown_codes(preparer: Preparer, edit tx: Tx, batch: [Entry]) {
 }
 
 fn unknown(entry: Entry, kind: Literal) -> error.Error {
-  entries.about(
-    entry.reference,
-    error.bad_request("names a {kind} that this matter doesn't have", code: "unknown_code"),
-  )
+  refusal = error.bad_request("names a {kind} that this matter doesn't have", code: "unknown_code")
+  entries.with_reference(refusal, entry.reference)
 }
 
 fn day_hours(entry: Entry) -> DayHours {
@@ -99,6 +95,6 @@ pub fn refuse_filed_meetings(
     // An earlier release told more names apart, so a corrected entry may already be in the meeting.
     if replaced.any(before => meeting_of(entries.stored(before)) == meeting) { continue }
     refusal = error.conflict("is for a meeting that's in filing {number}", code: "filed_meeting")
-    fail entries.about(new.entry.reference, refusal)
+    fail entries.with_reference(refusal, new.entry.reference)
   }
 }

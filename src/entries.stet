@@ -2,20 +2,17 @@
 import error
 import json { Json }
 import sql { Row }
-import time { Date }
 import unicode
 import ./amounts { Hours }
+import ./dates { StorableDate }
 import ./meeting_names { StoredName }
 import ./texts { Code, Description, Name, Note }
 
 pub type RecordedHours = Hours where 0.01 <= it <= 24
 
-// Postgres has no year 0000, and its own refusal doesn't say which entry it was.
-pub type EntryDate = Date where it.year >= 1, "can't be in the year 0000"
-
 pub data Entry {
   reference: Code,  // the billing system's id, which stops an entry from being loaded twice
-  date: EntryDate,
+  date: StorableDate,
   person: Code,
   phase: Code,
   legal_claim: Code,
@@ -59,7 +56,7 @@ pub proof fn note_is_stored_apart(entry: Entry, note: Note?) {
     == StoredEntry { ..stored(entry), entry: Entry { ..entry, note } }
 }
 
-// Adds the entry's reference to the message that the caller gets.
-pub fn about(reference: Str, take failure: error.Error) -> error.Error {
-  error.with_field(failure, reference)
+// Puts the entry's reference before the refusal's message, as in "T1: would be loaded twice".
+pub fn with_reference(take refusal: error.Error, reference: Str) -> error.Error {
+  error.with_field(refusal, reference)
 }

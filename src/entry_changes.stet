@@ -48,7 +48,7 @@ pub fn delete(preparer: Preparer, edit tx: Tx, reference: Code) {
   if filed_in is some(number) {
     refusal =
       error.conflict("is in filing {number}, so only its note can change", code: "filed_entry")
-    fail entries.about(reference, refusal)
+    fail entries.with_reference(refusal, reference)
   }
 
   tx.must_change("delete from {rows} where reference = {reference}")

@@ -1,13 +1,14 @@
 // Reads a batch of entries from a CSV file.
 import csv
 import error
-import ./entries { Entry, EntryDate, RecordedHours }
+import ./dates { StorableDate }
+import ./entries { Entry, RecordedHours }
 import ./texts { Code, Description, Name, Note }
 
 // An Entry as a spreadsheet has it, where a blank flag means no.
 data CsvEntry {
   reference: Code,
-  date: EntryDate,
+  date: StorableDate,
   person: Code,
   phase: Code,
   legal_claim: Code,

@@ -11,7 +11,7 @@ import server/row
 import server/row_ids
 import server/verbs { Verbs }
 import ./access { Member, Supervisor }
-import ./entries { EntryDate }
+import ./dates { StorableDate }
 import ./itemized { Item, Items }
 import ./pricing
 import ./quotas
@@ -64,7 +64,7 @@ fn FiledLine.new(filing: Int, item: Item) -> FiledLine {
   }
 }
 
-data NewFiling is Json { name: Name, through: EntryDate }
+data NewFiling is Json { name: Name, through: StorableDate }
 
 // The matter's lock keeps its records still from the first read to the commit.
 fn file(supervisor: Supervisor, edit tx: Tx, new: NewFiling) -> Created<Summary> {

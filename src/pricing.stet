@@ -8,7 +8,8 @@ import server/http
 import ./access { Member, Scope }
 import ./amounts { HourlyRate, Time }
 import ./chosen_cuts { ChosenCut }
-import ./entries { EntryDate, RecordedHours }
+import ./dates { StorableDate }
+import ./entries { RecordedHours }
 import ./lines { Line }
 import ./meeting_names { StoredName }
 import ./people { Person }
@@ -19,7 +20,7 @@ import ./work { Work }
 pub const request_limits = http.Options { cpu: 10s, memory: 1 << 30 }
 
 // `?through=` leaves later entries out of the next request.
-pub type Preview { through: EntryDate? }
+pub type Preview { through: StorableDate? }
 pub Preview is http.Query { null_is_none = false }
 
 // This refuses any parameter but `through` and the route's `others`, or a misspelled date would
@@ -105,13 +106,13 @@ fn Terms.work_of(self, entry: EntryFacts) -> Work {
   person = @people.get(entry.person) else panic("a foreign key ties each entry to its person")
   position = seniority.position_on(person.positions.value.value, entry.date) else {
     refusal = error.conflict("is dated before its person's first position", code: "no_position")
-    fail entries.about(entry.reference, refusal)
+    fail entries.with_reference(refusal, entry.reference)
   }
 
   year = entry.date.year
   rate = @rates.get((year, position.seniority)) else {
     refusal = error.conflict("there's no {year} rate for {position.seniority}", code: "no_rate")
-    fail entries.about(entry.reference, refusal)
+    fail entries.with_reference(refusal, entry.reference)
   }
 
   Work {
