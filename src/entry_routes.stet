@@ -10,12 +10,12 @@ import ./entries { Entry }
 import ./entry_changes
 import ./entry_csv
 import ./notes
-import ./pricing
+import ./quotas
 import ./texts { Code }
 
 pub fn add_routes(edit router: http.Router<Text>) {
   // These may read the name of every filed meeting.
-  router.with(pricing.request_limits, large => {
+  router.with(quotas.request_limits, large => {
     large.change("PATCH /matters/:matter/entries/:reference", entry_changes.correct)
     large.with(http.Options { max_body: 10 << 20 }, batches => {
       batches.change("POST /matters/:matter/entries", load_json)

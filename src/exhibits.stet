@@ -9,12 +9,13 @@ import server/verbs { Verbs }
 import ./access { Member }
 import ./filings
 import ./itemized { Item }
-import ./pricing { Preview }
+import ./previews { Preview }
+import ./quotas
 import ./report { Names, Report, ReportRow }
 import ./totals { Totals }
 
 pub fn add_routes(edit router: http.Router<Text>) {
-  router.with(pricing.request_limits, large => {
+  router.with(quotas.request_limits, large => {
     large.read("GET /matters/:matter/tables/:exhibit/csv", download)
     large.stream("GET /matters/:matter/lines/csv", download_lines)
     large.read("GET /matters/:matter/filings/:number/tables/:exhibit/csv", download_filed)
@@ -103,7 +104,7 @@ fn cuts_sheet(tables: Report) -> csv.Writer {
 // It can be too large to hold in memory, so it's sent as it's read.
 
 fn download_lines(member: Member, edit out: http.Stream, request: http.Request, preview: Preview) {
-  scope = preview.scope(request)
+  scope = preview.check_query(request)
   db.long_snapshot(edit out, (tx, stream) => {
     records = report.read_records(member, edit tx, scope)
     send_lines(edit stream, records.names(), add => {

@@ -13,7 +13,6 @@ import server/verbs { Verbs }
 import ./access { Member, Supervisor }
 import ./dates { StorableDate }
 import ./itemized { Item, Items }
-import ./pricing
 import ./quotas
 import ./report { FiledReport, Names, Report }
 import ./texts { Name }
@@ -21,7 +20,7 @@ import ./totals { Totals }
 
 pub fn add_routes(edit router: http.Router<Text>) {
   router.query("GET /matters/:matter/filings", list_filings)
-  router.with(pricing.request_limits, large => {
+  router.with(quotas.request_limits, large => {
     large.read("GET /matters/:matter/filings/:number/tables", tables_of)
     large.read("GET /matters/:matter/filings/:number/lines", list_items)
   })

@@ -11,14 +11,16 @@ import ./chosen_cuts { ChosenCut }
 import ./entries { Entry }
 import ./lines { Line }
 import ./notes
-import ./pricing { EntryFacts, Preview, Terms }
+import ./previews { Preview }
+import ./pricing { EntryFacts, Terms }
+import ./quotas
 import ./report { Records }
 import ./seniority { Seniority }
 import ./totals { Figure, Totals }
 import ./wording
 
 pub fn add_routes(edit router: http.Router<Text>) {
-  router.with(pricing.request_limits, large => large.read("GET /matters/:matter/lines", list_items))
+  router.with(quotas.request_limits, large => large.read("GET /matters/:matter/lines", list_items))
 }
 
 pub data Item is Json {
@@ -52,7 +54,7 @@ fn list_items(
     every item in result.items { item.entry.note is none }
   }
 
-  scope = preview.scope(request, others: ["limit", "after"])
+  scope = preview.check_query(request, others: ["limit", "after"])
   (page, facts, terms) = db.snapshot(tx => {
     listed = notes.read_entries(member, edit tx, scope, paging.page())
     (listed, facts_around(member, edit tx, listed.items), pricing.read_terms(member, edit tx))

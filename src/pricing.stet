@@ -2,39 +2,16 @@
 import error
 import sql { Row }
 import time { Date }
-import url
 import server/db { Tx }
-import server/http
-import ./access { Member, Scope }
+import ./access { Member }
 import ./amounts { HourlyRate, Time }
 import ./chosen_cuts { ChosenCut }
-import ./dates { StorableDate }
 import ./entries { RecordedHours }
 import ./lines { Line }
 import ./meeting_names { StoredName }
 import ./people { Person }
 import ./seniority { Position, Seniority }
 import ./work { Work }
-
-// Enough for a request to price the largest matter that the quotas allow.
-pub const request_limits = http.Options { cpu: 10s, memory: 1 << 30 }
-
-// `?through=` leaves later entries out of the next request.
-pub type Preview { through: StorableDate? }
-pub Preview is http.Query { null_is_none = false }
-
-// This refuses any parameter but `through` and the route's `others`, or a misspelled date would
-// give the whole case.
-pub fn Preview.scope(self, request: http.Request, others: [Str] = []) -> Scope {
-  (_, query) = request.target().cut('?')
-  for parameter in url.parse_query(query else "") {
-    if parameter.name != "through" and not others.has(parameter.name) {
-      fail error.with_field(error.bad_request("isn't a parameter of this route"), parameter.name)
-    }
-  }
-
-  :next_request(@through)
-}
 
 // An entry without its description or its note.
 pub data EntryFacts is Row {

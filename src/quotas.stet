@@ -1,5 +1,6 @@
 // How much one matter may hold. These bound the time and the memory that its tables take.
 import error
+import server/http
 
 pub table Quota | most: Int {
   people        | 500
@@ -10,6 +11,9 @@ pub table Quota | most: Int {
   cuts          | 20
   filings       | 50
 }
+
+// Enough for a request to price the largest matter that those allow.
+pub const request_limits = http.Options { cpu: 10s, memory: 1 << 30 }
 
 // `count` is how many the matter would have after the change.
 pub fn enforce(quota: Quota, count: Int) {

@@ -7,14 +7,16 @@ import server/verbs { Verbs }
 import ./access { Member, Scope }
 import ./amounts { Time, Usd }
 import ./lines { Line }
-import ./pricing { EntryFacts, Preview, Terms }
+import ./previews { Preview }
+import ./pricing { EntryFacts, Terms }
+import ./quotas
 import ./seniority { Seniority }
 import ./tags { Tag, tag_for }
 import ./totals { Figure, Grouping, Heading, Totals }
 import ./wording
 
 pub fn add_routes(edit router: http.Router<Text>) {
-  router.with(pricing.request_limits, large => {
+  router.with(quotas.request_limits, large => {
     large.read("GET /matters/:matter/tables", report_for)
   })
 }
@@ -90,7 +92,7 @@ pub fn report_for(member: Member, request: http.Request, preview: Preview) -> Re
     every row in result.by_cut { row.note is none }
   }
 
-  scope = preview.scope(request)
+  scope = preview.check_query(request)
   records = db.snapshot(tx => read_records(member, edit tx, scope))
   request.compute(() => records.report())
 }
