@@ -12,7 +12,7 @@ import server/http
 import ./access
 import ./accounts
 import ./database
-import ./exhibits
+import ./downloads
 import ./filings
 import ./itemized
 import ./report
@@ -31,7 +31,7 @@ fn add_routes(edit router: http.Router<Text>) {
   chosen_cuts.add_routes(edit router)
   report.add_routes(edit router)
   itemized.add_routes(edit router)
-  exhibits.add_routes(edit router)
+  downloads.add_routes(edit router)
   filings.add_routes(edit router)
   router.health("/healthz", () => true)
 }

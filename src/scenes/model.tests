@@ -348,14 +348,14 @@ fn Model.compare_tables(self, expected: [lines.Line]) {
   }
 
   for grouping in Grouping.all {
-    (rows, exhibit) = (totals.tabulate(expected, grouping), @team.exhibit(grouping.name))
+    (rows, file) = (totals.tabulate(expected, grouping), @team.table_file(grouping.name))
     expect column(tables, grouping.name, "requested.amount")
       == rows.map(row => row.value.requested.amount.text())
-    expect exhibit.size == rows.size + 2
+    expect file.size == rows.size + 2
     for at, row in rows {
       totals.Totals { worked, cut, requested } = row.value
       hours = "{worked.hours},{cut.hours},{requested.hours}"
-      expect exhibit[at + 1].ends_with(",{hours},{worked.amount},{cut.amount},{requested.amount}")
+      expect file[at + 1].ends_with(",{hours},{worked.amount},{cut.amount},{requested.amount}")
     }
   }
 }

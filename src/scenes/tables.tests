@@ -70,7 +70,7 @@ test "a matter with no entries has empty tables" {
 test "each table downloads as CSV, with the same total and without notes" {
   with_server(() => {
     team = finished_matter()
-    expect team.exhibit("by_rate") == [
+    expect team.table_file("by_rate") == [
       "Person,Year,Seniority,Rate,Hours worked,Hours cut,Hours requested,Amount worked,Amount cut,Amount requested",
       "Ana Park,2025,partner,600.00,5.50,2.00,3.50,3300.00,1200.00,2100.00",
       "Ben Adler,2025,associate,333.35,1.50,0.00,1.50,500.03,0.00,500.03",
@@ -86,13 +86,13 @@ test "each table downloads as CSV, with the same total and without notes" {
       ("by_claim", "Excessive force,8.50"),
     ]
     for (name, first_row) in first_rows {
-      rows = team.exhibit(name)
+      rows = team.table_file(name)
       expect rows[1].starts_with(first_row)
         and rows.all(row => row.count(",") == rows[0].count(","))
       expect rows[rows.size - 1].ends_with(",18.50,11.50,7.00,9025.03,5425.00,3600.03")
     }
 
-    by_cut = team.exhibit("by_cut")
+    by_cut = team.table_file("by_cut")
     expect by_cut[1] == "1,Travel time is cut by 50%.,2.00,1200.00"
     expect by_cut[5] == "Total,,11.50,5425.00" and not by_cut.any(row => row.contains("judge"))
   })

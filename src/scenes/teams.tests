@@ -147,7 +147,8 @@ pub fn Team.tables(self) -> Reply { @reviewer.get("{@path}/tables") }
 
 pub fn Team.requested(self) -> Text { @tables().text_at("total.requested.amount") }
 
-pub fn Team.exhibit(self, name: Str) -> List<Text> {
+// Returns the lines of a table's CSV file.
+pub fn Team.table_file(self, name: Str) -> List<Text> {
   reply = @get("tables/{name}/csv")
   reply.body.trim_prefix("\u{feff}").lines().map(line => copy line)
 }

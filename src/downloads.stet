@@ -1,4 +1,4 @@
-// Each table as a CSV file, to paste into the motion, and all the lines as another.
+// The CSV files. Each table has one, to paste into the motion, and the exhibit has all the lines.
 import csv
 import error
 import json { Json }
@@ -16,31 +16,35 @@ import ./totals { Totals }
 
 pub fn add_routes(edit router: http.Router<Text>) {
   router.with(quotas.request_limits, large => {
-    large.read("GET /matters/:matter/tables/:exhibit/csv", download)
-    large.stream("GET /matters/:matter/lines/csv", download_lines)
-    large.read("GET /matters/:matter/filings/:number/tables/:exhibit/csv", download_filed)
-    large.stream("GET /matters/:matter/filings/:number/lines/csv", download_filed_lines)
+    large.read("GET /matters/:matter/tables/:exhibit/csv", download_table)
+    large.stream("GET /matters/:matter/lines/csv", download_exhibit)
+    large.read("GET /matters/:matter/filings/:number/tables/:exhibit/csv", download_filed_table)
+    large.stream("GET /matters/:matter/filings/:number/lines/csv", download_filed_exhibit)
   })
 }
 
-type Exhibit = by_person | by_phase | by_person_and_phase | by_claim | by_rate | by_cut
-Exhibit is Json
+// ## The tables
 
-fn download(
+type TableName = by_person | by_phase | by_person_and_phase | by_claim | by_rate | by_cut
+TableName is Json
+
+// The 404 for an unknown table gives the path parameter's name, so `exhibit` is part of the API in
+// these two handlers, though it names a table.
+fn download_table(
   member: Member,
   request: http.Request,
-  exhibit: Exhibit,
+  exhibit: TableName,
   preview: Preview,
 ) -> http.Response {
   table_file(report.report_for(member, request, preview), exhibit)
 }
 
-fn download_filed(member: Member, number: Int, exhibit: Exhibit) -> http.Response {
+fn download_filed_table(member: Member, number: Int, exhibit: TableName) -> http.Response {
   table_file(filings.tables_of(member, number), exhibit)
 }
 
-fn table_file(tables: Report, exhibit: Exhibit) -> http.Response {
-  sheet = match exhibit {
+fn table_file(tables: Report, table_name: TableName) -> http.Response {
+  sheet = match table_name {
     :by_person => totals_sheet(["Person"], tables.by_person, tables.total)
     :by_phase => totals_sheet(["Phase"], tables.by_phase, tables.total)
     :by_person_and_phase =>
@@ -50,7 +54,7 @@ fn table_file(tables: Report, exhibit: Exhibit) -> http.Response {
     :by_cut => cuts_sheet(tables)
   }
 
-  sheets.download("{exhibit.name}.csv", sheet)
+  sheets.download("{table_name.name}.csv", sheet)
 }
 
 const figure_titles: List<Text> = [
@@ -100,23 +104,28 @@ fn cuts_sheet(tables: Report) -> csv.Writer {
   sheet
 }
 
-// ## The itemized exhibit
+// ## The exhibit
 // It can be too large to hold in memory, so it's sent as it's read.
 
-fn download_lines(member: Member, edit out: http.Stream, request: http.Request, preview: Preview) {
+fn download_exhibit(
+  member: Member,
+  edit out: http.Stream,
+  request: http.Request,
+  preview: Preview,
+) {
   scope = preview.check_query(request)
   db.long_snapshot(edit out, (tx, stream) => {
     records = report.read_records(member, edit tx, scope)
-    send_lines(edit stream, records.names(), add => {
+    send_exhibit(edit stream, records.names(), add => {
       itemized.each_batch(member, edit tx, records, (_, items) => add(items))
     })
   })
 }
 
 // A filing never changes, so its pages need no snapshot.
-fn download_filed_lines(member: Member, edit out: http.Stream, number: Int) {
+fn download_filed_exhibit(member: Member, edit out: http.Stream, number: Int) {
   outline = filings.outline_of(member, number)
-  send_lines(edit out, outline.names.value, add => {
+  send_exhibit(edit out, outline.names.value, add => {
     var wanted = db.PageRequest { limit: 500 }
     loop {
       page = filings.items_of(member, number, wanted)
@@ -129,7 +138,7 @@ fn download_filed_lines(member: Member, edit out: http.Stream, number: Int) {
 }
 
 // `fill` passes on a request's items in batches, and returns the total of its tables.
-fn send_lines(
+fn send_exhibit(
   edit out: http.Stream,
   names: Names,
   fill: fn(fn([Item]) fails error.Error) -> Totals fails error.Error,
