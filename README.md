@@ -1,39 +1,85 @@
 # Legal Fee Request Tables
 
-An HTTP service on Postgres that turns a law firm's time entries into the tables for a fee request. Paralegals load the entries and the rates. A supervising lawyer chooses cuts for travel, overstaffed meetings, vague entries and unsuccessful claims. The service applies them in order and explains each reduction, and outside reviewers read the result without the firm's notes. Filing a request keeps it as the court received it, and later time goes into the next one.
+After winning a case, a law firm may ask the court to make the other side pay its fees. This program turns the firm's time entries into the tables for that request. It's an HTTP service that keeps its data in Postgres.
+
+Each case is a *matter*. Paralegals load its time entries and hourly rates, and a supervising lawyer chooses *cuts* for travel, overstaffed meetings, vague entries and unsuccessful claims. The service applies the cuts in order. It makes six *tables* of the hours worked, cut and requested, and an *exhibit* that lists every entry and explains each reduction. Outside reviewers can read those without the firm's confidential notes. A *filing* keeps a request as the court received it, and later time goes into the next request.
+
+The arithmetic of the cuts and the tables is proved, and so is the code that takes notes out of a reviewer's replies. Loading, saving, filing and who may do what are only tested. [The last section](#whats-proved-and-whats-tested) has the details.
 
 ## Running it
-Build it with `stet build`. It needs Postgres 14 or later, and creates its own tables.
+Run these commands from the project's top folder. They build the program and start it on a development database, whose data is kept in data/.
 
+    stet build
     export ADMIN_TOKEN=$(openssl rand -hex 16)
     kit/bin/with-database tmp/main &
+    until curl -so /dev/null 127.0.0.1:8080/healthz; do sleep 1; done
 
-That uses a development database. For your own, set `DATABASE_URL` and run the program directly. It listens on 127.0.0.1:8080, unless you set `HOST` or `PORT`.
+To use a database of your own, set `DATABASE_URL` and run tmp/main directly. It needs Postgres 14 or later, and creates its own tables. It listens on 127.0.0.1:8080, unless you set `HOST` or `PORT`.
 
 ## A first fee request
+Run these steps in that same shell, on a new database. Each is followed by what it prints.
+
+**1. Add a lawyer, and open a matter.** The admin adds accounts and hands out their tokens.
 ```sh
-api() { curl -s -H "Authorization: Bearer $TOKEN" -X "$1" "127.0.0.1:8080$2" ${3:+--json "$3"}; }
+# This sends a request as whoever has $TOKEN, and prints any reply as whole lines.
+api() { curl -s -H "Authorization: Bearer $TOKEN" -X "$1" "127.0.0.1:8080$2" "${@:3}" | awk 1; }
 
 TOKEN=$ADMIN_TOKEN
-api POST /accounts '{"name":"Ana Park","role":"lawyer"}'
+api POST /accounts --json '{"name":"Ana Park","role":"lawyer"}'
 TOKEN=$(api POST /accounts/1/token | cut -d'"' -f4)
-
-api POST /matters '{"name":"Doe v. City"}'
-api PUT /matters/1/people/AP '{"name":"Ana Park","positions":[{"seniority":"partner","since":"2015-01-01"}]}'
-api PUT /matters/1/rates '{"rates":[{"year":2025,"seniority":"partner","hourly":600}]}'
-api PUT /matters/1/phases/L300 '{"name":"Discovery"}'
-api PUT /matters/1/claims/force '{"name":"Excessive force"}'
-api POST /matters/1/entries '{"entries":[{"reference":"T1","date":"2025-03-03","person":"AP","phase":"L300",
-  "claim":"force","hours":4,"description":"Drive to the county jail","travel":true}]}'
-api PUT /matters/1/cuts '{"cuts":[{"type":"travel","percent":50}]}'
-
-api GET /matters/1/lines    # includes "Travel: 50% of 4.00 hours is cut."
-api GET /matters/1/tables/by_person/csv
+api POST /matters --json '{"name":"Doe v. City"}'
 ```
+```text
+{"id":1}
+{"id":1}
 ```
+
+**2. Declare the people, rates, phases and claims, and then load the entries.**
+```sh
+api PUT /matters/1/people/AP --json '{"name":"Ana Park","positions":[{"seniority":"partner","since":"2015-01-01"}]}'
+api PUT /matters/1/people/BK --json '{"name":"Ben Kim","positions":[{"seniority":"associate","since":"2020-01-01"}]}'
+api PUT /matters/1/rates --json '{"rates":[{"year":2025,"seniority":"partner","hourly":600},
+  {"year":2025,"seniority":"associate","hourly":300}]}'
+api PUT /matters/1/phases/L300 --json '{"name":"Discovery"}'
+api PUT /matters/1/claims/force --json '{"name":"Excessive force"}'
+
+api POST /matters/1/entries.csv -H 'Content-Type: text/csv' --data-binary @- <<'END'
+reference,date,person,phase,claim,hours,description,meeting,travel,vague,note
+T1,2025-03-03,AP,L300,force,4,Drive to the county jail,,yes,,The client may recant
+T2,2025-03-31,AP,L300,force,1,Confer with the client,Client call,,,
+T3,2025-03-31,BK,L300,force,1,Confer with the client,Client call,,,
+T4,2025-04-01,BK,L300,force,2,Draft the fee motion,,,,
+END
+```
+```text
+{"loaded":4}
+```
+To load a file that you already have, write `@entries.csv` in place of `@-` and all that follows it.
+
+**3. Choose the cuts, and preview the request through March.** These cuts take half of all travel, and bill just one attendee at each meeting.
+```sh
+api PUT /matters/1/cuts --json '{"cuts":[{"type":"travel","percent":50},{"type":"overstaffing","limit":1}]}'
+api GET '/matters/1/tables/by_person/csv?through=2025-03-31'
+```
+```text
 Person,Hours worked,Hours cut,Hours requested,Amount worked,Amount cut,Amount requested
-Ana Park,4.00,2.00,2.00,2400.00,1200.00,1200.00
-Total,4.00,2.00,2.00,2400.00,1200.00,1200.00
+Ana Park,5.00,2.00,3.00,3000.00,1200.00,1800.00
+Ben Kim,1.00,1.00,0.00,300.00,300.00,0.00
+Total,6.00,3.00,3.00,3300.00,1500.00,1800.00
+```
+
+**4. File it, and download its exhibit.** T4 is dated in April, so it waits for the next request.
+```sh
+api POST /matters/1/filings --json '{"name":"Fee motion","through":"2025-03-31"}'
+api GET /matters/1/filings/1/lines/csv
+```
+```text
+{"number":1,"name":"Fee motion","through":"2025-03-31","entries":3,"total":{"worked":{"hours":6.00,"amount":3300.00},"cut":{"hours":3.00,"amount":1500.00},"requested":{"hours":3.00,"amount":1800.00}},"withdrawn":false}
+Reference,Date,Person,Phase,Claim,Description,Rate,Hours worked,Hours cut,Hours requested,Amount worked,Amount cut,Amount requested,Reductions
+T1,2025-03-03,Ana Park,Discovery,Excessive force,Drive to the county jail,600.00,4.00,2.00,2.00,2400.00,1200.00,1200.00,Travel: 50% of 4.00 hours is cut.
+T2,2025-03-31,Ana Park,Discovery,Excessive force,Confer with the client,600.00,1.00,0.00,1.00,600.00,0.00,600.00,
+T3,2025-03-31,Ben Kim,Discovery,Excessive force,Confer with the client,300.00,1.00,1.00,0.00,300.00,300.00,0.00,"Overstaffed meeting (number 2 in seniority of 2 attendees, with a limit of 1): 100% of 1.00 hours is cut."
+Total,,,,,,,6.00,3.00,3.00,3300.00,1500.00,1800.00,
 ```
 
 ## Routes
