@@ -24,19 +24,14 @@ None.
 - A lawyer can't remove themselves from a matter, so it always has one.
 - An account's role never changes. The admin's own token can't read a matter.
 - While an unfiled entry has no rate, or is dated before its person's first position, the tables, the exhibit and a filing that would cover it answer 409 and name it. So does a page of lines that has it, or that has a meeting on its date if it's for one too.
-- An entry has 0.01 to 24 hours, and a rate is $0 to $100,000. Hours, rates and percentages with more than two decimal places are refused.
+- A rate is $0 to $100,000. Hours, rates and percentages with more than two decimal places are refused.
 - A code or a reference has 1 to 40 letters, digits, hyphens or underscores, and its case matters, so T1 and t1 are two entries. A table's rows are in the order of their codes.
-- A batch is refused if it repeats a reference, or names a person, a phase or a claim that isn't declared.
 - No text may have a NUL character, and neither an entry's date nor a `through` may be in the year 0000. The refusal is a 400 that names the field, and in a batch the entry: by its place in JSON, counting from 0, and by its line in CSV.
-- Each attendee takes one seat at a meeting, however many entries they have for it, however brief they are and whatever earlier cuts took. A tie goes to whoever reached that seniority first, even if they've held another since, and then to the earlier code.
+- Each attendee takes one seat at a meeting, however many entries they have for it, however brief they are and whatever earlier cuts took. For a tie, their seniority dates from when they first reached it, even if they've held another since.
 - An entry has one claim. Split work that served two, or tag it with a claim that stands for the shared work, which a cut can reduce by its own percentage.
 - For `min_words`, a word is whatever lies between spaces, so "Trial - prep" has three and "Draft/revise/file motion" has two.
-- Reviewers read an entry's description. Only a `note` is confidential, so privileged detail belongs there.
-- A person, a phase or a claim can't be deleted while an entry or a cut names it.
 - A kind of cut may be listed more than once. A reduction that rounds to nothing isn't shown in an entry's line.
 - A cut whose `phases` is null has none, and so reaches every phase.
 - A malformed cut is refused by its place in JSON, counting from 0, as in `cuts[1].phases`. One that names an undeclared phase or claim is refused by its step, counting from 1, as in "cut 2".
 - A correction may repeat a filed entry's other fields beside its note, so long as their values stay the same.
-- If an earlier build left part of a filed meeting unfiled, that part stays in the next request, and can be corrected and filed. No entry can join it while either part is filed.
 - Two filings may have the same name, and a filing's `through` may be in the future, or before an earlier filing's.
-- A matter holds at most 100,000 entries, 500 people, 100 phases, 100 claims, 800 rates, 20 cuts and 50 filings. Filed entries and withdrawn filings count. A batch of entries is at most 10 MiB, a name 200 characters, a description 4,000 and a note 2,000.
