@@ -64,8 +64,8 @@ pub proof fn the_most_senior_are_within_a_limit(
     every other in attendees { within.has(other) or senior.is_ahead_of(other) }
   }
 
-  // The cut takes nothing from them, from anyone who is kept, or in a phase that it
-  // doesn't reach. Nothing is requested for the meeting's other entries.
+  // The cut takes nothing from them, from anyone who is kept, or in a phase that it doesn't reach.
+  // Nothing is requested for the meeting's other entries.
   claim every line in lines {
     if meeting.has(line.work) {
       if within.has(meetings.attendee_of(line.work))
