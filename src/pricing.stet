@@ -4,7 +4,7 @@ import sql { Row }
 import time { Date }
 import server/db { Tx }
 import ./access { Member }
-import ./amounts { HourlyRate, Time }
+import ./amounts { HourlyRate }
 import ./chosen_cuts { ChosenCut }
 import ./entries { RecordedHours }
 import ./lines { Line }

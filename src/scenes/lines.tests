@@ -3,7 +3,6 @@ import csv
 import /src/entries { Entry }
 import /src/main { with_server }
 import /src/seniority { Position }
-import /src/work { Work }
 import ./sample_matters {
   finished_matter, hired, matter_for_four, matter_to_file, motion_exhibit, plain_entry,
 }

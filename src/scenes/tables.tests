@@ -2,7 +2,6 @@
 import /src/main { with_server }
 import /src/samples
 import /src/seniority { Position }
-import /src/work { Work }
 import ./sample_matters { filed_matter, finished_matter, matter_for_four, plain_entry }
 import ./teams { column, listed, open_matter }
 
